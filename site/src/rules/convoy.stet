@@ -1,0 +1,109 @@
+// The ships, what can happen to them, and what the board makes of it.
+
+// The ships in the order that they sail. The ice takes them from the rear.
+pub table Ship | title: Str  | cargo: Str {
+  marten       | "Marten"    | "flour"
+  ingrid       | "Ingrid"    | "coal"
+  patience     | "Patience"  | "medicine"
+  kittiwake    | "Kittiwake" | "lamp oil"
+  st_olaf      | "St Olaf"   | "potatoes"
+  dagmar       | "Dagmar"    | "the mail"
+}
+
+pub type State = sound | holed | sunk | gone_home
+
+pub fn State.is_sailing(self) -> Bool { self is :sound | :holed }
+
+// A nip holes a sound ship, and sinks one that's holed already.
+pub type Blow = nip | sink | send_home
+
+pub data Effect { days: u8 = 0, blow: Blow? = none, lives: u8 = 0 }
+
+// There's one state for each ship, in the order of `Ship.all`.
+pub data Convoy {
+  states: [State; 6] = [:sound; 6],
+  day: Int = 0,
+  lives_lost: Int = 0,
+  is_frozen_out: Bool = false,
+}
+
+pub fn Convoy.state(self, ship: Ship) -> State { @states[Int(ship)] }
+
+pub fn Convoy.count(self, state: State) -> Int { @states.count(other => other == state) }
+
+pub fn Convoy.sailing(self) -> List<Ship> { Ship.all.filter(ship => @state(ship).is_sailing()) }
+
+// The ship that trouble finds first: one that's holed, or else the last in the line.
+pub fn Convoy.weakest(self) -> Ship? {
+  sailing = @sailing()
+  holed = sailing.last_where(ship => @state(ship) == :holed) else return sailing.last()
+  holed
+}
+
+pub fn Convoy.suffer(edit self, effect: Effect, victim: Ship?) {
+  claim @day == old @day + effect.days
+
+  // A ship that has sunk or gone home never comes back.
+  claim every i in 0..@states.size {
+    if not (old @states[i]).is_sailing() { @states[i] == old @states[i] }
+  }
+
+  @day += effect.days
+  if effect.blow is some(blow) {
+    // With no ship left to strike, there's no crew to drown either.
+    ship = victim else return
+    if not @state(ship).is_sailing() { return }
+    @states[Int(ship)] = struck(@state(ship), blow)
+  }
+
+  @lives_lost += effect.lives
+}
+
+table struck(state: State, blow: Blow) -> State {
+  :sound | :nip       => :holed
+  _      | :send_home => :gone_home
+  _      | _          => :sunk
+}
+
+// The board's scale, which is published before the convoy sails.
+pub table Item | label: Str                        | points: Int {
+  sound_ship   | "Each ship brought through sound" | 20
+  holed_ship   | "Each ship brought through holed" | 15
+  sunk_ship    | "Each ship sunk"                  | -10
+  life         | "Each life lost"                  | -5
+  day          | "Each day at sea"                 | -1
+  frozen_out   | "Being frozen out of Vesper"      | -50
+}
+
+pub fn Convoy.amount(self, item: Item) -> Int {
+  match item {
+    :sound_ship => @count(:sound)
+    :holed_ship => @count(:holed)
+    :sunk_ship => @count(:sunk)
+    :life => @lives_lost
+    :day => @day
+    :frozen_out => if @is_frozen_out { 1 } else { 0 }
+  }
+}
+
+pub fn Convoy.points(self) -> Int { Item.all.sum(item => item.points * @amount(item)) }
+
+// From best to worst. A voyage counts under the worst that's true of it.
+pub table Outcome | label: Str {
+  all_through     | "All through"
+  ships_short     | "Ships short"
+  frozen_out      | "Frozen out"
+  lives_lost      | "Lives lost"
+}
+
+pub fn Convoy.outcome(self) -> Outcome {
+  // No death is ever counted under a milder heading.
+  claim (result == :lives_lost) == (@lives_lost > 0)
+  claim if result == :all_through {
+    not @is_frozen_out and every state in @states { state is :sound | :holed }
+  }
+
+  if @lives_lost > 0 { return :lives_lost }
+  if @is_frozen_out { return :frozen_out }
+  if @states.all(state => state.is_sailing()) { :all_through } else { :ships_short }
+}
