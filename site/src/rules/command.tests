@@ -1,0 +1,27 @@
+import ./helpers { play }
+
+test "an order from another stage is refused" {
+  var command = Command(1)
+  expect not command.give(:follow(:needle))
+  expect command.decisions.is_empty() and command.hindsight() is none
+}
+
+test "every voyage meets the captain while his ship is afloat, and has a rescue" (
+  number: Number,
+  picks: [u8; 11],
+) {
+  command = play(number, picks)
+  meeting = command.decisions.first_where(decision => decision.voyage.stage() == :captain)
+  expect meeting?.voyage.convoy.state(:marten).is_sailing() == true
+  expect command.voyage.plan.stops.any(stop => stop.stage is :beset | :distress)
+}
+
+test "what's met on a course is the real winter" (number: Number, picks: [u8; 11]) {
+  command = play(number, picks)
+  for entry in command.voyage.log {
+    :follow(course) = entry.order else continue
+    met = course.result(entry.before, command.winter.level(course.hinges_on))
+    expect (met.states, met.day, met.lives_lost)
+      == (entry.after.states, entry.after.day, entry.after.lives_lost)
+  }
+}

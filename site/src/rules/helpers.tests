@@ -1,0 +1,32 @@
+import ./command { Command, Number }
+import ./courses { Course, Stage }
+import ./plan { Plan, Stop }
+import ./voyage { Voyage }
+import ./winter { Fact, Level, Winter }
+
+// A winter in which every fact has one level, but for the exceptions.
+pub fn winter_of(level: Level, exceptions: [(Fact, Level)] = []) -> Winter {
+  var levels = List.filled(Fact.all.size, level)
+  for (fact, other) in exceptions { levels[Int(fact)] = other }
+  Winter { levels }
+}
+
+// Follows these courses on a plan that has no reports at all.
+pub fn sail_blind(winter: Winter, courses: [Course]) -> Voyage {
+  stages: List<Stage> = [:skerries, :captain, :widow, :beset, :gannets, :gale, :approaches]
+  var voyage = Voyage(Plan { stops: stages.map(stage => Stop { stage, surveys: [] }) }, winter)
+  for course in courses { voyage.obey(:follow(course), winter) }
+  voyage
+}
+
+// Plays a whole game, with `picks` choosing among the options at each turn.
+pub fn play(number: Number, picks: [u8]) -> Command {
+  var command = Command(number)
+  while not command.voyage.is_over() {
+    options = command.voyage.options()
+    pick = picks.get(command.decisions.size) else 0
+    expect command.give(options[Int(pick) % options.size])
+  }
+
+  command
+}

@@ -1,0 +1,108 @@
+// A voyage as its commander knows it. It never holds the winter, only the reports about it, so
+// code that's given just a Voyage can't use hindsight.
+import ./convoy { Convoy, Effect }
+import ./courses { Course, Stage }
+import ./plan { Plan, facts_at, stop_count }
+import ./reports { Dossier, Report, Survey }
+import ./winter { Winter, last_open_day }
+
+// To scout is to wait a day while the aeroplane looks at both passages.
+pub type Order = follow(Course) | scout
+
+// What one order led to. `news` has the reports that came in before the next order.
+pub data Entry { order: Order, stop: Int, before: Convoy, after: Convoy, news: List<Report> }
+
+pub type Voyage {
+  pub readonly plan: Plan,
+  pub readonly dossier: Dossier,
+  pub readonly stop: Int where 0 <= it <= stop_count,
+  pub readonly convoy: Convoy,
+  pub readonly log: List<Entry>,
+}
+
+pub fn Voyage.new(plan: Plan, winter: Winter) -> Voyage {
+  claim result.dossier.fits(winter)
+
+  var dossier = Dossier()
+  dossier.consult(plan.stops[0].surveys, winter)
+  Voyage { plan, dossier, stop: 0, convoy: Convoy {}, log: [] }
+}
+
+// This is none once the voyage is over.
+pub fn Voyage.stage(self) -> Stage? { @plan.stops.get(@stop)?.stage }
+
+pub fn Voyage.is_over(self) -> Bool { @stop == stop_count }
+
+// The orders that can be given now. The aeroplane only flies if there's something to find out.
+pub fn Voyage.options(self) -> List<Order> {
+  stage = @stage() else return []
+  var options = stage.courses().map(course => Order.follow(course))
+  if stage.is_leg and facts_at(stage).any(fact => not @dossier.band(fact).is_exact()) {
+    options.push(:scout)
+  }
+
+  options
+}
+
+// The winter is only read to answer surveys. All that happens follows from their reports.
+pub fn Voyage.obey(edit self, order: Order, winter: Winter) {
+  proved require @dossier.fits(winter)
+  require not @is_over()
+  claim @dossier.fits(winter)
+
+  known = @dossier.reports.size
+  @dossier.consult(@surveys_after(order), winter)
+  @carry_out(order, @dossier.reports[known..].list())
+}
+
+fn Voyage.surveys_after(self, order: Order) -> List<Survey> {
+  match order {
+    :scout => facts_at(@plan.stops[@stop].stage).map(fact => Survey { fact })
+    :follow(course) => {
+      ahead = @plan.stops.get(@stop + 1)?.surveys else [Survey { fact: :freeze_up }]
+      [Survey { fact: course.hinges_on }] + ahead
+    }
+  }
+}
+
+fn Voyage.carry_out(edit self, order: Order, take news: List<Report>) {
+  (stop, before) = (@stop, @convoy)
+  match order {
+    :scout => @convoy.suffer(Effect { days: 1 }, none)
+    :follow(course) => {
+      @convoy = course.result(@convoy, @dossier.band(course.hinges_on).low)
+      @stop += 1
+    }
+  }
+
+  if @is_over() {
+    @convoy.is_frozen_out = @convoy.day > last_open_day(@dossier.band(:freeze_up).low)
+  }
+
+  @log.push(Entry { order, stop, before, after: @convoy, news })
+}
+
+fn after(take voyage: Voyage, order: Order, winter: Winter) -> Voyage {
+  proved require voyage.dossier.fits(winter)
+
+  voyage.obey(order, winter)
+  voyage
+}
+
+// You couldn't have told them apart: if another winter agrees with the reports that you have after
+// an order, then that order would have gone just the same in it.
+pub proof fn nothing_tells_them_apart(voyage: Voyage, order: Order, real: Winter, other: Winter) {
+  require voyage.dossier.fits(real) and voyage.dossier.fits(other) and not voyage.is_over()
+  claim if after(voyage, order, real) returns lived {
+    if after(voyage, order, other) returns imagined {
+      if lived.dossier.fits(other) { imagined == lived }
+    }
+  }
+
+  surveys = voyage.surveys_after(order)
+  prove every survey in surveys {
+    if survey.answer(real).is_true_of(other) { survey.answer(other) == survey.answer(real) }
+  } by {
+    reports.report_hides_the_rest(survey, real, other)
+  }
+}
