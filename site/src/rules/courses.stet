@@ -56,12 +56,12 @@ table effects(course: Course) -> [Effect; 5] {
   :keep_station  => [safe(0), safe(0), nip(0), sink(0), sink(1, lives: 5)]
   :shore_up      => [safe(1), safe(2), safe(2), nip(3), sink(2)]
   :let_go        => [home(), home(), home(), home(), sink(0, lives: 4)]
-  :cut_out       => [safe(1), safe(2), safe(2), safe(3), nip(4)]
+  :cut_out       => [safe(1), safe(2), safe(2), nip(3), sink(3)]
   :work_free     => [safe(0), safe(0), nip(0), sink(0), sink(0, lives: 5)]
   :abandon       => [sink(0), sink(0), sink(0), sink(0), sink(0)]
   :divert        => [safe(2), safe(2), safe(3), safe(3), nip(4)]
-  :sledge        => [safe(1), safe(1), safe(1), toll(2, lives: 1), toll(2, lives: 5)]
-  :sail_on       => [safe(0), safe(0), safe(0), toll(0, lives: 2), toll(0, lives: sealers_crew)]
+  :sledge        => [safe(1), safe(1), safe(2), toll(2, lives: 2), toll(3, lives: 5)]
+  :sail_on       => [safe(0), safe(0), toll(0, lives: 1), toll(0, lives: 4), toll(0, lives: sealers_crew)]
   :run_before    => [safe(0), safe(0), safe(0), nip(1), sink(1, lives: 4)]
   :shelter       => [safe(1), safe(1), safe(2), safe(2), safe(3)]
   :full_ahead    => [safe(0), safe(0), safe(0), nip(0), sink(1, lives: 3)]
