@@ -37,6 +37,10 @@ pub table Fact  | subject: Str                   | scale: Scale | follows_season
 
 pub fn Fact.word(self, level: Level) -> Str { @scale.words[level] }
 
+pub fn Fact.describe(self, low: Level, high: Level) -> Text {
+  if low == high { "{@word(low)}" } else { "{@word(low)} to {@word(high)}" }
+}
+
 // The last day on which a ship can enter Vesper, at each level of the freeze-up.
 pub fn last_open_day(level: Level) -> Int { 23 - 2 * level }
 

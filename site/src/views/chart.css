@@ -1,0 +1,21 @@
+.chart {
+  overflow: hidden;
+  background: #0b2238;
+}
+
+/* On a narrow screen the chart keeps its size, and slides to follow the icebreaker. */
+.layers {
+  --width: max(100%, 780px);
+  position: relative;
+  left: calc(var(--focus, 0) * (100% - var(--width)));
+  width: var(--width);
+  aspect-ratio: 1200 / 520;
+  transition: left 1.6s ease-in-out;
+}
+
+canvas {
+  position: absolute;
+  inset: 0;
+  width: 100%;
+  height: 100%;
+}
