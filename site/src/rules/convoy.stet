@@ -65,6 +65,20 @@ table struck(state: State, blow: Blow) -> State {
   _      | _          => :sunk
 }
 
+pub data Casualty { ship: Ship, state: State }
+
+// What one order cost. An order never strikes more than one ship.
+pub data Cost { days: Int, casualty: Casualty?, lives: Int }
+
+pub fn cost(before: Convoy, after: Convoy) -> Cost {
+  struck_ship = Ship.all.first_where(ship => before.state(ship) != after.state(ship))
+  Cost {
+    days: after.day - before.day,
+    casualty: struck_ship.map(ship => Casualty { ship, state: after.state(ship) }),
+    lives: after.lives_lost - before.lives_lost,
+  }
+}
+
 // The board's scale, which is published before the convoy sails.
 pub table Item | label: Str                        | points: Int {
   sound_ship   | "Each ship brought through sound" | 20

@@ -1,16 +1,21 @@
 // A voyage as its commander knows it. It never holds the winter, only the reports about it, so
 // code that's given just a Voyage can't use hindsight.
-import ./convoy { Convoy, Effect }
+import ./convoy { Convoy, Cost, Effect }
 import ./courses { Course, Stage }
 import ./plan { Plan, facts_at, stop_count }
 import ./reports { Dossier, Report, Survey }
-import ./winter { Winter, last_open_day }
+import ./winter { Level, Winter, last_open_day }
 
 // To scout is to wait a day while the aeroplane looks at both passages.
 pub type Order = follow(Course) | scout
 
 // What one order led to. `news` has the reports that came in before the next order.
 pub data Entry { order: Order, stop: Int, before: Convoy, after: Convoy, news: List<Report> }
+
+pub fn Entry.cost(self) -> Cost { convoy.cost(@before, @after) }
+
+// The level that a course met, which is always the first of its news.
+pub fn Entry.level_met(self) -> Level { @news[0].band.low }
 
 pub type Voyage {
   pub readonly plan: Plan,

@@ -1,0 +1,24 @@
+import ../rules/helpers { sail_blind, winter_of }
+
+test "the log tells each course, its losses and the arrival" {
+  winter = winter_of(0, [(:needle, 4), (:freeze_up, 4)])
+  voyage = sail_blind(winter, [
+    :outer_bank, :let_go, :needle, :cut_out, :gannet_reach, :shelter, :lantern_road,
+  ])
+  written = lines(voyage)
+  expect written.map(line => line.day) == [0, 3, 3, 6, 7, 10, 11, 15, 15, 15]
+  expect written[2].text
+    == "Voss turned the Marten for home, and got there. Vesper won’t get her flour."
+  expect written[3].text.ends_with("The Dagmar sank with the mail aboard. 2 lives lost.")
+  expect written[3].kind == :loss and written[4].kind == :event
+  expect written[8].text == "Freeze-up at Vesper: open until day 15."
+  expect written[9].text == "Berthed at Vesper with 4 ships."
+}
+
+test "the aeroplane's reports are logged" {
+  winter = winter_of(0, [(:outer_bank, 3)])
+  var voyage = sail_blind(winter, [])
+  voyage.obey(:scout, winter)
+  expect lines(voyage)[2..].map(line => line.text)
+    == ["Ice in Skerry Lead: open water.", "Ice on the Outer Bank: close pack."]
+}
