@@ -1,12 +1,20 @@
-import ./rules/command { Command }
-import ./draw/geography { Passage }
-import ./views/chart { Chart }
+import ./game
+import ./views/bridge { Bridge }
+import ./views/briefing { Briefing }
 
 view Page() {
-  dossier = Command(1).voyage.dossier
+  <div class="dark">
+    if game.screen != :briefing { <Masthead/> }
+    match game.screen {
+      :briefing => <Briefing/>
+      :bridge => <Bridge/>
+    }
+  </div>
+}
 
-  <Chart
-    label="The chart"
-    bands={Passage.all.map(passage => dossier.band(passage.course.hinges_on))}
-  />
+view Masthead() {
+  <header class="masthead">
+    <button class="plain brand" on.click={game.show(:briefing)}>"The Board of Hindsight"</button>
+    <span class="muted">"Convoy {game.command.number}"</span>
+  </header>
 }

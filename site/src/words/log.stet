@@ -1,7 +1,7 @@
 // The ship's log, written from a voyage's entries.
 import ../rules/convoy { Convoy, Cost }
 import ../rules/courses { Course, Stage }
-import ../rules/reports { Report }
+import ../rules/reports { Band, Report }
 import ../rules/voyage { Entry, Voyage }
 import ../rules/winter { Level, last_open_day }
 
@@ -29,18 +29,19 @@ pub fn lines(voyage: Voyage) -> List<Line> {
 }
 
 fn report_lines(reports: [Report], day: Int) -> List<Line> {
-  reports.map(report => Line {
-    day,
-    kind: :report,
-    text: "{report.fact.subject}: {finding(report)}.",
-  })
+  reports.map(report => Line { day, kind: :report, text: telegram(report) })
 }
 
-pub fn finding(report: Report) -> Text {
+pub fn telegram(report: Report) -> Text {
   band = report.band
-  if report.fact != :freeze_up { return report.fact.describe(band.low, band.high) }
+  news = "{report.fact.subject}: {report.fact.describe(band.low, band.high)}."
+  if report.fact == :freeze_up { "{news} Last day to enter: {deadline(band)}." } else { news }
+}
+
+// The last day on which Vesper can be entered, as far as this band of the freeze-up tells.
+pub fn deadline(band: Band) -> Text {
   (earliest, latest) = (last_open_day(band.high), last_open_day(band.low))
-  if band.is_exact() { "open until day {latest}" } else { "open until day {earliest} to {latest}" }
+  if band.is_exact() { "{latest}" } else { "{earliest} to {latest}" }
 }
 
 pub fn kind_of(entry: Entry) -> Kind {

@@ -11,7 +11,7 @@ test "the log tells each course, its losses and the arrival" {
     == "Voss turned the Marten for home, and got there. Vesper won’t get her flour."
   expect written[3].text.ends_with("The Dagmar sank with the mail aboard. 2 lives lost.")
   expect written[3].kind == :loss and written[4].kind == :event
-  expect written[8].text == "Freeze-up at Vesper: open until day 15."
+  expect written[8].text == "Freeze-up at Vesper: very early. Last day to enter: 15."
   expect written[9].text == "Berthed at Vesper with 4 ships."
 }
 

@@ -1,0 +1,25 @@
+// Steps that the page tests share.
+import test_tabs { BrowserTab, css, open_blank_tab, wait }
+
+pub fn open_page(address: Str = "/") -> BrowserTab {
+  tab = open_blank_tab()
+  tab.set_frame_rate(4)
+  tab.visit(address)
+  tab
+}
+
+pub fn take_command(number: Int) -> BrowserTab {
+  tab = open_page()
+  tab.type("Convoy number", "{number}")
+  tab.click("Take command")
+  tab
+}
+
+pub fn give(tab: BrowserTab, orders: [Str]) {
+  for order in orders {
+    tab.click(order)
+    wait(2s)
+  }
+}
+
+pub fn heading(tab: BrowserTab) -> Text { tab.texts(css("h1")).join(" ") }

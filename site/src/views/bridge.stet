@@ -1,0 +1,89 @@
+// The voyage: the chart, the choice at hand, and the log.
+import ../draw/geography { Passage }
+import ../game
+import ../rules/convoy { Convoy, Ship }
+import ../rules/voyage { Voyage }
+import ../words/log
+import ../words/orders
+import ./chart { Chart }
+import ./choice { Choice }
+import ../rules/winter
+
+pub view Bridge() {
+  live bands = Passage.all.map(passage => game.voyage.dossier.band(passage.course.hinges_on))
+
+  <main class="bridge">
+    <div class="helm">
+      <Chart label="The chart of your voyage" bands={@bands}/>
+      <Choice/>
+    </div>
+    <aside>
+      <Calendar voyage={game.voyage}/>
+      <Ships convoy={game.voyage.convoy}/>
+      <Logbook voyage={game.voyage}/>
+    </aside>
+  </main>
+}
+
+const days_shown = 24
+
+// A row of days, with those that have gone and those on which Vesper may be shut.
+view Calendar(voyage: Voyage) {
+  band = voyage.dossier.band(:freeze_up)
+  (earliest, latest) = (winter.last_open_day(band.high), winter.last_open_day(band.low))
+
+  <section class="calendar" aria-label="The date">
+    <p>
+      <strong>"Day {voyage.convoy.day}"</strong>
+      <span>"Last day for Vesper: {log.deadline(band)}"</span>
+    </p>
+    <div class="days" aria-hidden="true">
+      for day in 1..=days_shown {
+        <i
+          class.gone={day <= voyage.convoy.day}
+          class.doubt={earliest < day <= latest}
+          class.shut={day > latest}
+        ></i>
+      }
+    </div>
+    if not voyage.is_over() {
+      legs = voyage.plan.stops[voyage.stop..].count(stop => stop.stage.is_leg)
+      <small>
+        "{legs.with_noun("leg", "legs")} to go. The pilot allows 3 or 4 days for a leg."
+      </small>
+    }
+  </section>
+}
+
+view Ships(convoy: Convoy) {
+  <ul class="ships" aria-label="The convoy">
+    for ship in Ship.all {
+      state = convoy.state(ship)
+      <li class={state.name}>
+        <b>{ship.title}</b>
+        " "
+        <small>
+          if state == :sound { {ship.cargo} } else { {orders.state_word(state)} }
+        </small>
+      </li>
+    }
+  </ul>
+}
+
+view Logbook(voyage: Voyage) {
+  live lines = log.lines(voyage)
+
+  <section class="logbook">
+    <h2>"Log of the Fortitude"</h2>
+    <ol tabindex="0" aria-label="The log" follow={@lines.size}>
+      for i, line in @lines key i {
+        <li class={line.kind.name}>
+          <span class="day">
+            if i == 0 or @lines[i - 1].day != line.day { "Day {line.day}" }
+          </span>
+          <span class="words">{line.text}</span>
+        </li>
+      }
+    </ol>
+  </section>
+}

@@ -1,0 +1,47 @@
+.briefing {
+  max-width: 1440px;
+  margin: 0 auto;
+}
+
+.briefing > :global(.chart) {
+  mask-image: linear-gradient(black 88%, transparent);
+}
+
+.letter {
+  position: relative;
+  display: flex;
+  flex-wrap: wrap;
+  align-items: end;
+  justify-content: space-between;
+  gap: 1.5rem 3rem;
+  max-width: 66rem;
+  margin: -1.5rem auto 0;
+  padding: 0 1.25rem 2rem;
+}
+
+hgroup {
+  flex: 1 1 28rem;
+  display: grid;
+  gap: 0.6rem;
+}
+
+h1 {
+  font-size: clamp(2.2rem, 5vw, 3.6rem);
+  line-height: 1.05;
+}
+
+hgroup p:not(.eyebrow) {
+  color: var(--foreground);
+  font-size: 1.1rem;
+}
+
+form {
+  flex: 0 1 18rem;
+  display: grid;
+  gap: 0.5rem;
+}
+
+small {
+  margin: 0;
+  color: var(--muted-foreground);
+}

@@ -1,0 +1,73 @@
+// The choice at hand, with a card for each order that can be given.
+import ../game
+import ../rules/courses { Course }
+import ../rules/prospects
+import ../rules/voyage { Order, Voyage }
+import ../words/log
+import ../words/orders
+
+pub view Choice() {
+  <section class="choice" aria-label="Your orders">
+    <p role="status" class="latest">
+      if game.under_way is some(order) {
+        "“{orders.command(order)}.” Aye aye."
+      } else if game.voyage.log.last() is some(entry) {
+        <span class={log.kind_of(entry).name}>{log.account(entry)}</span>
+      } else {
+        "Each order shows what it may meet, the pilot’s odds on that, and what it would cost."
+      }
+    </p>
+    if game.voyage.stage() is some(stage) {
+      <hgroup>
+        <h1>{orders.heading(stage)}</h1>
+        <p>{orders.situation(stage, game.voyage.convoy)}</p>
+      </hgroup>
+      <div class="cards">
+        for order in game.voyage.options() key orders.command(order) { <Card order={order}/> }
+      </div>
+    } else {
+      <hgroup>
+        <h1>
+          if game.voyage.convoy.is_frozen_out { "Frozen out" } else { "Vesper" }
+        </h1>
+        <p>{log.arrival(game.voyage.convoy).text}</p>
+      </hgroup>
+    }
+  </section>
+}
+
+view Card(order: Order) {
+  <article class.given={game.under_way == order} class.scout={order == :scout}>
+    <button class="plain" disabled={game.under_way is not none} on.click={game.give(order)}>
+      {orders.command(order)}
+    </button>
+    match order {
+      :follow(course) => <Prospects voyage={game.voyage} course={course}/>
+      :scout => <p>
+        "It costs 1 day. Then you’ll know the ice in both passages, and choose again."
+      </p>
+    }
+  </article>
+}
+
+view Prospects(voyage: Voyage, course: Course) {
+  <small>{course.hinges_on.subject}</small>
+  <ul>
+    for prospect in prospects.of(voyage, course) {
+      <li class.ruled-out={not prospect.is_possible} style.--chance="{prospect.percent}%">
+        <span class="level">{course.hinges_on.word(prospect.level)}</span>
+        " "
+        if prospect.is_possible {
+          <span class="percent">"{prospect.percent}%"</span>
+          " "
+          <span class="cost">
+            <em>{orders.harm(prospect.cost)}</em>
+            " {orders.delay(prospect.cost)}"
+          </span>
+        } else {
+          <span class="cost">"ruled out"</span>
+        }
+      </li>
+    }
+  </ul>
+}
