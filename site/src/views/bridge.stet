@@ -1,8 +1,7 @@
 // The voyage: the chart, the choice at hand, and the log.
-import ../draw/geography { Passage }
 import ../game
 import ../rules/convoy { Convoy, Ship }
-import ../rules/voyage { Voyage }
+import ../rules/voyage { Order, Voyage }
 import ../words/log
 import ../words/orders
 import ./chart { Chart }
@@ -10,12 +9,17 @@ import ./choice { Choice }
 import ../rules/winter
 
 pub view Bridge() {
-  live bands = Passage.all.map(passage => game.voyage.dossier.band(passage.course.hinges_on))
+  var pointed_at: Order? = none
 
   <main class="bridge">
     <div class="helm">
-      <Chart label="The chart of your voyage" bands={@bands}/>
-      <Choice/>
+      <Chart
+        label="The chart of your voyage"
+        voyage={game.voyage}
+        pointed_at={@pointed_at}
+        under_way={game.under_way}
+      />
+      <Choice pointed_at={edit @pointed_at}/>
     </div>
     <aside>
       <Calendar voyage={game.voyage}/>

@@ -1,18 +1,15 @@
 // The first screen.
 import ../game
 import ../rules/command { Command, Number }
-import ../draw/geography { Passage }
 import ../rules/reports { any_level }
 import ./chart { Chart }
 
 pub view Briefing() {
   var number: Number? = Number.of(1 + Random.below(9999))
+  live waiting = Command(@number else 1).voyage
 
   <main class="briefing">
-    <Chart
-      label="A chart of the gulf, with a convoy waiting"
-      bands={Passage.all.map(_ => any_level)}
-    />
+    <Chart label="A chart of the gulf, with a convoy waiting" voyage={@waiting}/>
     <div class="letter">
       <hgroup>
         <p class="eyebrow">"November 1929"</p>

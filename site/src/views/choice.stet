@@ -6,7 +6,7 @@ import ../rules/voyage { Order, Voyage }
 import ../words/log
 import ../words/orders
 
-pub view Choice() {
+pub view Choice(edit pointed_at: Order?) {
   <section class="choice" aria-label="Your orders">
     <p role="status" class="latest">
       if game.under_way is some(order) {
@@ -23,7 +23,9 @@ pub view Choice() {
         <p>{orders.situation(stage, game.voyage.convoy)}</p>
       </hgroup>
       <div class="cards">
-        for order in game.voyage.options() key orders.command(order) { <Card order={order}/> }
+        for order in game.voyage.options() key orders.command(order) {
+          <Card order={order} pointed_at={edit @pointed_at}/>
+        }
       </div>
     } else {
       <hgroup>
@@ -36,8 +38,15 @@ pub view Choice() {
   </section>
 }
 
-view Card(order: Order) {
-  <article class.given={game.under_way == order} class.scout={order == :scout}>
+view Card(order: Order, edit pointed_at: Order?) {
+  <article
+    class.given={game.under_way == order}
+    class.scout={order == :scout}
+    on.pointerenter={@pointed_at = order}
+    on.pointerleave={@pointed_at = none}
+    on.focusin={@pointed_at = order}
+    on.focusout={@pointed_at = none}
+  >
     <button class="plain" disabled={game.under_way is not none} on.click={game.give(order)}>
       {orders.command(order)}
     </button>
