@@ -1,13 +1,15 @@
 import ./game
 import ./views/bridge { Bridge }
 import ./views/briefing { Briefing }
+import ./views/newspaper { Newspaper }
 
 view Page() {
-  <div class="dark">
+  <div id="top" class="dark">
     if game.screen != :briefing { <Masthead/> }
     match game.screen {
       :briefing => <Briefing/>
       :bridge => <Bridge/>
+      :newspaper => <Newspaper/>
     }
   </div>
 }

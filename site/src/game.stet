@@ -2,7 +2,7 @@
 import ./rules/command { Command, Number }
 import ./rules/voyage { Order }
 
-pub type Screen = briefing | bridge
+pub type Screen = briefing | bridge | newspaper
 
 // An order takes effect at once, but the bridge only hears the result after this long.
 pub const passage_time = 1800ms
@@ -26,6 +26,7 @@ pub fn show(next: Screen) {
   give.stop()
   @under_way = none
   @screen = next
+  Window.scroll_to("top")
 }
 
 pub action give(order: Order) {

@@ -23,3 +23,14 @@ pub fn give(tab: BrowserTab, orders: [Str]) {
 }
 
 pub fn heading(tab: BrowserTab) -> Text { tab.texts(css("h1")).join(" ") }
+
+// Convoy 11 has a kind winter, which forgives every gamble.
+pub fn sail_recklessly() -> BrowserTab {
+  tab = take_command(11)
+  give(tab, [
+    "Take Skerry Lead", "Let her work herself free", "Take the Needle", "Run before it",
+    "Take the Anvil", "Order him to keep station", "Take Hunger Strait",
+  ])
+  tab.click("Read the papers")
+  tab
+}

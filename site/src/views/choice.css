@@ -23,6 +23,10 @@ hgroup p {
   font-size: 1.05rem;
 }
 
+.primary {
+  justify-self: start;
+}
+
 .cards {
   display: flex;
   flex-wrap: wrap;
@@ -58,8 +62,8 @@ article:has(:disabled):not(.given) {
 }
 
 /* The whole card is the button's target. */
-button,
-button:is(:hover, :active, :disabled) {
+article button,
+article button:is(:hover, :active, :disabled) {
   position: static;
   background: none;
   color: var(--lamp);
@@ -70,7 +74,7 @@ button:is(:hover, :active, :disabled) {
   scale: none;
 }
 
-button::after {
+article button::after {
   content: "";
   position: absolute;
   inset: 0;

@@ -34,6 +34,7 @@ pub view Choice(edit pointed_at: Order?) {
         </h1>
         <p>{log.arrival(game.voyage.convoy).text}</p>
       </hgroup>
+      <button class="primary" autofocus on.click={game.show(:newspaper)}>"Read the papers"</button>
     }
   </section>
 }
