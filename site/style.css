@@ -12,6 +12,8 @@
   --popover: #11263a;
   --border: #29445c;
   --muted-foreground: #9fb5c6;
+  --sidebar: #11263a;
+  --primary-text: #ffcd78;
   --primary: #ffcd78;
   --primary-foreground: #1d1708;
   --radius: 5px;
@@ -30,6 +32,12 @@
   --ships_short: #f0c860;
   --frozen_out: #8fa9f5;
   --lives_lost: #ff7d6e;
+}
+
+p,
+h1,
+h2 {
+  margin: 0;
 }
 
 button.primary {
@@ -66,5 +74,44 @@ button.primary {
 @keyframes appear {
   from {
     opacity: 0;
+  }
+}
+
+/* An outcome or a finding sets the tone of whatever shows it. */
+.all_through,
+.sound {
+  --tone: var(--all_through);
+}
+
+.ships_short,
+.doubtful {
+  --tone: var(--ships_short);
+}
+
+.frozen_out {
+  --tone: var(--frozen_out);
+}
+
+.lives_lost,
+.blunder {
+  --tone: var(--lives_lost);
+}
+
+.stamp {
+  padding: 0.1rem 0.9rem;
+  border: 4px double;
+  border-radius: 6px;
+  color: var(--tone);
+  font: bold 1.5rem/1.4 var(--typewriter);
+  letter-spacing: 0.08em;
+  text-transform: uppercase;
+  white-space: nowrap;
+  rotate: -5deg;
+}
+
+@keyframes stamp {
+  from {
+    opacity: 0;
+    scale: 1.8;
   }
 }

@@ -1,6 +1,7 @@
 import ./game
 import ./views/bridge { Bridge }
 import ./views/briefing { Briefing }
+import ./views/hearing { Inquiry }
 import ./views/newspaper { Newspaper }
 
 view Page() {
@@ -10,6 +11,7 @@ view Page() {
       :briefing => <Briefing/>
       :bridge => <Bridge/>
       :newspaper => <Newspaper/>
+      :inquiry => <Inquiry/>
     }
   </div>
 }

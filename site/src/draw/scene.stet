@@ -37,7 +37,7 @@ pub fn paint(pen: Pen, voyage: Voyage, frame: Frame) {
   paint_snow(pen, frame.seconds, if voyage.stage() == :gale { 14.0 } else { 1.0 })
 }
 
-fn passage_for(order: Order?) -> Passage? {
+pub fn passage_for(order: Order?) -> Passage? {
   some(:follow(course)) = order else return none
   passage_of(course)
 }

@@ -76,3 +76,13 @@ pub fn Trial.counts(self) -> List<Int> {
 
 // Each winter counts once. Since there are a hundred, this is also the average in hundredths.
 pub fn Trial.total_points(self) -> Int { @voyages.sum(voyage => voyage.convoy.points()) }
+
+// The number of winters in which this order earns more points than the other does.
+pub fn Trial.wins_over(self, other: Trial) -> Int {
+  var wins = 0
+  for i, voyage in @voyages {
+    if voyage.convoy.points() > other.voyages[i].convoy.points() { wins += 1 }
+  }
+
+  wins
+}

@@ -4,7 +4,7 @@ import ./convoy { Convoy, Cost, Effect }
 import ./courses { Course, Stage }
 import ./plan { Plan, facts_at, stop_count }
 import ./reports { Dossier, Report, Survey }
-import ./winter { Level, Winter, last_open_day }
+import ./winter { Fact, Level, Winter, last_open_day }
 
 // To scout is to wait a day while the aeroplane looks at both passages.
 pub type Order = follow(Course) | scout
@@ -38,11 +38,14 @@ pub fn Voyage.stage(self) -> Stage? { @plan.stops.get(@stop)?.stage }
 
 pub fn Voyage.is_over(self) -> Bool { @stop == stop_count }
 
+// The facts that the choice at hand hinges on.
+pub fn Voyage.facts_at_hand(self) -> List<Fact> { facts_at(@stage() else return []) }
+
 // The orders that can be given now. The aeroplane only flies if there's something to find out.
 pub fn Voyage.options(self) -> List<Order> {
   stage = @stage() else return []
   var options = stage.courses().map(course => Order.follow(course))
-  if stage.is_leg and facts_at(stage).any(fact => not @dossier.band(fact).is_exact()) {
+  if stage.is_leg and @facts_at_hand().any(fact => not @dossier.band(fact).is_exact()) {
     options.push(:scout)
   }
 
@@ -62,7 +65,7 @@ pub fn Voyage.obey(edit self, order: Order, winter: Winter) {
 
 fn Voyage.surveys_after(self, order: Order) -> List<Survey> {
   match order {
-    :scout => facts_at(@plan.stops[@stop].stage).map(fact => Survey { fact })
+    :scout => @facts_at_hand().map(fact => Survey { fact })
     :follow(course) => {
       ahead = @plan.stops.get(@stop + 1)?.surveys else [Survey { fact: :freeze_up }]
       [Survey { fact: course.hinges_on }] + ahead

@@ -39,7 +39,7 @@ view Calendar(voyage: Voyage) {
   <section class="calendar" aria-label="The date">
     <p>
       <strong>"Day {voyage.convoy.day}"</strong>
-      <span>"Last day for Vesper: {log.deadline(band)}"</span>
+      <span>{log.known(:freeze_up, band)}</span>
     </p>
     <div class="days" aria-hidden="true">
       for day in 1..=days_shown {

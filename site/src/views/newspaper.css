@@ -92,6 +92,7 @@ figcaption {
 }
 
 footer {
+  position: relative;
   display: flex;
   flex-wrap: wrap;
   align-items: center;

@@ -1,5 +1,6 @@
 // The first judgment, which is of the result.
 import ../game
+import ../inquiry
 import ../words/press
 import ./chart { Chart }
 
@@ -29,6 +30,7 @@ pub view Newspaper() {
     </article>
     <footer>
       <p>"That’s what they make of the result. The Board will ask what you knew."</p>
+      <button class="primary" on.click={inquiry.convene()}>"Face the Board"</button>
     </footer>
   </main>
 }

@@ -1,9 +1,9 @@
 // The ship's log, written from a voyage's entries.
 import ../rules/convoy { Convoy, Cost }
 import ../rules/courses { Course, Stage }
-import ../rules/reports { Band, Report }
+import ../rules/reports { Band, Report, any_level }
 import ../rules/voyage { Entry, Voyage }
-import ../rules/winter { Level, last_open_day }
+import ../rules/winter { Fact, Level, last_open_day }
 
 pub type Kind = event | loss | report
 
@@ -32,14 +32,20 @@ fn report_lines(reports: [Report], day: Int) -> List<Line> {
   reports.map(report => Line { day, kind: :report, text: telegram(report) })
 }
 
-pub fn telegram(report: Report) -> Text {
+fn telegram(report: Report) -> Text {
   band = report.band
   news = "{report.fact.subject}: {report.fact.describe(band.low, band.high)}."
   if report.fact == :freeze_up { "{news} Last day to enter: {deadline(band)}." } else { news }
 }
 
+// All that's known of a fact, in a few words.
+pub fn known(fact: Fact, band: Band) -> Text {
+  if fact == :freeze_up { return "Last day for Vesper: {deadline(band)}" }
+  "{fact.subject}: {if band == any_level { "no report" } else { fact.describe(band.low, band.high) }}"
+}
+
 // The last day on which Vesper can be entered, as far as this band of the freeze-up tells.
-pub fn deadline(band: Band) -> Text {
+fn deadline(band: Band) -> Text {
   (earliest, latest) = (last_open_day(band.high), last_open_day(band.low))
   if band.is_exact() { "{latest}" } else { "{earliest} to {latest}" }
 }

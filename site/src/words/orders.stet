@@ -1,7 +1,7 @@
 // How each choice is put to the commander.
 import ../rules/convoy { Convoy, Cost, Ship, State }
 import ../rules/courses { Course, Stage, sealers_crew }
-import ../rules/voyage { Order }
+import ../rules/voyage { Order, Voyage }
 
 pub table heading(stage: Stage) -> Str {
   :skerries   => "Out of Kettle Harbour"
@@ -12,6 +12,24 @@ pub table heading(stage: Stage) -> Str {
   :beset      => "A ship is caught"
   :distress   => "A call for help"
   :gale       => "The glass is falling"
+  :fog        => "Fog"
+}
+
+// A word or two for the choice at hand.
+pub fn topic(voyage: Voyage) -> Text {
+  name = stage_name(voyage.stage() else return "Vesper")
+  if voyage.log.last()?.order == :scout { "{name} again" } else { name }
+}
+
+table stage_name(stage: Stage) -> Str {
+  :skerries   => "Skerries"
+  :widow      => "Widow"
+  :gannets    => "Gannets"
+  :approaches => "Last leg"
+  :captain    => "Voss"
+  :beset      => "Beset"
+  :distress   => "Sealer"
+  :gale       => "Gale"
   :fog        => "Fog"
 }
 

@@ -1,0 +1,90 @@
+.inquiry {
+  max-width: 1500px;
+  margin: 0 auto;
+  padding: 0 1rem 2rem;
+}
+
+.hearing {
+  display: grid;
+  grid-template-columns: minmax(0, 1fr);
+  gap: 0.75rem;
+  padding-top: 1rem;
+}
+
+header {
+  display: flex;
+  flex-wrap: wrap;
+  align-items: center;
+  gap: 0.75rem 2rem;
+}
+
+hgroup {
+  flex: 1 1 26rem;
+}
+
+h1 {
+  font-size: 1.9rem;
+}
+
+hgroup p {
+  margin: 0;
+}
+
+hgroup .eyebrow {
+  color: var(--lamp);
+}
+
+/* The finding waits until the fans have opened. */
+hgroup .reasons {
+  color: var(--foreground);
+  font-size: 1.05rem;
+  animation: appear 0.5s 2s backwards;
+}
+
+.stamp {
+  animation: stamp 0.25s 2.3s ease-in backwards;
+}
+
+@media (prefers-reduced-motion: reduce) {
+  hgroup .reasons,
+  .stamp {
+    animation: none;
+  }
+}
+
+.evidence {
+  display: flex;
+  flex-wrap: wrap;
+  align-items: center;
+  gap: 0.4rem;
+  margin: 0;
+  padding: 0;
+  list-style: none;
+}
+
+.evidence::before {
+  content: "What you knew";
+  margin-right: 0.3rem;
+  color: var(--muted-foreground);
+}
+
+.evidence li {
+  margin: 0;
+  padding: 0.2rem 0.6rem;
+  background: var(--paper);
+  color: var(--ink);
+  font: 0.8rem/1.4 var(--typewriter);
+}
+
+.trials {
+  display: flex;
+  flex-wrap: wrap;
+  justify-content: center;
+  gap: 0.75rem;
+}
+
+.legend {
+  color: var(--muted-foreground);
+  font-size: 0.9rem;
+  text-align: center;
+}

@@ -1,0 +1,79 @@
+// The inquiry: one hearing for each decision.
+import widgets/tabs
+import ../draw/fan
+import ../game
+import ../inquiry
+import ../rules/command { Decision }
+import ../rules/verdict { Ruling }
+import ../words/findings
+import ../words/log
+import ../words/orders
+import ./trial { TrialCard }
+
+pub view Inquiry() {
+  <main class="inquiry">
+    <tabs.Tabs
+      id="hearings"
+      aria-label="Hearings"
+      items={List.filled_by(inquiry.rulings.size, i => i)}
+      selected={inquiry.current}
+      on.select={inquiry.open(value)}
+    >
+      view label(index) {
+        "{index + 1}. {orders.topic(game.command.decisions[index].voyage)}"
+      }
+    </tabs.Tabs>
+    <tabs.Panel id="hearings">
+      <Hearing
+        decision={game.command.decisions[inquiry.current]}
+        ruling={inquiry.rulings[inquiry.current]}
+      />
+    </tabs.Panel>
+  </main>
+}
+
+view Hearing(decision: Decision, ruling: Ruling) {
+  live span = fan.span_of(ruling.hearing, decision.voyage)
+
+  <div class="hearing">
+    <header>
+      <hgroup>
+        <p class="eyebrow">"On day {decision.voyage.convoy.day}, you ordered"</p>
+        <h1>"“{orders.command(decision.order)}”"</h1>
+        <p class="reasons" key={inquiry.current}>{findings.reasons(ruling)}</p>
+      </hgroup>
+      <p class="stamp {ruling.finding.name}" key={inquiry.current}>{ruling.finding.label}</p>
+      <Next/>
+    </header>
+    <Evidence decision={decision}/>
+    <div class="trials" key={inquiry.current}>
+      for i, trial in ruling.hearing.trials key i {
+        <TrialCard
+          trial={trial}
+          span={@span}
+          was_given={i == ruling.given}
+          is_best={i == ruling.best}
+        />
+      }
+    </div>
+    <p class="legend">
+      "Every fan sails the same hundred winters, and each winter agrees with all the reports that you had. "
+      "A rib is one voyage, as long as the days it took, with × where a ship sank."
+    </p>
+  </div>
+}
+
+view Next() {
+  if inquiry.current + 1 < inquiry.rulings.size {
+    <button class="primary" on.click={inquiry.open(inquiry.current + 1)}>"Next hearing"</button>
+  }
+}
+
+// What the reports said of the facts that the choice turned on.
+view Evidence(decision: Decision) {
+  <ul class="evidence" aria-label="What you knew">
+    for fact in decision.voyage.facts_at_hand() + [:freeze_up] {
+      <li>{log.known(fact, decision.voyage.dossier.band(fact))}</li>
+    }
+  </ul>
+}

@@ -1,0 +1,75 @@
+import test_tabs { BrowserTab, css, wait }
+import ../steps { give, heading, sail_recklessly, take_command }
+import ../rules/convoy
+
+with test_tabs
+
+// In convoy 7, this reaches the last leg on day 12 with the Marten and the Dagmar sunk, the St Olaf
+// holed, and 11 dead. The aeroplane then finds close pack in both passages.
+fn face_the_board_knowing_everything() -> BrowserTab {
+  tab = take_command(7)
+  give(tab, [
+    "Take the Outer Bank", "Let him go home", "Take the Needle", "Hold your course",
+    "Take the Anvil", "Run before it", "Wait for the aeroplane", "Take Lantern Road",
+  ])
+  tab.click("Read the papers")
+  tab.click("Face the Board")
+  tab
+}
+
+test "when nothing is hidden any more, all hundred winters end alike" {
+  tab = face_the_board_knowing_everything()
+  tab.click("8. Last leg again")
+  wait(3s)
+  expect heading(tab) == "“Take Lantern Road”" and tab.is_visible("On day 13, you ordered")
+  expect tab.texts(css(".evidence li")) == [
+    "Ice in Hunger Strait: close pack",
+    "Ice in Lantern Road: close pack",
+    "Last day for Vesper: 15",
+  ]
+  expect tab.texts(css(".trial dd")) == ["0", "0", "0", "100", "0", "0", "0", "100"]
+
+  // Hunger Strait sinks the St Olaf by day 16: 60 - 30 - 55 - 16 - 50.
+  // Lantern Road keeps her afloat until day 18: 75 - 20 - 55 - 18 - 50.
+  expect tab.texts(css(".average b")) == ["−91.00", "−68.00"]
+  expect tab.texts(css(".given h2, .given .tag")) == ["Take Lantern Road", "Your order", "Best"]
+  expect tab.texts(css(".stamp")) == ["Sound"]
+}
+
+test "a hearing shows only what was known at the time" {
+  tab = face_the_board_knowing_everything()
+  expect tab.texts(css(".evidence li")) == [
+    "Ice in Skerry Lead: floes to ridges",
+    "Ice on the Outer Bank: no report",
+    "Last day for Vesper: 15",
+  ]
+}
+
+test "every hearing shows a fan for each option, whose counts add up to a hundred" {
+  tab = sail_recklessly()
+  tab.click("Face the Board")
+  for hearing, options in [3, 3, 3, 2, 3, 3, 3] {
+    if hearing > 0 { tab.click("Next hearing") }
+    counts = tab.texts(css(".trial dd")).filter_map(text => text.to_int())
+    expect counts.chunks(4).map(four => four.sum()) == List.filled(options, 100)
+    expect tab.count(css(".given")) == 1 and tab.count(css(".best")) == 1
+  }
+}
+
+test "the rim of a fan has one piece for each voyage, in the color of its outcome" {
+  tab = sail_recklessly()
+  tab.click("Face the Board")
+  tab.click("3. Widow")
+  wait(3s)
+  counts = tab.texts(css(".given dd")).filter_map(text => text.to_int())
+  scale = tab.bounding_box(css(".given canvas")).width / fan.width
+  rim = List.filled_by(100, slot => {
+    point = fan.pivot.step(fan.angle_of(F64(slot)), fan.rim_radius)
+    color = tab.color_at(css(".given canvas"), point.x * scale, point.y * scale)
+    "#{color.r.hex(2)}{color.g.hex(2)}{color.b.hex(2)}"
+  })
+
+  expect convoy.Outcome.all.map(outcome => rim.count(color => color == fan.color(outcome)))
+    == counts
+  expect counts.count(count => count > 0) >= 3
+}
