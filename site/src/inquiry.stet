@@ -2,22 +2,33 @@
 import ./game
 import ./rules/verdict { Ruling }
 
-// There's a ruling for each decision that has been heard so far, in the same order.
+// One of a hearing's voyages, by the positions of its trial and its winter.
+pub data Exhibit { trial: Int, winter: Int }
+
+// There's a ruling for each decision, in the same order.
 pub var rulings: List<Ruling> = []
 pub var current = 0
 
-// The winter that's picked out in every fan.
-pub var chosen: Int? = none
+var picked = Exhibit { trial: 0, winter: 0 }
+var pointed_at: Exhibit? = none
+
+// The voyage that's on the chart. Its winter is marked in every fan.
+pub live exhibit = @pointed_at else @picked
 
 pub fn convene() {
   @rulings = game.command.decisions.map(verdict.rule_on)
   open(0)
+  game.show(:inquiry)
 }
 
 pub fn open(decision: Int) {
   @current = decision
-  @chosen = none
-  game.show(:inquiry)
+  pick(Exhibit { trial: @rulings[decision].given, winter: 0 })
 }
 
-pub fn choose(winter: Int) { @chosen = winter }
+pub fn pick(choice: Exhibit) {
+  @picked = choice
+  @pointed_at = none
+}
+
+pub fn point_at(choice: Exhibit?) { @pointed_at = choice }

@@ -1,15 +1,17 @@
 // Steps that the page tests share.
 import test_tabs { BrowserTab, css, open_blank_tab, wait }
 
-pub fn open_page(address: Str = "/") -> BrowserTab {
+// Most tests turn the animations off, which makes them several times quicker.
+pub fn open_page(address: Str = "/", is_animated: Bool = false) -> BrowserTab {
   tab = open_blank_tab()
+  tab.set_reduced_motion(not is_animated)
   tab.set_frame_rate(4)
   tab.visit(address)
   tab
 }
 
-pub fn take_command(number: Int) -> BrowserTab {
-  tab = open_page()
+pub fn take_command(number: Int, is_animated: Bool = false) -> BrowserTab {
+  tab = open_page(is_animated: is_animated)
   tab.type("Convoy number", "{number}")
   tab.click("Take command")
   tab

@@ -63,21 +63,22 @@ pub fn slot_at(point: Point) -> Int? {
   (share * F64(winter_count)).floor().to_int_clamped(0, winter_count - 1)
 }
 
-pub fn paint(pen: Pen, trial: Trial, span: Span, seconds: F64, chosen: Int?) {
+pub fn paint(pen: Pen, trial: Trial, span: Span, seconds: F64, chosen: Int) {
   pen.clear_rect(0, 0, width, height)
   paint_rings(pen, span)
   today =
     F64(span.first_day) + F64(span.last_day - span.first_day) * min(seconds / sailing_seconds, 1.0)
   sorting = ease((seconds - sailing_seconds) / sorting_seconds)
-  for slot, winter in ranking(trial) {
+  winters = ranking(trial)
+  for slot, winter in winters {
     angle = angle_of(F64(winter) + F64(slot - winter) * sorting)
     voyage = trial.voyages[winter]
     paint_rib(pen, voyage, span, angle, today)
     if F64(voyage.convoy.day) <= today { paint_rim(pen, angle, color(voyage.convoy.outcome())) }
   }
 
-  if chosen is some(winter) and ranking(trial).find(winter) is some(slot) and sorting == 1.0 {
-    paint_chosen(pen, trial.voyages[winter], span, angle_of(F64(slot)))
+  if sorting == 1.0 and winters.find(chosen) is some(slot) {
+    paint_chosen(pen, trial.voyages[chosen], span, angle_of(F64(slot)))
   }
 
   vessels.steamer(pen, pivot.shifted(0.0, -2.0), 1.1, 0.0, "#d9503c", 0.0)
@@ -127,7 +128,7 @@ fn paint_chosen(pen: Pen, voyage: Voyage, span: Span, angle: F64) {
   paint_losses(pen, voyage, span, angle, last_day)
   disc(pen, track[track.size - 1].step(angle, 3.0), 9.0, "#081523")
   paint_boat(pen, track[track.size - 1], angle, 2.0, "white")
-  disc(pen, pivot.step(angle, rim_radius), 5.0, "white")
+  disc(pen, pivot.step(angle, rim_radius - 7.0), 2.5, "white")
 }
 
 // The voyage up to `today`. It bends left for a northern passage, and right for a southern one.

@@ -44,13 +44,16 @@ pub fn passage_for(order: Order?) -> Passage? {
 
 pub fn route_of(log: [Entry]) -> List<Passage> { log.filter_map(entry => passage_for(entry.order)) }
 
+// The channel that the icebreaker has broken, with her track down the middle.
 fn paint_track(pen: Pen, route: [Passage], legs: F64) {
+  var track = List<Point>()
   for leg, passage in route {
-    track = passage.line(until: (legs - F64(leg)).clamp(0.0, 1.0))
-    line(pen, track, "rgb(11 34 56 / 0.55)", 30.0)
-    line(pen, track, "#0b2238", 16.0)
-    line(pen, track, "#ffcd78", 2.0)
+    track.append(passage.line(until: (legs - F64(leg)).clamp(0.0, 1.0)))
   }
+
+  line(pen, track, "rgb(11 34 56 / 0.45)", 28.0)
+  line(pen, track, "#0b2238", 16.0)
+  line(pen, track, "#ffcd78", 2.0)
 }
 
 // A ship that's lost on a leg lies halfway along it, and one that's lost between legs lies there.

@@ -3,7 +3,7 @@
 import ./board { Hearing, Trial }
 import ./command { Decision }
 import ./convoy { Convoy, Ship }
-import ./voyage { Order }
+import ./voyage { Order, Voyage }
 
 pub table Finding | label: Str  | black_marks: Int {
   sound           | "Sound"     | 0
@@ -58,6 +58,19 @@ fn judge(take hearing: Hearing, order: Order) -> Ruling {
 fn finding_for(shortfall: Int) -> Finding {
   if shortfall <= sound_margin * board.winter_count { return :sound }
   if shortfall <= doubtful_margin * board.winter_count { :doubtful } else { :blunder }
+}
+
+// In how many of the hundred winters an order's own result was better or worse than the real one.
+// It's only a remark, and no finding depends on it.
+pub data Luck { better: Int, worse: Int }
+
+pub fn Ruling.luck(self, real: Voyage, decision: Int) -> Luck {
+  earned = real.log[decision].after.points()
+  imagined = @given_trial().voyages.map(voyage => voyage.log[decision].after.points())
+  Luck {
+    better: imagined.count(points => points > earned),
+    worse: imagined.count(points => points < earned),
+  }
 }
 
 pub fn black_marks(findings: [Finding]) -> Int { findings.sum(finding => finding.black_marks) }

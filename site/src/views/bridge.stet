@@ -6,6 +6,7 @@ import ../words/log
 import ../words/orders
 import ./chart { Chart }
 import ./choice { Choice }
+import ./logbook { Logbook }
 import ../rules/winter
 
 pub view Bridge() {
@@ -24,7 +25,7 @@ pub view Bridge() {
     <aside>
       <Calendar voyage={game.voyage}/>
       <Ships convoy={game.voyage.convoy}/>
-      <Logbook voyage={game.voyage}/>
+      <Logbook title="Log of the Fortitude" lines={log.lines(game.voyage)} still_open={true}/>
     </aside>
   </main>
 }
@@ -72,22 +73,4 @@ view Ships(convoy: Convoy) {
       </li>
     }
   </ul>
-}
-
-view Logbook(voyage: Voyage) {
-  live lines = log.lines(voyage)
-
-  <section class="logbook">
-    <h2>"Log of the Fortitude"</h2>
-    <ol tabindex="0" aria-label="The log" follow={@lines.size}>
-      for i, line in @lines key i {
-        <li class={line.kind.name}>
-          <span class="day">
-            if i == 0 or @lines[i - 1].day != line.day { "Day {line.day}" }
-          </span>
-          <span class="words">{line.text}</span>
-        </li>
-      }
-    </ol>
-  </section>
 }

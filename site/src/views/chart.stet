@@ -17,9 +17,13 @@ pub view Chart(
   revealed: Winter? = none,
   pointed_at: Order? = none,
   under_way: Order? = none,
+  is_still: Bool = false,
 ) {
   var ice_pen: Pen? = none
   var scene_pen: Pen? = none
+  var seconds = 0.0
+  var progress = 0.0
+  live frame = Frame { seconds: @seconds, progress: @progress, pointed_at, under_way }
   live bands = Passage.all.map(passage => band_of(passage, voyage, revealed))
   live focus = (F64(scene.route_of(voyage.log).size) / 3.2).clamp(0.0, 1.0)
 
@@ -29,23 +33,22 @@ pub view Chart(
     if @ice_pen is some(pen) { ice.paint(pen, @bands) }
   }
 
-  task animate {
-    restart on under_way, @scene_pen is none
+  task paint_scene {
+    restart on @frame, voyage, @scene_pen is none
 
-    pen = @scene_pen else return
-    is_still = Window.matches_media("(prefers-reduced-motion: reduce)")
+    if @scene_pen is some(pen) { scene.paint(pen, voyage, @frame) }
+  }
+
+  task keep_time {
+    restart on under_way
+
+    @progress = 0.0
+    if is_still or prefers_stillness() { return }
     began = await Window.next_frame()
-    var now = began
     loop {
-      progress = min((now - began) / F64(game.passage_time.ms()), 1.0)
-      scene.paint(pen, voyage, Frame {
-        seconds: if is_still { 0.0 } else { now / 1000.0 },
-        progress: if is_still { 1.0 } else { progress },
-        pointed_at,
-        under_way,
-      })
-
       now = await Window.next_frame()
+      @seconds = now / 1000.0
+      @progress = min((now - began) / F64(game.passage_time.ms()), 1.0)
     }
   }
 
@@ -57,6 +60,8 @@ pub view Chart(
     </div>
   </div>
 }
+
+pub fn prefers_stillness() -> Bool { Window.matches_media("(prefers-reduced-motion: reduce)") }
 
 fn band_of(passage: Passage, voyage: Voyage, revealed: Winter?) -> Band {
   fact = passage.course.hinges_on

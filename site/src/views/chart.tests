@@ -33,3 +33,12 @@ test "the track follows the passage that was taken, and the icebreaker is at its
   hull = color(tab, ".scene", geography.waypoints[1])
   expect (hull.r, hull.g, hull.b) == (217, 80, 60)
 }
+
+test "the convoy is seen under way, before its news arrives" {
+  tab = take_command(7, is_animated: true)
+  tab.click("Take the Outer Bank")
+  wait(1250ms)
+  expect color(tab, ".scene", Passage.outer_bank.point(0.2)).a == 255
+  expect color(tab, ".scene", Passage.outer_bank.point(0.95)).a < 255
+  expect solid_ice(tab, :outer_bank) == 0 and tab.is_visible("Day 0")
+}

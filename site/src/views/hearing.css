@@ -88,3 +88,13 @@ hgroup .reasons {
   font-size: 0.9rem;
   text-align: center;
 }
+
+.hindsight {
+  padding: 0.5rem 0.9rem;
+  border: 1px dashed var(--border);
+  border-radius: var(--radius);
+}
+
+.hindsight b {
+  color: var(--ice);
+}

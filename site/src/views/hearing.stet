@@ -8,6 +8,7 @@ import ../rules/verdict { Ruling }
 import ../words/findings
 import ../words/log
 import ../words/orders
+import ./exhibit { ExhibitView }
 import ./trial { TrialCard }
 
 pub view Inquiry() {
@@ -47,19 +48,17 @@ view Hearing(decision: Decision, ruling: Ruling) {
     </header>
     <Evidence decision={decision}/>
     <div class="trials" key={inquiry.current}>
-      for i, trial in ruling.hearing.trials key i {
-        <TrialCard
-          trial={trial}
-          span={@span}
-          was_given={i == ruling.given}
-          is_best={i == ruling.best}
-        />
-      }
+      for i in 0..ruling.hearing.trials.size { <TrialCard ruling={ruling} index={i} span={@span}/> }
     </div>
     <p class="legend">
       "Every fan sails the same hundred winters, and each winter agrees with all the reports that you had. "
-      "A rib is one voyage, as long as the days it took, with × where a ship sank."
+      "A rib is one voyage, as long as the days it took, with × where a ship sank. Pick one to see it."
     </p>
+    <p class="hindsight">
+      <b>"The real winter, which the Board disregards. "</b>
+      {findings.hindsight(ruling, game.voyage, inquiry.current)}
+    </p>
+    <ExhibitView hearing={ruling.hearing} heard={decision.voyage}/>
   </div>
 }
 

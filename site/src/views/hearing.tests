@@ -58,6 +58,7 @@ test "every hearing shows a fan for each option, whose counts add up to a hundre
 
 test "the rim of a fan has one piece for each voyage, in the color of its outcome" {
   tab = sail_recklessly()
+  tab.set_reduced_motion(false)
   tab.click("Face the Board")
   tab.click("3. Widow")
   wait(3s)

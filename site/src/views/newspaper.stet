@@ -20,7 +20,12 @@ pub view Newspaper() {
       <h1>{press.headline(@convoy)}</h1>
       <p class="standfirst">{press.standfirst(@convoy)}</p>
       <figure>
-        <Chart label="The convoy’s track" voyage={game.voyage} revealed={game.command.hindsight()}/>
+        <Chart
+          label="The convoy’s track"
+          voyage={game.voyage}
+          revealed={game.command.hindsight()}
+          is_still={true}
+        />
         <figcaption>"The ice as it really lay, which is now obvious to everyone."</figcaption>
       </figure>
       <div class="copy">

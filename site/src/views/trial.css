@@ -44,6 +44,7 @@ h2 {
 canvas {
   width: 100%;
   height: auto;
+  cursor: crosshair;
 }
 
 dl {
@@ -81,4 +82,17 @@ dd {
   padding-top: 0.35rem;
   border-top: 1px solid var(--border);
   text-align: center;
+}
+
+button.ending {
+  justify-content: center;
+  padding: 0.2rem 0.4rem;
+  border-radius: var(--radius);
+  color: var(--tone);
+  font-size: 0.9rem;
+  text-align: center;
+}
+
+button.ending[aria-pressed="true"] {
+  background: #1d3a55;
 }

@@ -2,38 +2,51 @@
 import browser
 import ../draw/fan { Span }
 import ../draw/pen { Pen, pen_for, sharpness }
-import ../inquiry
+import ../draw/point { at }
+import ../inquiry { Exhibit }
 import ../rules/board { Trial }
 import ../rules/convoy { Outcome }
+import ../rules/verdict { Ruling }
 import ../words/findings
 import ../words/orders
+import ./chart { prefers_stillness }
 
-pub view TrialCard(trial: Trial, span: Span, was_given: Bool, is_best: Bool) {
-  <article class="trial" class.given={was_given}>
+pub view TrialCard(ruling: Ruling, index: Int, span: Span) {
+  live trial = ruling.hearing.trials[index]
+  live ending = @trial.voyages[inquiry.exhibit.winter].convoy
+
+  <article class="trial" class.given={index == ruling.given}>
     <header>
-      <h2>{orders.command(trial.order)}</h2>
-      if was_given { <span class="tag yours">"Your order"</span> }
-      if is_best { <span class="tag best">"Best"</span> }
+      <h2>{orders.command(@trial.order)}</h2>
+      if index == ruling.given { <span class="tag yours">"Your order"</span> }
+      if index == ruling.best { <span class="tag best">"Best"</span> }
     </header>
-    <Fan trial={trial} span={span}/>
+    <Fan trial={@trial} index={index} span={span}/>
     <dl>
-      for i, count in trial.counts() key i {
+      for i, count in @trial.counts() key i {
         outcome = Outcome.all[i]
         <div class={outcome.name} class.nil={count == 0}>
           <dt>{outcome.label}</dt><dd>"{count}"</dd>
         </div>
       }
     </dl>
-    <p class="average">"Average " <b>{findings.average(trial.total_points())}</b> " points"</p>
+    <p class="average">"Average " <b>{findings.average(@trial.total_points())}</b> " points"</p>
+    <button
+      class="plain ending {@ending.outcome().name}"
+      aria-pressed={inquiry.exhibit.trial == index}
+      on.click={inquiry.pick(Exhibit { ..inquiry.exhibit, trial: index })}
+    >
+      "Winter {inquiry.exhibit.winter + 1}: {findings.ending(@ending)}"
+    </button>
   </article>
 }
 
-view Fan(trial: Trial, span: Span) {
+view Fan(trial: Trial, index: Int, span: Span) {
   var canvas_pen: Pen? = none
   var seconds = 0.0
 
   task unfold {
-    if not Window.matches_media("(prefers-reduced-motion: reduce)") {
+    if not prefers_stillness() {
       began = await Window.next_frame()
       while @seconds < fan.opening_seconds {
         @seconds = (await Window.next_frame() - began) / 1000.0
@@ -44,9 +57,17 @@ view Fan(trial: Trial, span: Span) {
   }
 
   task paint {
-    restart on @seconds, inquiry.chosen, @canvas_pen is none
+    restart on @seconds, inquiry.exhibit.winter, @canvas_pen is none
 
-    if @canvas_pen is some(pen) { fan.paint(pen, trial, span, @seconds, inquiry.chosen) }
+    if @canvas_pen is some(pen) {
+      fan.paint(pen, trial, span, @seconds, inquiry.exhibit.winter)
+    }
+  }
+
+  fn exhibit_at(event: PointerEvent) -> Exhibit? {
+    scale = fan.width / event.width
+    slot = try fan.slot_at(at(event.x * scale, event.y * scale))
+    Exhibit { trial: index, winter: fan.ranking(trial)[slot] }
   }
 
   <canvas
@@ -54,6 +75,9 @@ view Fan(trial: Trial, span: Span) {
     height={fan.height * sharpness}
     role="img"
     aria-label="A fan of a hundred voyages"
+    on.pointermove={inquiry.point_at(exhibit_at(event))}
+    on.pointerleave={inquiry.point_at(none)}
+    on.pointerup={if exhibit_at(event) is some(exhibit) { inquiry.pick(exhibit) }}
     on.mount={@canvas_pen = pen_for(element)}
   ></canvas>
 }

@@ -1,6 +1,9 @@
 // What the board says.
 import ../rules/board { Trial }
+import ../rules/convoy { Convoy }
 import ../rules/verdict { Ruling }
+import ../rules/voyage { Voyage }
+import ./log
 import ./orders
 
 // A total over the hundred winters, written as their average. Two decimals make it exact.
@@ -17,7 +20,28 @@ pub fn reasons(ruling: Ruling) -> Text {
   (given, best) = (ruling.given_trial(), ruling.best_trial())
   gap = "“{orders.command(best.order)}” averages {average(ruling.shortfall)} points more"
   if ruling.finding == :sound { return "{gap}, which is too little to quarrel over." }
-  "{gap}. It does better than your order in {winters(best.wins_over(given))}, and worse in {given.wins_over(best)}."
+  (wins, losses) = (best.wins_over(given), given.wins_over(best))
+  record = "It beats your order in {winters(wins)}, and loses in {losses}"
+  if wins > losses { "{gap}. {record}." } else { "{gap}. {record}, but by less." }
+}
+
+pub fn hindsight(ruling: Ruling, real: Voyage, decision: Int) -> Text {
+  luck = ruling.luck(real, decision)
+  remark = if luck.better + luck.worse == 0 {
+    "It would have cost the same in all hundred."
+  } else {
+    "That order went better in {luck.better} of the hundred, and worse in {luck.worse}."
+  }
+
+  "{log.account(real.log[decision])} {remark}"
+}
+
+pub fn ending(convoy: Convoy) -> Text {
+  "{convoy.outcome().label.lower_ascii()}, day {convoy.day}, {points(convoy.points())} points"
+}
+
+pub fn points(number: Int) -> Text {
+  if number < 0 { "−{-number}" } else { "{number}" }
 }
 
 fn winters(count: Int) -> Text { count.with_noun("winter", "winters") }

@@ -17,7 +17,7 @@ pub fn lines(voyage: Voyage) -> List<Line> {
     [Line { day: 0, kind: :event, text: "Icebreaker Fortitude, for Vesper with six ships." }].list()
   written.append(report_lines(before_sailing, 0))
   for entry in voyage.log {
-    written.push(Line { day: entry.after.day, kind: kind_of(entry), text: account(entry) })
+    written.push(line_of(entry))
 
     // A course's own news is already in its account.
     told = if entry.order == :scout { 0 } else { 1 }
@@ -26,6 +26,15 @@ pub fn lines(voyage: Voyage) -> List<Line> {
 
   if voyage.is_over() { written.push(arrival(voyage.convoy)) }
   written
+}
+
+// The rest of a finished voyage from this entry on, without its reports.
+pub fn retelling(voyage: Voyage, first_entry: Int) -> List<Line> {
+  voyage.log[first_entry..].map(line_of) + [arrival(voyage.convoy)]
+}
+
+fn line_of(entry: Entry) -> Line {
+  Line { day: entry.after.day, kind: kind_of(entry), text: account(entry) }
 }
 
 fn report_lines(reports: [Report], day: Int) -> List<Line> {

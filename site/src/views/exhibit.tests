@@ -1,0 +1,65 @@
+import test_tabs { BrowserTab, css, wait }
+import ../draw/fan
+import ../steps { sail_recklessly }
+
+with test_tabs
+
+fn open_hearing(name: Str) -> BrowserTab {
+  tab = sail_recklessly()
+  tab.click("Face the Board")
+  tab.click(name)
+  wait(3s)
+  tab
+}
+
+fn point_at_rib(tab: BrowserTab, slot: Int) {
+  scale = tab.bounding_box(css(".given canvas")).width / fan.width
+  point = fan.pivot.step(fan.angle_of(F64(slot)), 170.0)
+  tab.point_at(css(".given canvas"), point.x * scale, point.y * scale)
+}
+
+fn title(tab: BrowserTab) -> Text { tab.texts(css(".exhibit h2")).join("") }
+
+test "pointing at a rib shows its winter under every fan, and a click keeps it" {
+  tab = open_hearing("3. Widow")
+  point_at_rib(tab, 0)
+  expect tab.has_text(css(".given .ending"), "all through")
+  point_at_rib(tab, 99)
+  expect tab.has_text(css(".given .ending"), "lives lost")
+    and tab.has_text(css(".exhibit ol"), "lives lost.")
+  number = tab.value("Winter")
+  expect title(tab) == "Winter {number} of 100" and number != "1"
+  expect tab.texts(css(".ending")).all(text => text.starts_with("Winter {number}: "))
+
+  tab.hover(css("h1"))
+  expect title(tab) == "Winter 1 of 100"
+  point_at_rib(tab, 99)
+  tab.pointer_down()
+  tab.pointer_up()
+  tab.hover(css("h1"))
+  expect title(tab) == "Winter {number} of 100"
+}
+
+test "the slider and the buttons reach any voyage without a pointer" {
+  tab = open_hearing("3. Widow")
+  tab.type("Winter", "100")
+  expect title(tab) == "Winter 100 of 100"
+  expect tab.texts(css(".exhibit .words"))[0].contains("the Needle")
+  tab.click(css(".trial:nth-child(2) .ending"))
+  expect tab.texts(css(".exhibit .words"))[0].contains("Widow’s Sound")
+}
+
+test "a hearing with fewer options can follow a pick from the third fan" {
+  tab = open_hearing("3. Widow")
+  tab.click(css(".trial:nth-child(3) .ending"))
+  tab.click("Next hearing")
+  expect tab.texts(css(".exhibit .words"))[0].starts_with("Ran before")
+}
+
+test "the real winter is only a remark" {
+  // The pressure was slack, and was reported as slack to steady, which holes her 26 times in 63.
+  tab = open_hearing("2. Beset")
+  expect tab.texts(css(".hindsight")) == [
+    "The real winter, which the Board disregards. The pack let go of her, and she had caught us up by dark. That order went better in 0 of the hundred, and worse in 41.",
+  ]
+}
