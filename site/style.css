@@ -4,18 +4,25 @@
 
 /* The page is always a polar night, whatever the device prefers. */
 :root,
-.dark {
+body {
+  background: #081523;
   color-scheme: dark;
+}
+
+.dark {
+  color: var(--foreground);
   --background: #081523;
   --foreground: #e9f0f4;
   --card: #11263a;
   --popover: #11263a;
   --border: #29445c;
   --muted-foreground: #9fb5c6;
-  --sidebar: #11263a;
   --primary-text: #ffcd78;
   --primary: #ffcd78;
   --primary-foreground: #1d1708;
+}
+
+:root {
   --radius: 5px;
   --font-size: 16px;
   --font-sans: "Iowan Old Style", "Palatino Linotype", Palatino, Georgia, serif;

@@ -2,6 +2,7 @@ import ./game
 import ./views/bridge { Bridge }
 import ./views/briefing { Briefing }
 import ./views/hearing { Inquiry }
+import ./views/judgment { Judgment }
 import ./views/newspaper { Newspaper }
 
 view Page() {
@@ -12,6 +13,7 @@ view Page() {
       :bridge => <Bridge/>
       :newspaper => <Newspaper/>
       :inquiry => <Inquiry/>
+      :judgment => <Judgment/>
     }
   </div>
 }

@@ -2,7 +2,7 @@
 import ./rules/command { Command, Number }
 import ./rules/voyage { Order }
 
-pub type Screen = briefing | bridge | newspaper | inquiry
+pub type Screen = briefing | bridge | newspaper | inquiry | judgment
 
 // An order takes effect at once, but the bridge only hears the result after this long.
 pub const passage_time = 1800ms

@@ -15,9 +15,16 @@ var pointed_at: Exhibit? = none
 // The voyage that's on the chart. Its winter is marked in every fan.
 pub live exhibit = @pointed_at else @picked
 
+pub live findings = @rulings.map(ruling => ruling.finding)
+pub live title = verdict.title(verdict.is_cheered(game.voyage.convoy), verdict.is_upheld(@findings))
+
 pub fn convene() {
   @rulings = game.command.decisions.map(verdict.rule_on)
-  open(0)
+  reopen(0)
+}
+
+pub fn reopen(decision: Int) {
+  open(decision)
   game.show(:inquiry)
 }
 

@@ -14,7 +14,7 @@ import ../rules/winter { Winter }
 pub view Chart(
   label: Str,
   voyage: Voyage,
-  revealed: Winter? = none,
+  revealed: read Winter? = none,
   pointed_at: Order? = none,
   under_way: Order? = none,
   is_still: Bool = false,
@@ -63,7 +63,7 @@ pub view Chart(
 
 pub fn prefers_stillness() -> Bool { Window.matches_media("(prefers-reduced-motion: reduce)") }
 
-fn band_of(passage: Passage, voyage: Voyage, revealed: Winter?) -> Band {
+fn band_of(passage: Passage, voyage: Voyage, revealed: read Winter?) -> Band {
   fact = passage.course.hinges_on
   level = revealed?.level(fact) else return voyage.dossier.band(fact)
   Band { low: level, high: level }

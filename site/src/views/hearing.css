@@ -52,6 +52,18 @@ hgroup .reasons {
   }
 }
 
+.onward {
+  display: grid;
+  justify-items: center;
+  gap: 0.2rem;
+  min-width: 10rem;
+}
+
+.onward .link {
+  color: var(--muted-foreground);
+  font-size: 0.85rem;
+}
+
 .evidence {
   display: flex;
   flex-wrap: wrap;

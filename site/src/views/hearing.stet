@@ -63,9 +63,19 @@ view Hearing(decision: Decision, ruling: Ruling) {
 }
 
 view Next() {
-  if inquiry.current + 1 < inquiry.rulings.size {
-    <button class="primary" on.click={inquiry.open(inquiry.current + 1)}>"Next hearing"</button>
-  }
+  live is_last = inquiry.current + 1 == inquiry.rulings.size
+
+  <div class="onward">
+    <button
+      class="primary"
+      on.click={if @is_last { game.show(:judgment) } else { inquiry.open(inquiry.current + 1) }}
+    >
+      if @is_last { "Hear the verdict" } else { "Next hearing" }
+    </button>
+    if not @is_last {
+      <button class="link" on.click={game.show(:judgment)}>"Skip to the verdict"</button>
+    }
+  </div>
 }
 
 // What the reports said of the facts that the choice turned on.

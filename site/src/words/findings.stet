@@ -1,7 +1,7 @@
 // What the board says.
 import ../rules/board { Trial }
 import ../rules/convoy { Convoy }
-import ../rules/verdict { Ruling }
+import ../rules/verdict { Finding, Ruling, Title }
 import ../rules/voyage { Voyage }
 import ./log
 import ./orders
@@ -45,3 +45,17 @@ pub fn points(number: Int) -> Text {
 }
 
 fn winters(count: Int) -> Text { count.with_noun("winter", "winters") }
+
+pub fn summary(findings: [Finding]) -> Text {
+  verdict_word = if verdict.is_upheld(findings) { "Upheld" } else { "Censured" }
+  sound = findings.count(finding => finding == :sound)
+  marks = verdict.black_marks(findings).with_noun("black mark", "black marks")
+  "{verdict_word}. {sound} of {findings.size} orders sound, and {marks}."
+}
+
+pub table epitaph(title: Title) -> Str {
+  :hero       => "You chose well, and the winter let it show. That happens less often than the statues suggest."
+  :lucky_fool => "The town will name a street after you. The Board has seen the other hundred winters, and would rather not sail with you."
+  :scapegoat  => "You chose well, and it went wrong anyway. The Board’s report will say so, and nobody will read it."
+  :plain_fool => "The papers blame you, and for once they’re right, though they couldn’t tell you why."
+}

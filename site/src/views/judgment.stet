@@ -1,0 +1,102 @@
+// The last screen, where the two judgments meet.
+import fields
+import extra/data_table
+import ../game
+import ../inquiry
+import ../rules/verdict { Title }
+import ../words/findings
+import ../words/orders
+import ../words/press
+
+pub view Judgment() {
+  <main class="judgment">
+    <div class="summing-up">
+      <hgroup>
+        <p class="eyebrow">"History will call you"</p>
+        <h1>{inquiry.title.label}</h1>
+        <p>{findings.epitaph(inquiry.title)}</p>
+      </hgroup>
+      <dl>
+        <div>
+          <dt>"The papers, on the result"</dt>
+          <dd>"“{press.headline(game.voyage.convoy)}”"</dd>
+        </div>
+        <div>
+          <dt>"The Board, on the choices"</dt>
+          <dd>{findings.summary(inquiry.findings)}</dd>
+        </div>
+      </dl>
+      <div class="row">
+        <button class="primary" on.click={game.show(:briefing)}>"Take another convoy"</button>
+      </div>
+    </div>
+    <Quarters/>
+    <Record/>
+  </main>
+}
+
+// The four titles, with the result running up and the choices running across.
+view Quarters() {
+  <div class="quarters">
+    <span></span>
+    <span class="axis">"Censured"</span>
+    <span class="axis">"Upheld"</span>
+    for was_cheered in [true, false] {
+      <span class="axis upright">
+        if was_cheered { "Cheered" } else { "Jeered" }
+      </span>
+      for was_upheld in [false, true] { <Quarter title={verdict.title(was_cheered, was_upheld)}/> }
+    }
+  </div>
+}
+
+view Quarter(title: Title) {
+  <div class="quarter" class.earned={title == inquiry.title}>
+    <b>{title.label}</b>
+  </div>
+}
+
+data Row { index: Int, day: Int, order: Text, best: Text, shortfall: Int, finding: Text }
+Row is fields.Fields
+
+fn rows() -> List<Row> {
+  List.filled_by(inquiry.rulings.size, index => {
+    ruling = inquiry.rulings[index]
+    Row {
+      index,
+      day: game.command.decisions[index].voyage.convoy.day,
+      order: orders.command(ruling.given_trial().order),
+      best: if ruling.shortfall == 0 {
+        "The same"
+      } else {
+        orders.command(ruling.best_trial().order)
+      },
+      shortfall: ruling.shortfall,
+      finding: ruling.finding.label,
+    }
+  })
+}
+
+view Record() {
+  live columns = [
+    data_table.column("day", "Day"),
+    data_table.column("order", "Your order", sortable: false),
+    data_table.column("best", "The best order", sortable: false),
+    data_table.column("shortfall", "Points behind", numeric: true),
+    data_table.column("finding", "Finding"),
+  ]
+  live table = data_table.table(rows(), row => "{row.index}", @columns)
+
+  <div class="record">
+    <data_table.Table table={@table} label="The Board’s findings">
+      view cell(row, field) {
+        match field {
+          "order" => <button class="link" on.click={inquiry.reopen(row.index)}>{row.order}</button>
+          "shortfall" => "{findings.average(row.shortfall)}"
+          "finding" => <b class="finding {inquiry.findings[row.index].name}">{row.finding}</b>
+          else => "{@table.cell_text(row, field)}"
+        }
+      }
+    </data_table.Table>
+  </div>
+}

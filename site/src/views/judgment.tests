@@ -1,0 +1,53 @@
+import test_tabs { BrowserTab, css }
+import ../rules/command { Command }
+import ../steps { give, heading, sail_recklessly, take_command }
+import ../rules/board
+
+with test_tabs
+
+fn skip_to_the_verdict(tab: BrowserTab) {
+  tab.click("Face the Board")
+  tab.click("Skip to the verdict")
+}
+
+test "gambles that all come off make a lucky fool" {
+  tab = sail_recklessly()
+  skip_to_the_verdict(tab)
+  expect heading(tab) == "A Lucky Fool" and tab.texts(css(".earned b")) == ["A Lucky Fool"]
+  expect tab.texts(css(".finding"))
+    == ["Sound", "Sound", "Doubtful", "A blunder", "Sound", "Sound", "Sound"]
+  expect tab.texts(css("dd"))
+    == ["“Every Ship Safe at Vesper!”", "Censured. 5 of 7 orders sound, and 4 black marks."]
+}
+
+test "a row of the findings agrees with the hearing that it opens" {
+  tab = sail_recklessly()
+  skip_to_the_verdict(tab)
+  expect tab.texts(css("tbody tr:nth-child(4) td"))
+    == ["4", "Run before it", "Shelter behind the point", "12.47", "A blunder"]
+  tab.click("Run before it")
+  expect heading(tab) == "“Run before it”" and tab.texts(css(".stamp")) == ["A blunder"]
+  [ran, sheltered] =
+    tab.texts(css(".average b")).filter_map(text => text.to_float()) else panic("two fans")
+  expect (sheltered - ran).to_fixed(2) == "12.47"
+  expect tab.has_text(css(".reasons"), "“Shelter behind the point” averages 12.47 points more.")
+  tab.click("7. Last leg")
+  tab.click("Hear the verdict")
+  expect heading(tab) == "A Lucky Fool"
+}
+
+test "the best order every time, in a cruel winter, makes a blameless scapegoat" {
+  tab = take_command(7)
+  var command = Command(7)
+  while not command.voyage.is_over() {
+    best = board.hear(command.voyage).trials.max_by(trial => trial.total_points())?.order
+      else panic("no trial")
+    expect command.give(best)
+    give(tab, [orders.command(best)])
+  }
+
+  tab.click("Read the papers")
+  skip_to_the_verdict(tab)
+  expect heading(tab) == "A Blameless Scapegoat"
+  expect tab.texts(css(".finding")) == List.filled(command.decisions.size, "Sound")
+}
