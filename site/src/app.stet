@@ -1,3 +1,5 @@
+import widgets/dialog
+import widgets/toasts
 import ./game
 import ./views/bridge { Bridge }
 import ./views/briefing { Briefing }
@@ -15,6 +17,8 @@ view Page() {
       :inquiry => <Inquiry/>
       :judgment => <Judgment/>
     }
+    <dialog.ConfirmDialog/>
+    <toasts.ToastList/>
   </div>
 }
 

@@ -1,0 +1,63 @@
+import test_tabs { css, wait }
+import ./steps { give, heading, open_page, sail_recklessly, take_command }
+
+with test_tabs
+
+test "a reload keeps the voyage, even an order that was still under way" {
+  tab = take_command(7)
+  give(tab, ["Wait for the aeroplane"])
+  tab.click("Take Skerry Lead")
+  tab.reload()
+  tab.click("Return to convoy 7")
+  expect heading(tab) == "Captain Voss wants to turn back"
+  expect tab.texts(css(".calendar strong")) == ["Day 5"]
+}
+
+test "an unfinished voyage is only dropped after asking" {
+  tab = take_command(7)
+  give(tab, ["Take Skerry Lead"])
+  tab.click("The Board of Hindsight")
+  tab.click("Take command")
+  expect tab.is_visible("Leave convoy 7 in the ice?")
+  tab.press("escape")
+  tab.click("Return to convoy 7")
+  expect tab.texts(css(".calendar strong")) == ["Day 4"]
+}
+
+test "a save that can't be read is ignored" {
+  tab = open_page()
+  tab.store(:local, "career", `{"latest":{"number":0,"orders":[]},"honors":[]}`)
+  tab.reload()
+  expect tab.texts(css("form button")) == ["Take command"]
+}
+
+test "the game goes on when nothing can be saved" {
+  tab = take_command(7)
+  tab.set_storage_full(true)
+  give(tab, ["Take Skerry Lead"])
+  expect tab.texts(css(".calendar strong")) == ["Day 4"]
+}
+
+test "a title counts once, and its challenge leads a friend to the same convoy" {
+  set_time_limit(120s)
+  tab = sail_recklessly()
+  tab.click("Face the Board")
+  tab.click("Skip to the verdict")
+  tab.click("Run before it")
+  tab.click("Skip to the verdict")
+  expect tab.texts(css(".quarter small")) == ["on 1 convoy so far"]
+  tab.click("Copy a challenge")
+  wait(1s)
+  expect tab.copied()?.starts_with("The Board of Hindsight calls me a lucky fool.") == true
+  expect tab.copied()?.ends_with("/?convoy=11") == true
+}
+
+test "a link offers its convoy until it has been taken, and a bad one is ignored" {
+  tab = open_page("/?convoy=11")
+  expect tab.value("Convoy number") == "11"
+  tab.click("Take command")
+  tab.click("The Board of Hindsight")
+  expect tab.value("Convoy number") != "11"
+  tab.visit("/?convoy=-4")
+  expect not tab.is_disabled("Take command")
+}

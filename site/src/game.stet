@@ -1,5 +1,8 @@
 // The state of the game that's being played.
+import storage
+import ./rules/career { Career, Honor }
 import ./rules/command { Command, Number }
+import ./rules/verdict { Title }
 import ./rules/voyage { Order }
 
 pub type Screen = briefing | bridge | newspaper | inquiry | judgment
@@ -7,8 +10,14 @@ pub type Screen = briefing | bridge | newspaper | inquiry | judgment
 // An order takes effect at once, but the bridge only hears the result after this long.
 pub const passage_time = 1800ms
 
+live saved = storage.slot("career", Career {})
+pub live record = @saved.value
+
 pub var screen = Screen.briefing
-pub var command = Command(1)
+
+// Until a command has been taken, `command` is only a stand-in.
+pub var has_command = @saved.value.latest is not none
+pub var command = @saved.value.latest?.replay() else Command(1)
 pub var under_way: Order? = none
 
 // The voyage as the bridge shows it.
@@ -19,6 +28,8 @@ pub live voyage = match @command.decisions.last() {
 
 pub fn start(number: Number) {
   @command = Command(number)
+  @has_command = true
+  save()
   show(:bridge)
 }
 
@@ -33,7 +44,18 @@ pub action give(order: Order) {
   skip if running
 
   if not @command.give(order) { return }
+  save()
   @under_way = order
   await sleep(passage_time)
   @under_way = none
+}
+
+fn save() {
+  latest = career.logged(@command)
+  @saved.change(it => it.latest = latest)
+}
+
+pub fn award(title: Title) {
+  honor = Honor { number: @command.number, title }
+  @saved.change(it => it.award(honor))
 }

@@ -33,6 +33,11 @@ pub fn open(decision: Int) {
   pick(Exhibit { trial: @rulings[decision].given, winter: 0 })
 }
 
+pub fn conclude() {
+  game.award(@title)
+  game.show(:judgment)
+}
+
 pub fn pick(choice: Exhibit) {
   @picked = choice
   @pointed_at = none

@@ -1,5 +1,6 @@
 // A voyage as its commander knows it. It never holds the winter, only the reports about it, so
 // code that's given just a Voyage can't use hindsight.
+import json { Json }
 import ./convoy { Convoy, Cost, Effect }
 import ./courses { Course, Stage }
 import ./plan { Plan, facts_at, stop_count }
@@ -8,6 +9,7 @@ import ./winter { Fact, Level, Winter, last_open_day }
 
 // To scout is to wait a day while the aeroplane looks at both passages.
 pub type Order = follow(Course) | scout
+pub Order is Json
 
 // What one order led to. `news` has the reports that came in before the next order.
 pub data Entry { order: Order, stop: Int, before: Convoy, after: Convoy, news: List<Report> }

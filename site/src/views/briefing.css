@@ -41,6 +41,10 @@ form {
   gap: 0.5rem;
 }
 
+button {
+  width: 100%;
+}
+
 small {
   margin: 0;
   color: var(--muted-foreground);

@@ -1,11 +1,13 @@
 // The first screen.
+import router
+import widgets/dialog
 import ../game
 import ../rules/command { Command, Number }
 import ../rules/reports { any_level }
 import ./chart { Chart }
 
 pub view Briefing() {
-  var number: Number? = Number.of(1 + Random.below(9999))
+  var number: Number? = first_number()
   live waiting = Command(@number else 1).voyage
 
   <main class="briefing">
@@ -23,7 +25,7 @@ pub view Briefing() {
           "orders in a hundred winters that you couldn’t have told apart, and judge the choice."
         </p>
       </hgroup>
-      <form on.submit={if @number is some(chosen) { game.start(chosen) }}>
+      <form on.submit={await take_command(@number)}>
         <label>
           "Convoy number"
           <input inputmode="numeric" value={edit @number}/>
@@ -36,7 +38,42 @@ pub view Briefing() {
           }
         </small>
         <button class="primary" disabled={@number is none}>"Take command"</button>
+        if game.has_command {
+          <button type="button" on.click={game.show(:bridge)}>
+            "Return to convoy {game.command.number}"
+          </button>
+        }
       </form>
     </div>
   </main>
+}
+
+// A link may name a convoy, which is offered until it has been taken.
+fn first_number() -> Number {
+  if router.query("convoy")?.to_int() is some(given) and Number.of(given) is some(linked) {
+    is_current = game.has_command and game.command.number == linked
+    if not is_current and not game.record.honors.any(honor => honor.number == linked) {
+      return linked
+    }
+  }
+
+  1 + Random.below(9999)
+}
+
+fn take_command(number: Number?) {
+  chosen = number else return
+  if not game.command.decisions.is_empty() and not game.command.voyage.is_over() {
+    question = "Leave convoy {game.command.number} in the ice?"
+    detail = "That voyage will be forgotten."
+    if not await dialog.confirm(
+      question,
+      detail: detail,
+      accept: "Leave it",
+      is_destructive: true,
+    ) {
+      return
+    }
+  }
+
+  game.start(chosen)
 }

@@ -68,12 +68,12 @@ view Next() {
   <div class="onward">
     <button
       class="primary"
-      on.click={if @is_last { game.show(:judgment) } else { inquiry.open(inquiry.current + 1) }}
+      on.click={if @is_last { inquiry.conclude() } else { inquiry.open(inquiry.current + 1) }}
     >
       if @is_last { "Hear the verdict" } else { "Next hearing" }
     </button>
     if not @is_last {
-      <button class="link" on.click={game.show(:judgment)}>"Skip to the verdict"</button>
+      <button class="link" on.click={inquiry.conclude()}>"Skip to the verdict"</button>
     }
   </div>
 }

@@ -1,6 +1,8 @@
 // The last screen, where the two judgments meet.
+import browser
 import fields
 import extra/data_table
+import widgets/toasts
 import ../game
 import ../inquiry
 import ../rules/verdict { Title }
@@ -28,11 +30,22 @@ pub view Judgment() {
       </dl>
       <div class="row">
         <button class="primary" on.click={game.show(:briefing)}>"Take another convoy"</button>
+        <button on.click={await share()}>"Copy a challenge"</button>
       </div>
     </div>
     <Quarters/>
     <Record/>
   </main>
+}
+
+fn share() {
+  link = "{window.location.origin}{window.location.pathname}?convoy={game.command.number}"
+  text = "The Board of Hindsight calls me {inquiry.title.label.lower_ascii()}. Try the same winter: {link}"
+  if await Clipboard.write(text) {
+    toasts.show("Copied. Whoever opens the link gets your winter.", kind: :success)
+  } else {
+    toasts.show("This browser wouldn’t copy it. Tell them to take convoy {game.command.number}.")
+  }
 }
 
 // The four titles, with the result running up and the choices running across.
@@ -53,6 +66,10 @@ view Quarters() {
 view Quarter(title: Title) {
   <div class="quarter" class.earned={title == inquiry.title}>
     <b>{title.label}</b>
+    times = game.record.times_called(title)
+    if times > 0 {
+      <small>"on {times.with_noun("convoy", "convoys")} so far"</small>
+    }
   </div>
 }
 

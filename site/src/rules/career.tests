@@ -1,0 +1,19 @@
+import ./helpers { play }
+
+test "a saved voyage comes back the same" (number: Number, picks: [u8; 11]) {
+  command = play(number, picks)
+  expect json.decode<Logged>(json.encode(logged(command))).replay() == command
+}
+
+test "a replay stops at an order that couldn't have been given" {
+  edited = Logged { number: 7, orders: [:scout, :scout, :follow(:skerry_lead)] }
+  expect logged(edited.replay()).orders == [:scout]
+}
+
+test "a second verdict on one convoy doesn't count" {
+  var career = Career {}
+  career.award(Honor { number: 7, title: :plain_fool })
+  career.award(Honor { number: 7, title: :hero })
+  career.award(Honor { number: 8, title: :plain_fool })
+  expect Title.all.map(title => career.times_called(title)) == [0, 0, 0, 2]
+}
