@@ -10,6 +10,8 @@ body {
 }
 
 .dark {
+  outline: none;
+  overflow-x: clip;
   color: var(--foreground);
   --background: #081523;
   --foreground: #e9f0f4;
@@ -69,6 +71,23 @@ button.primary {
   width: auto;
   font-size: 1.15rem;
   font-variant: small-caps;
+}
+
+.masthead .muted {
+  margin-right: auto;
+}
+
+@media (width < 560px) {
+  .masthead {
+    flex-wrap: wrap;
+    gap: 0 1rem;
+    height: auto;
+    padding-block: 0.4rem;
+  }
+
+  .masthead .brand {
+    width: 100%;
+  }
 }
 
 .eyebrow {

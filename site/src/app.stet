@@ -6,9 +6,10 @@ import ./views/briefing { Briefing }
 import ./views/hearing { Inquiry }
 import ./views/judgment { Judgment }
 import ./views/newspaper { Newspaper }
+import ./views/regulations { Regulations }
 
 view Page() {
-  <div id="top" class="dark">
+  <div id="top" class="dark" tabindex="-1">
     if game.screen != :briefing { <Masthead/> }
     match game.screen {
       :briefing => <Briefing/>
@@ -26,5 +27,6 @@ view Masthead() {
   <header class="masthead">
     <button class="plain brand" on.click={game.show(:briefing)}>"The Board of Hindsight"</button>
     <span class="muted">"Convoy {game.command.number}"</span>
+    <Regulations/>
   </header>
 }

@@ -61,3 +61,29 @@ test "a link offers its convoy until it has been taken, and a bad one is ignored
   tab.visit("/?convoy=-4")
   expect not tab.is_disabled("Take command")
 }
+
+test "the regulations give the scale that the Board uses" {
+  tab = take_command(7)
+  tab.click("How you’re judged")
+  expect tab.texts(css(".regulations dd")) == ["+20", "+15", "−10", "−5", "−1", "−50"]
+  expect tab.has_text(css(".margins"), "within 3 points of the best average is sound. Within 8")
+  tab.click("Understood")
+  expect tab.count(css(".regulations")) == 0
+}
+
+test "every screen fits a phone" {
+  set_time_limit(120s)
+  tab = sail_recklessly()
+  tab.resize(360, 740)
+  for step in ["Face the Board", "Skip to the verdict", "Take another convoy", "Take command"] {
+    tab.click(step)
+    expect not tab.overflows_horizontally(css("main"))
+  }
+}
+
+test "no run of clicks and reloads breaks the page" {
+  set_time_limit(120s)
+  tab = sail_recklessly()
+  tab.click("Face the Board")
+  tab.run_random_steps(60)
+}

@@ -2,7 +2,9 @@
   display: grid;
   grid-template-columns: minmax(0, 1fr) clamp(18rem, 26vw, 24rem);
   gap: 1rem;
-  max-width: 1500px;
+
+  /* The chart is only as wide as leaves room for the cards beneath it. */
+  max-width: clamp(1200px, 230dvh - 500px, 1500px);
   min-height: min(100dvh - 3.25rem, 58rem);
   margin: 0 auto;
   padding: 0 1rem 1rem;
@@ -107,5 +109,13 @@ aside {
 @media (width < 960px) {
   .bridge {
     grid-template-columns: minmax(0, 1fr);
+  }
+
+  aside {
+    display: contents;
+  }
+
+  .calendar {
+    order: -1;
   }
 }

@@ -5,6 +5,7 @@ import ../game
 import ../rules/command { Command, Number }
 import ../rules/reports { any_level }
 import ./chart { Chart }
+import ./regulations { Regulations }
 
 pub view Briefing() {
   var number: Number? = first_number()
@@ -24,6 +25,7 @@ pub view Briefing() {
           "Afterwards the newspapers will judge how it turned out. The Board will replay each of your "
           "orders in a hundred winters that you couldn’t have told apart, and judge the choice."
         </p>
+        <div><Regulations/></div>
       </hgroup>
       <form on.submit={await take_command(@number)}>
         <label>

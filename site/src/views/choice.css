@@ -1,4 +1,5 @@
 .choice {
+  outline: none;
   display: grid;
   gap: 0.6rem;
 }

@@ -7,7 +7,7 @@ import ../words/log
 import ../words/orders
 
 pub view Choice(edit pointed_at: Order?) {
-  <section class="choice" aria-label="Your orders">
+  <section class="choice" aria-label="Your orders" tabindex="-1">
     <p role="status" class="latest">
       if game.under_way is some(order) {
         "“{orders.command(order)}.” Aye aye."
@@ -48,7 +48,7 @@ view Card(order: Order, edit pointed_at: Order?) {
     on.focusin={@pointed_at = order}
     on.focusout={@pointed_at = none}
   >
-    <button class="plain" disabled={game.under_way is not none} on.click={game.give(order)}>
+    <button class="plain" disabled={game.under_way is not none} on.click={give(order)}>
       {orders.command(order)}
     </button>
     match order {
@@ -58,6 +58,13 @@ view Card(order: Order, edit pointed_at: Order?) {
       </p>
     }
   </article>
+}
+
+fn give(order: Order) {
+  game.give(order)
+
+  // On a narrow screen the cards are stacked, and the chart is out of sight above them.
+  if Window.matches_media("(width < 960px)") { Window.scroll_to("top") }
 }
 
 view Prospects(voyage: Voyage, course: Course) {
