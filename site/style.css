@@ -17,6 +17,9 @@ body {
   --foreground: #e9f0f4;
   --card: #11263a;
   --popover: #11263a;
+  --secondary: #1d3a55;
+  --accent: #28506f;
+  --muted: #11263a;
   --border: #29445c;
   --muted-foreground: #9fb5c6;
   --primary-text: #ffcd78;
@@ -128,7 +131,7 @@ button.primary {
   border: 4px double;
   border-radius: 6px;
   color: var(--tone);
-  font: bold 1.5rem/1.4 var(--typewriter);
+  font: bold clamp(1.15rem, 3vw, 1.5rem) / 1.4 var(--typewriter);
   letter-spacing: 0.08em;
   text-transform: uppercase;
   white-space: nowrap;

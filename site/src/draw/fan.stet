@@ -90,8 +90,10 @@ fn paint_rings(pen: Pen, span: Span) {
     if day % step != 0 { continue }
     radius = span.radius(F64(day))
     paint_arc(pen, radius, -pi, 0.0, "rgb(181 216 236 / 0.18)", 1.0)
-    label(pen, "day {day}", pivot.shifted(radius, 9.0), "11px", "#9fb5c6")
+    label(pen, "{day}", pivot.shifted(radius, 9.0), "12px", "#9fb5c6")
   }
+
+  label(pen, "rings mark the day", pivot.shifted(-115.0, 9.0), "italic 12px", "#9fb5c6")
 }
 
 fn paint_arc(pen: Pen, radius: F64, from: F64, to: F64, ink: Str, thickness: F64) {

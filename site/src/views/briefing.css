@@ -20,7 +20,7 @@
 }
 
 hgroup {
-  flex: 1 1 28rem;
+  flex: 9 1 28rem;
   display: grid;
   gap: 0.6rem;
 }
@@ -36,7 +36,7 @@ hgroup p:not(.eyebrow) {
 }
 
 form {
-  flex: 0 1 18rem;
+  flex: 1 1 16rem;
   display: grid;
   gap: 0.5rem;
 }

@@ -13,6 +13,16 @@
   transition: left 1.6s ease-in-out;
 }
 
+/* A finished voyage has nothing to follow, so it's shown whole. */
+.still {
+  width: 1200px;
+  max-width: 100%;
+}
+
+.still .layers {
+  --width: 100%;
+}
+
 canvas {
   position: absolute;
   inset: 0;

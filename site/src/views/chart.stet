@@ -52,7 +52,7 @@ pub view Chart(
     }
   }
 
-  <div class="chart" role="img" aria-label={label}>
+  <div class="chart" class.still={is_still} role="img" aria-label={label}>
     <div class="layers" style.--focus="{@focus}">
       <Layer on.ready={terrain.paint(value)}/>
       <Layer class="ice" on.ready={@ice_pen = value}/>

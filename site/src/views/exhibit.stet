@@ -1,4 +1,5 @@
 // One of the hundred winters, with the chart and the log of a voyage through it.
+import extra/zoomable { Zoomable }
 import ../inquiry { Exhibit }
 import ../rules/board { Hearing, winter_count }
 import ../rules/voyage { Voyage }
@@ -11,12 +12,14 @@ pub view ExhibitView(hearing: Hearing, heard: Voyage) {
   live voyage = hearing.trials[inquiry.exhibit.trial].voyages[inquiry.exhibit.winter]
 
   <section class="exhibit" aria-label="One of the hundred">
-    <Chart
-      label="The chart of winter {@number}"
-      voyage={@voyage}
-      is_still={true}
-      revealed={hearing.winters[inquiry.exhibit.winter]}
-    />
+    <Zoomable label="Chart" most={3.0}>
+      <Chart
+        label="The chart of winter {@number}"
+        voyage={@voyage}
+        is_still={true}
+        revealed={hearing.winters[inquiry.exhibit.winter]}
+      />
+    </Zoomable>
     <div class="testimony">
       <label>
         "Winter"

@@ -1,5 +1,6 @@
 import test_tabs { BrowserTab, css, wait }
 import ../draw/fan
+import ../draw/geography
 import ../steps { sail_recklessly }
 
 with test_tabs
@@ -60,6 +61,17 @@ test "the real winter is only a remark" {
   // The pressure was slack, and was reported as slack to steady, which holes her 26 times in 63.
   tab = open_hearing("2. Beset")
   expect tab.texts(css(".hindsight")) == [
-    "The real winter, which the Board disregards. The pack let go of her, and she had caught us up by dark. That order went better in 0 of the hundred, and worse in 41.",
+    "The real winter, which the Board disregards. The Dagmar was caught. The pack let go of her, and she had caught us up by dark. That order went better in 0 of the hundred, and worse in 41.",
   ]
+}
+
+test "the chart fills its column, and draws the voyage that's picked" {
+  tab = open_hearing("3. Widow")
+  width = tab.bounding_box(css(".exhibit .scene")).width
+  expect width > 600.0
+  point = geography.Passage.widows_sound.point(0.3)
+  (x, y) = (point.x * width / geography.width, point.y * width / geography.width)
+  expect tab.color_at(css(".exhibit .scene"), x, y).a < 128
+  tab.click(css(".trial:nth-child(2) .ending"))
+  expect tab.color_at(css(".exhibit .scene"), x, y).a == 255
 }

@@ -15,7 +15,8 @@ header {
   display: flex;
   flex-wrap: wrap;
   align-items: center;
-  gap: 0.75rem 2rem;
+  justify-content: space-between;
+  gap: 0.75rem clamp(0.5rem, 2.5vw, 2rem);
 }
 
 hgroup {
@@ -56,7 +57,7 @@ hgroup .reasons {
   display: grid;
   justify-items: center;
   gap: 0.2rem;
-  min-width: 10rem;
+  min-width: 9rem;
 }
 
 .onward .link {

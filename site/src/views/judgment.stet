@@ -96,8 +96,8 @@ fn rows() -> List<Row> {
 
 view Record() {
   live columns = [
-    data_table.column("day", "Day"),
     data_table.column("order", "Your order", sortable: false),
+    data_table.column("day", "Day"),
     data_table.column("best", "The best order", sortable: false),
     data_table.column("shortfall", "Points behind", numeric: true),
     data_table.column("finding", "Finding"),

@@ -24,7 +24,7 @@ test "a row of the findings agrees with the hearing that it opens" {
   tab = sail_recklessly()
   skip_to_the_verdict(tab)
   expect tab.texts(css("tbody tr:nth-child(4) td"))
-    == ["4", "Run before it", "Shelter behind the point", "12.47", "A blunder"]
+    == ["Run before it", "4", "Shelter behind the point", "12.47", "A blunder"]
   tab.click("Run before it")
   expect heading(tab) == "“Run before it”" and tab.texts(css(".stamp")) == ["A blunder"]
   [ran, sheltered] =

@@ -19,7 +19,10 @@ pub view Regulations() {
         </p>
         <dl>
           for item in Item.all {
-            <div><dt>{item.label}</dt><dd>"{if item.points > 0 { "+" } else { "" }}{findings.points(item.points)}"</dd></div>
+            <div>
+              <dt>{item.label}</dt>
+              <dd>"{if item.points > 0 { "+" } else { "" }}{findings.points(item.points)}"</dd>
+            </div>
           }
         </dl>
         <p class="margins">

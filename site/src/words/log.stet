@@ -76,7 +76,14 @@ pub fn arrival(convoy: Convoy) -> Line {
 pub fn account(entry: Entry) -> Text {
   :follow(course) =
     entry.order else return "Lay stopped for a day while the aeroplane flew both passages."
-  "{scene(course, entry.level_met())}{toll(entry.cost())}"
+  "{preface(course, entry.before)}{scene(course, entry.level_met())}{toll(entry.cost())}"
+}
+
+// The scenes of a ship that's caught only call her "she", so this names her.
+fn preface(course: Course, convoy: Convoy) -> Text {
+  if course.stage != :beset { return "" }
+  ship = course.stage.victim(convoy) else return ""
+  "The {ship.title} was caught. "
 }
 
 fn toll(cost: Cost) -> Text {
