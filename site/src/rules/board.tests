@@ -30,3 +30,15 @@ test "the counts follow the odds of what the order hinges on" {
   expect 14 <= kept.voyages.count(voyage => voyage.log[1].after.lives_lost == 5) <= 16
   expect released.order == :follow(:let_go) and released.counts()[Int(Outcome.all_through)] == 0
 }
+
+test "an order's average and its wins count each winter once" {
+  // After the aeroplane, the last leg takes 2 days by the strait and 4 by the road, in any winter.
+  // It's day 7, so neither can be late.
+  winter = winter_of(0)
+  var voyage =
+    sail_blind(winter, [:skerry_lead, :keep_station, :needle, :work_free, :anvil, :shelter])
+  voyage.obey(:scout, winter)
+  [strait, road] = hear(voyage).trials else panic("the aeroplane has flown")
+  expect strait.total_points() == 100 * (120 - 9) and road.total_points() == 100 * (120 - 11)
+  expect strait.wins_over(road) == 100 and road.wins_over(strait) == 0 and road.wins_over(road) == 0
+}

@@ -60,6 +60,10 @@ pub fn Voyage.obey(edit self, order: Order, winter: Winter) {
   require not @is_over()
   claim @dossier.fits(winter)
 
+  // No report is forgotten, and the log gains this order and nothing else.
+  claim every i, report in old @dossier.reports { @dossier.reports.get(i) == report }
+  claim @log.map(entry => entry.order) == (old @log).map(entry => entry.order) + [order]
+
   known = @dossier.reports.size
   @dossier.consult(@surveys_after(order), winter)
   @carry_out(order, @dossier.reports[known..].list())
