@@ -87,3 +87,18 @@ test "no run of clicks and reloads breaks the page" {
   tab.click("Face the Board")
   tab.run_random_steps(60)
 }
+
+test "two tabs sail their own convoys, and neither erases the other's title" {
+  set_time_limit(120s)
+  second = take_command(7)
+  first = sail_recklessly()
+  first.click("Face the Board")
+  second.click("Take Skerry Lead")
+  first.click("Skip to the verdict")
+  wait(2s)
+  give(second, ["Let him go home"])
+  expect heading(first) == "A Lucky Fool" and heading(second) == "Round Widow Island"
+  expect first.texts(css(".quarter small")) == ["on 1 convoy so far"]
+  first.reload()
+  expect first.is_visible("Return to convoy 7")
+}

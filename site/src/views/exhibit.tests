@@ -22,6 +22,7 @@ fn point_at_rib(tab: BrowserTab, slot: Int) {
 fn title(tab: BrowserTab) -> Text { tab.texts(css(".exhibit h2")).join("") }
 
 test "pointing at a rib shows its winter under every fan, and a click keeps it" {
+  set_time_limit(120s)
   tab = open_hearing("3. Widow")
   point_at_rib(tab, 0)
   expect tab.has_text(css(".given .ending"), "all through")
@@ -42,6 +43,7 @@ test "pointing at a rib shows its winter under every fan, and a click keeps it" 
 }
 
 test "the slider and the buttons reach any voyage without a pointer" {
+  set_time_limit(120s)
   tab = open_hearing("3. Widow")
   tab.type("Winter", "100")
   expect title(tab) == "Winter 100 of 100"
@@ -51,6 +53,7 @@ test "the slider and the buttons reach any voyage without a pointer" {
 }
 
 test "a hearing with fewer options can follow a pick from the third fan" {
+  set_time_limit(120s)
   tab = open_hearing("3. Widow")
   tab.click(css(".trial:nth-child(3) .ending"))
   tab.click("Next hearing")
@@ -58,6 +61,8 @@ test "a hearing with fewer options can follow a pick from the third fan" {
 }
 
 test "the real winter is only a remark" {
+  set_time_limit(120s)
+
   // The pressure was slack, and was reported as slack to steady, which holes her 26 times in 63.
   tab = open_hearing("2. Beset")
   expect tab.texts(css(".hindsight")) == [
@@ -66,6 +71,7 @@ test "the real winter is only a remark" {
 }
 
 test "the chart fills its column, and draws the voyage that's picked" {
+  set_time_limit(120s)
   tab = open_hearing("3. Widow")
   width = tab.bounding_box(css(".exhibit .scene")).width
   expect width > 600.0

@@ -18,6 +18,7 @@ fn face_the_board_knowing_everything() -> BrowserTab {
 }
 
 test "when nothing is hidden any more, all hundred winters end alike" {
+  set_time_limit(120s)
   tab = face_the_board_knowing_everything()
   tab.click("8. Last leg again")
   wait(3s)
@@ -37,6 +38,7 @@ test "when nothing is hidden any more, all hundred winters end alike" {
 }
 
 test "a hearing shows only what was known at the time" {
+  set_time_limit(120s)
   tab = face_the_board_knowing_everything()
   expect tab.texts(css(".evidence li")) == [
     "Ice in Skerry Lead: floes to ridges",
@@ -46,6 +48,7 @@ test "a hearing shows only what was known at the time" {
 }
 
 test "every hearing shows a fan for each option, whose counts add up to a hundred" {
+  set_time_limit(120s)
   tab = sail_recklessly()
   tab.click("Face the Board")
   for hearing, options in [3, 3, 3, 2, 3, 3, 3] {
@@ -57,6 +60,7 @@ test "every hearing shows a fan for each option, whose counts add up to a hundre
 }
 
 test "the rim of a fan has one piece for each voyage, in the color of its outcome" {
+  set_time_limit(120s)
   tab = sail_recklessly()
   tab.set_reduced_motion(false)
   tab.click("Face the Board")

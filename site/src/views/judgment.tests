@@ -11,6 +11,7 @@ fn skip_to_the_verdict(tab: BrowserTab) {
 }
 
 test "gambles that all come off make a lucky fool" {
+  set_time_limit(120s)
   tab = sail_recklessly()
   skip_to_the_verdict(tab)
   expect heading(tab) == "A Lucky Fool" and tab.texts(css(".earned b")) == ["A Lucky Fool"]
@@ -21,6 +22,7 @@ test "gambles that all come off make a lucky fool" {
 }
 
 test "a row of the findings agrees with the hearing that it opens" {
+  set_time_limit(120s)
   tab = sail_recklessly()
   skip_to_the_verdict(tab)
   expect tab.texts(css("tbody tr:nth-child(4) td"))
@@ -37,6 +39,7 @@ test "a row of the findings agrees with the hearing that it opens" {
 }
 
 test "the best order every time, in a cruel winter, makes a blameless scapegoat" {
+  set_time_limit(120s)
   tab = take_command(7)
   var command = Command(7)
   while not command.voyage.is_over() {

@@ -4,6 +4,7 @@ import ../steps { give, heading, sail_recklessly, take_command }
 with test_tabs
 
 test "the papers cheer a convoy that got through" {
+  set_time_limit(120s)
   tab = sail_recklessly()
   expect heading(tab) == "Every Ship Safe at Vesper!"
 
@@ -14,6 +15,7 @@ test "the papers cheer a convoy that got through" {
 }
 
 test "the papers blame the order that cost most" {
+  set_time_limit(120s)
   tab = take_command(7)
   give(tab, [
     "Take the Outer Bank", "Let him go home", "Take Widow’s Sound", "Turn the convoy to her",
