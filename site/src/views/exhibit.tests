@@ -81,3 +81,56 @@ test "the chart fills its column, and draws the voyage that's picked" {
   tab.click(css(".trial:nth-child(2) .ending"))
   expect tab.color_at(css(".exhibit .scene"), x, y).a == 255
 }
+
+// The points at the end of a line such as "Winter 3: all through, day 14, 106 points".
+fn points_in(ending: Str) -> Int {
+  words = ending.replace("−", "-").words().list()
+  words[words.size - 2].to_int() else panic("an ending gives its points")
+}
+
+test "the averages, the wins and the best order agree with the hundred winters, read one by one" {
+  set_time_limit(120s)
+  tab = open_hearing("4. Gale")
+  var ran = 0, sheltered = 0, wins = 0, losses = 0
+  for winter in 1..=100 {
+    tab.type("Winter", "{winter}")
+    [running, sheltering] =
+      tab.texts(css(".ending")).map(points_in) else panic("there are two fans")
+    ran += running
+    sheltered += sheltering
+    if sheltering > running { wins += 1 }
+    if sheltering < running { losses += 1 }
+  }
+
+  expect tab.texts(css(".average b"))
+    == [ran, sheltered].map(total => (F64(total) / 100.0).to_fixed(2))
+  expect wins != losses
+  expect tab.has_text(
+    css(".reasons"),
+    "It beats your order in {wins} winters, and loses in {losses}",
+  )
+  expect sheltered > ran
+  expect tab.texts(css(".trial h2, .trial .tag"))
+    == ["Run before it", "Your order", "Shelter behind the point", "Best"]
+}
+
+test "the chart has the ice that the winter's log tells of" {
+  set_time_limit(120s)
+  tab = open_hearing("3. Widow")
+  scale = tab.bounding_box(css(".exhibit .ice")).width / geography.width
+  places =
+    List.filled_by(10, i => geography.Passage.needle.point(0.25 + 0.05 * F64(i)).shifted(0.0, 6.0))
+  var seen = Set<Text>()
+  for winter in 1..=20 {
+    tab.type("Winter", "{winter}")
+    met = tab.texts(css(".exhibit .words"))[0].cut(' ').0
+    if met != "Open" and met != "Ridges" { continue }
+    icy = places.count(
+      place => tab.color_at(css(".exhibit .ice"), place.x * scale, place.y * scale).a == 255
+    )
+    expect if met == "Open" { icy <= 1 } else { icy >= 7 }
+    seen.add(met)
+  }
+
+  expect seen.size == 2
+}
