@@ -58,13 +58,8 @@ fn rerun(take voyage: Voyage, order: Order, winter: Winter) -> Voyage {
   claim result.is_over() and result.dossier.fits(winter)
   claim result.log.get(old voyage.log.size)?.order == order
 
-  spec turn = voyage.log.size
   voyage.obey(order, winter)
-  while not voyage.is_over() {
-    invariant turn < voyage.log.size and voyage.log.map(entry => entry.order)[turn] == order
-
-    voyage.obey(:follow(officer.choose(voyage)), winter)
-  }
+  while not voyage.is_over() { voyage.obey(:follow(officer.choose(voyage)), winter) }
 
   voyage
 }

@@ -114,6 +114,8 @@ pub proof fn nothing_tells_them_apart(voyage: Voyage, order: Order, real: Winter
   }
 
   surveys = voyage.surveys_after(order)
+
+  // The winter only answers surveys, and the other winter would have given the same answers.
   prove every survey in surveys {
     if survey.answer(real).is_true_of(other) { survey.answer(other) == survey.answer(real) }
   } by {
