@@ -1,10 +1,11 @@
-.briefing {
-  max-width: 1440px;
-  margin: 0 auto;
-}
-
+/* In a short window the chart shrinks, so that the button stays in sight. */
 .briefing > :global(.chart) {
-  mask-image: linear-gradient(black 88%, transparent);
+  max-width: clamp(1000px, 230dvh - 560px, 1800px);
+  margin: 0 auto;
+  mask-image:
+    linear-gradient(black 88%, transparent),
+    linear-gradient(to right, transparent, black 1%, black 99%, transparent);
+  mask-composite: intersect;
 }
 
 .letter {
