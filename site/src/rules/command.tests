@@ -25,3 +25,23 @@ test "what's met on a course is the real winter" (number: Number, picks: [u8; 11
       == (entry.after.states, entry.after.day, entry.after.lives_lost)
   }
 }
+
+// Saves and links hold only a number, so a change to this sum changes somebody's voyage.
+test "every number deals the winter, incidents and reports that it always has" {
+  var checksum: u64 = 0
+  for number in 1..=9999 {
+    command = Command(number)
+    var parts = command.winter.levels.map(level => Int(level))
+    for stop in command.voyage.plan.stops {
+      parts.push(Int(stop.stage))
+      for survey in stop.surveys {
+        report = survey.answer(command.winter)
+        parts.extend([Int(report.fact), report.band.low, report.band.high])
+      }
+    }
+
+    for part in parts { checksum = checksum *% 31 +% u64(part) }
+  }
+
+  expect checksum == 3237065190075596261
+}

@@ -14,6 +14,20 @@ test "the papers cheer a convoy that got through" {
   ]
 }
 
+test "the papers cheer a convoy that's one ship short" {
+  set_time_limit(120s)
+  tab = take_command(7231)
+  give(tab, [
+    "Take the Outer Bank", "Keep full speed", "Take the Needle", "Go back and cut her out",
+    "Take the Anvil", "Order him to keep station", "Take Hunger Strait",
+  ])
+  tab.click("Read the papers")
+  expect heading(tab) == "Vesper Is Saved!"
+  expect tab.texts(css(".story")) == [
+    "The icebreaker Fortitude entered Vesper on day 15 with 5 of her 6 ships. At the bottom of the gulf: Dagmar. Holed, but afloat: St Olaf. Not a life was lost.",
+  ]
+}
+
 test "the papers blame the order that cost most" {
   set_time_limit(120s)
   tab = take_command(7)
