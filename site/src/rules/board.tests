@@ -1,5 +1,6 @@
 import ./command { Number }
-import ./helpers { play, sail_blind, winter_of }
+import ./courses { Stage }
+import ./helpers { play, sail, sail_blind, winter_of }
 
 type Turn = Int where 0 <= it < 7
 
@@ -41,4 +42,45 @@ test "an order's average and its wins count each winter once" {
   [strait, road] = hear(voyage).trials else panic("the aeroplane has flown")
   expect strait.total_points() == 100 * (120 - 9) and road.total_points() == 100 * (120 - 11)
   expect strait.wins_over(road) == 100 and road.wins_over(strait) == 0 and road.wins_over(road) == 0
+}
+
+test "convoys that have read the same get the same hearing, whatever they met later" {
+  expect hear(sail(7231, [])) == hear(sail(9953, []))
+  expect hear(sail(927, [])) == hear(sail(2053, []))
+  expect hear(sail(7396, [:outer_bank, :run_before]))
+    == hear(sail(9634, [:outer_bank, :run_before]))
+}
+
+// The incidents that each winter's log tells of, which have to be the same under every option.
+fn incidents_by_winter(hearing: Hearing) -> List<List<Stage>> {
+  by_trial = hearing.trials.map(trial => trial.voyages.map(incidents_of))
+  expect by_trial.all(incidents => incidents == by_trial[0])
+  by_trial[0]
+}
+
+fn incidents_of(voyage: Voyage) -> List<Stage> {
+  voyage.log.filter_map(entry => match entry.order {
+    :follow(course) if not course.stage.is_leg => some(course.stage)
+    else => none
+  })
+}
+
+test "on day 0, any incident may come first" {
+  firsts = incidents_by_winter(hear(sail(7231, []))).map(incidents => incidents[0])
+  expect Stage.all.filter(stage => firsts.has(stage)) == [:captain, :beset, :distress, :gale, :fog]
+}
+
+test "after a gale, Voss and one rescue are still to come, in either order" {
+  met = Set.of(incidents_by_winter(hear(sail(7396, [:outer_bank, :run_before]))))
+  expect met.size == 4
+  for rescue in [Stage.beset, :distress] {
+    expect met.has([:gale, :captain, rescue]) and met.has([:gale, rescue, :captain])
+  }
+}
+
+test "when only the weather is to come, it's a gale about half the time, and otherwise fog" {
+  met = incidents_by_winter(hear(sail(42, [:skerry_lead, :keep_station, :needle, :cut_out])))
+  gales = met.count(incidents => incidents == [:captain, :beset, :gale])
+  fogs = met.count(incidents => incidents == [:captain, :beset, :fog])
+  expect 35 <= gales <= 65 and gales + fogs == 100
 }

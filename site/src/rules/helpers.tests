@@ -19,6 +19,13 @@ pub fn sail_blind(winter: Winter, courses: [Course]) -> Voyage {
   voyage
 }
 
+// Follows these courses in a real convoy.
+pub fn sail(number: Number, courses: [Course]) -> Voyage {
+  var command = Command(number)
+  for course in courses { expect command.give(:follow(course)) }
+  command.voyage
+}
+
 // Plays a whole game, with `picks` choosing among the options at each turn.
 pub fn play(number: Number, picks: [u8]) -> Command {
   var command = Command(number)

@@ -47,6 +47,36 @@ test "a hearing shows only what was known at the time" {
   ]
 }
 
+// The first hearing's figures, and the logs of its first few winters under each option.
+fn first_hearing(number: Int) -> List<Text> {
+  tab = take_command(number)
+  give(tab, ["Take the Outer Bank"])
+  while not tab.is_visible("Read the papers") { give(tab, [tab.texts(css(".cards button"))[0]]) }
+
+  tab.click("Read the papers")
+  tab.click("Face the Board")
+  var shown = tab.texts(css(".reasons, .stamp, .trial h2, .trial .tag, .trial dd, .average"))
+  for winter in 1..=5 {
+    tab.type("Winter", "{winter}")
+    for option in 1..=3 {
+      tab.click(css(".trial:nth-child({option}) .ending"))
+      shown.append(tab.texts(css(".exhibit li")))
+    }
+  }
+
+  tab.close()
+  shown
+}
+
+test "two convoys that open alike show the same first hearing" {
+  set_time_limit(120s)
+  shown = first_hearing(7231)
+  expect shown == first_hearing(9953)
+  for incident in ["Voss", "was caught", "sealer"] {
+    expect shown.any(text => text.contains(incident))
+  }
+}
+
 test "every hearing shows a fan for each option, whose counts add up to a hundred" {
   set_time_limit(120s)
   tab = sail_recklessly()
