@@ -122,3 +122,15 @@ pub proof fn nothing_tells_them_apart(voyage: Voyage, order: Order, real: Winter
     reports.report_hides_the_rest(survey, real, other)
   }
 }
+
+// A voyage starts with nothing but what its commander is told: two that open at the same stage with
+// the same reports are equal, whatever lies ahead of each. So no code can tell them apart.
+pub proof fn opens_with_no_secrets(plan: Plan, real: Winter, other_plan: Plan, other: Winter) {
+  claim if Voyage(plan, real) returns lived {
+    if Voyage(other_plan, other) returns imagined {
+      if imagined.stage() == lived.stage() and imagined.dossier == lived.dossier {
+        imagined == lived
+      }
+    }
+  }
+}
