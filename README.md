@@ -27,17 +27,24 @@ that you earn on each convoy.
 ## The rules that it keeps
 
 A winter is sixteen hidden facts, each at one of five levels, and a report gives a range for one of
-them. What you meet on a course is filed as a report too. The code is in site/src/rules.
+them. What you meet on a course is filed as a report too. A voyage also has a hidden plan: which
+incidents come and in what order, which reports arrive, and how vague they are. In a hearing, what had
+happened before the order is the same in all hundred winters. What was still to come is drawn afresh
+for each, at the odds that a real convoy would have from there. The code is in site/src/rules.
 
 **Proved,** for every input on which the code returns:
 
-- Every alternative winter agrees with all the reports that you had at that moment. No report is
-  false of the real winter, and none is forgotten.
+- Every alternative winter agrees with all the reports that you had at that moment, and with the legs
+  and incidents that you had met. No report is false of the real winter, and none is forgotten.
+- Every voyage, real or alternative, has the four legs, with Voss once, either the caught ship or the
+  sealer, and either the gale or the fog.
 - You couldn't have told them apart. If another winter agrees with your reports after an order,
-  that order would have gone exactly the same in it.
-- A hearing has a hundred winters, and tries every option that was open once in each of them.
-- The real winter gets no extra weight. A hearing is worked out from the voyage as it stood before the
-  order, which holds the reports and not the winter. The order that you gave doesn't change it either.
+  that order would have gone exactly the same in it, on the same plan.
+- A hearing has a hundred winters, and tries every option that was open once in each of them. Within
+  one winter, every option meets the same incidents in the same order.
+- Neither the real winter nor the real plan gets extra weight. A hearing is worked out from the voyage
+  as it stood before the order, and two voyages that have had the same orders, stages and reports at
+  each step are equal. The order on trial doesn't change the hearing either.
 - An option's outcome counts add up to a hundred, and each is the number of its voyages that ended
   that way. A voyage with a death is never counted under a milder heading.
 - An order is sound just when no option averaged over 3 points more, and a blunder just when one
@@ -45,8 +52,9 @@ them. What you meet on a course is filed as a report too. The code is in site/sr
 
 **Only tested:**
 
-- That the winters are drawn at the right odds. They're compared with sums done by hand, and with
-  drawing blindly and throwing away what doesn't fit.
+- That the winters, and what was still to come in each, are drawn at the right odds. They're compared
+  with sums done by hand, and with drawing blindly and throwing away what doesn't fit.
+- That each convoy's number keeps its winter, incidents and reports, which saves and links rely on.
 - That a whole voyage so far, and not just one order, reads the same in each of the hundred.
 - What a course costs, which options are open, the points and their averages, the newspapers'
   judgment, and saving.

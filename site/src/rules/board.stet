@@ -1,9 +1,10 @@
-// The inquiry. A hearing is given the voyage as it stood, which has the reports and not the real
-// winter, and tries every option that was open on one set of a hundred winters.
+// The inquiry. A hearing is given the voyage as it stood, which has neither the real winter nor
+// what was still to come, and tries every option that was open on one set of a hundred winters.
 import random
 import ./convoy { Outcome }
 import ./odds
 import ./officer
+import ./plan { Plan }
 import ./reports { Dossier }
 import ./voyage { Order, Voyage }
 import ./winter { Winter }
@@ -14,7 +15,8 @@ pub const winter_count = 100
 pub type Trial { pub readonly order: Order, pub readonly voyages: List<Voyage> }
   claim @voyages.size == winter_count
 
-pub data Hearing { winters: List<Winter>, trials: List<Trial> }
+// `plans[i]` has the incidents and the reports that are still to come in winter number i.
+pub data Hearing { winters: List<Winter>, plans: List<Plan>, trials: List<Trial> }
 
 pub fn hear(voyage: Voyage) -> Hearing {
   // There are a hundred winters, and each agrees with every report that had come in.
@@ -23,21 +25,27 @@ pub fn hear(voyage: Voyage) -> Hearing {
     every report in voyage.dossier.reports { report.is_true_of(winter) }
   }
 
+  // In each, the stages so far are those that were met.
+  claim result.plans.size == 100
+  claim every plan in result.plans { plan.begins_with(voyage.stages) }
+
   // Every option is tried, and each on those same winters, once in each.
   claim result.trials.map(trial => trial.order) == voyage.options()
   claim every trial in result.trials {
     every i in 0..100 {
-      trial.voyages[i] == rerun(voyage, trial.order, result.winters[i])
+      trial.voyages[i] == rerun(voyage, trial.order, result.plans[i], result.winters[i])
     }
   }
 
   var rng = random.new(seed_of(voyage.dossier))
   winters = odds.imagine(voyage.dossier, winter_count, edit rng)
+  plans = plan.imagine(voyage.stages, winter_count, edit rng)
   trials = voyage.options().map(order => {
-    Trial { order, voyages: winters.map(winter => rerun(voyage, order, winter)) }
+    voyages = List.filled_by(winter_count, i => rerun(voyage, order, plans[i], winters[i]))
+    Trial { order, voyages }
   })
 
-  Hearing { winters, trials }
+  Hearing { winters, plans, trials }
 }
 
 // The board's dice are seeded by the reports, so the same reports always get the same hearing.
@@ -53,13 +61,16 @@ fn seed_of(dossier: Dossier) -> u64 {
 }
 
 // Gives the order, and leaves the rest of the voyage to the board's officer.
-fn rerun(take voyage: Voyage, order: Order, winter: Winter) -> Voyage {
-  proved require voyage.dossier.fits(winter)
+fn rerun(take voyage: Voyage, order: Order, plan: Plan, winter: Winter) -> Voyage {
+  proved require voyage.fits(plan, winter)
   claim result.is_over() and result.dossier.fits(winter)
   claim result.log.get(old voyage.log.size)?.order == order
 
-  voyage.obey(order, winter)
-  while not voyage.is_over() { voyage.obey(:follow(officer.choose(voyage)), winter) }
+  // Whatever the order, it meets the plan's incidents, in the plan's order.
+  claim result.stages == plan.stops.map(stop => stop.stage)
+
+  voyage.obey(order, plan, winter)
+  while not voyage.is_over() { voyage.obey(:follow(officer.choose(voyage)), plan, winter) }
 
   voyage
 }

@@ -1,6 +1,6 @@
 import ./command { Number }
 import ./courses { Stage }
-import ./helpers { play, sail, sail_blind, winter_of }
+import ./helpers { blind_plan, play, sail, sail_blind, winter_of }
 
 type Turn = Int where 0 <= it < 7
 
@@ -11,9 +11,15 @@ test "your orders would have written the same log in each of the hundred winters
 ) {
   decisions = play(number, picks).decisions
   lived = decisions[turn].voyage
-  for winter in hear(lived).winters {
-    var replay = Voyage(lived.plan, winter)
-    for decision in decisions[..turn] { replay.obey(decision.order, winter) }
+
+  // A hearing's plans have no surveys for the past, so those come from the convoy's own plan.
+  var rng = random.stream(number, 0)
+  past = plan.draw(edit rng).stops[..lived.stages.size].list()
+  hearing = hear(lived)
+  for i, winter in hearing.winters {
+    whole = Plan(past + hearing.plans[i].stops[past.size..])
+    var replay = Voyage(whole, winter)
+    for decision in decisions[..turn] { replay.obey(decision.order, whole, winter) }
     expect replay == lived
   }
 }
@@ -38,7 +44,7 @@ test "an order's average and its wins count each winter once" {
   winter = winter_of(0)
   var voyage =
     sail_blind(winter, [:skerry_lead, :keep_station, :needle, :work_free, :anvil, :shelter])
-  voyage.obey(:scout, winter)
+  voyage.obey(:scout, blind_plan(), winter)
   [strait, road] = hear(voyage).trials else panic("the aeroplane has flown")
   expect strait.total_points() == 100 * (120 - 9) and road.total_points() == 100 * (120 - 11)
   expect strait.wins_over(road) == 100 and road.wins_over(strait) == 0 and road.wins_over(road) == 0
@@ -63,6 +69,15 @@ fn incidents_of(voyage: Voyage) -> List<Stage> {
     :follow(course) if not course.stage.is_leg => some(course.stage)
     else => none
   })
+}
+
+test "the reports that are still to come vary, in which arrive and in how vague they are" {
+  trial = hear(sail(7396, [:outer_bank, :run_before])).trials[0]
+
+  // The fourth order ends at the Gannets, where Vesper always reports and each passage may.
+  news = trial.voyages.map(voyage => voyage.log[3].news[1..].list())
+  expect Set.of(news.map(reports => reports.map(report => report.fact))).size >= 3
+  expect Set.of(news.map(reports => reports[0].band)).size > 3
 }
 
 test "on day 0, any incident may come first" {

@@ -1,7 +1,7 @@
-// One game: the real winter, and the voyage through it.
+// One game: the real plan and winter, and the voyage through them.
 import random
 import ./odds
-import ./plan
+import ./plan { Plan }
 import ./reports { Dossier }
 import ./voyage { Order, Voyage }
 import ./winter { Winter }
@@ -9,23 +9,25 @@ import ./winter { Winter }
 // A number picks the plan and the real winter, so that two people can sail the same one.
 pub type Number = Int where 1 <= it <= 9999, "Choose a number from 1 to 9999."
 
-// The winter is private, so no other file can let it into a hearing.
+// The plan and the winter are private, so no other file can let them into a hearing.
 pub type Command {
   pub readonly number: Number,
+  plan: Plan,
   winter: Winter,
   pub readonly voyage: Voyage,
   // The voyage as it stood when each order was given.
   pub readonly decisions: List<Decision>,
 }
-  // No report is ever false.
-  claim @voyage.dossier.fits(@winter)
+  // No report is ever false, and the stages so far are the plan's.
+  claim @voyage.fits(@plan, @winter)
 
 pub data Decision { voyage: Voyage, order: Order }
 
 pub fn Command.new(number: Number) -> Command {
   var plan_rng = random.stream(number, 0), winter_rng = random.stream(number, 1)
   winter = odds.imagine(Dossier(), 1, edit winter_rng)[0]
-  Command { number, winter, voyage: Voyage(plan.draw(edit plan_rng), winter), decisions: [] }
+  drawn = plan.draw(edit plan_rng)
+  Command { number, plan: drawn, winter, voyage: Voyage(drawn, winter), decisions: [] }
 }
 
 // Returns false, and does nothing, if that order isn't open now.
@@ -39,7 +41,7 @@ pub fn Command.give(edit self, order: Order) -> Bool {
 
   if not @voyage.options().has(order) { return false }
   @decisions.push(Decision { voyage: @voyage, order })
-  @voyage.obey(order, @winter)
+  @voyage.obey(order, @plan, @winter)
   true
 }
 

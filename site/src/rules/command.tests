@@ -13,7 +13,7 @@ test "every voyage meets the captain while his ship is afloat, and has a rescue"
   command = play(number, picks)
   meeting = command.decisions.first_where(decision => decision.voyage.stage() == :captain)
   expect meeting?.voyage.convoy.state(:marten).is_sailing() == true
-  expect command.voyage.plan.stops.any(stop => stop.stage is :beset | :distress)
+  expect command.voyage.stages.any(stage => stage is :beset | :distress)
 }
 
 test "what's met on a course is the real winter" (number: Number, picks: [u8; 11]) {
@@ -32,7 +32,7 @@ test "every number deals the winter, incidents and reports that it always has" {
   for number in 1..=9999 {
     command = Command(number)
     var parts = command.winter.levels.map(level => Int(level))
-    for stop in command.voyage.plan.stops {
+    for stop in command.plan.stops {
       parts.push(Int(stop.stage))
       for survey in stop.surveys {
         report = survey.answer(command.winter)

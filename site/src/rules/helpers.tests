@@ -11,11 +11,15 @@ pub fn winter_of(level: Level, exceptions: [(Fact, Level)] = []) -> Winter {
   Winter { levels }
 }
 
-// Follows these courses on a plan that has no reports at all.
-pub fn sail_blind(winter: Winter, courses: [Course]) -> Voyage {
+// A plan that has no reports at all.
+pub fn blind_plan() -> Plan {
   stages: List<Stage> = [:skerries, :captain, :widow, :beset, :gannets, :gale, :approaches]
-  var voyage = Voyage(Plan { stops: stages.map(stage => Stop { stage, surveys: [] }) }, winter)
-  for course in courses { voyage.obey(:follow(course), winter) }
+  Plan(stages.map(stage => Stop { stage, surveys: [] }))
+}
+
+pub fn sail_blind(winter: Winter, courses: [Course]) -> Voyage {
+  var voyage = Voyage(blind_plan(), winter)
+  for course in courses { voyage.obey(:follow(course), blind_plan(), winter) }
   voyage
 }
 

@@ -3,7 +3,7 @@
 import ./convoy { Convoy, Item }
 import ./courses { Course }
 import ./odds
-import ./plan { Stop }
+import ./plan { legs_from, stop_count }
 import ./voyage { Voyage }
 import ./winter { last_open_day }
 
@@ -22,20 +22,19 @@ pub fn choose(voyage: Voyage) -> Course {
 }
 
 fn promise(voyage: Voyage, course: Course, frost: [F64]) -> F64 {
-  ahead = voyage.plan.stops[voyage.stop + 1..]
   var total = 0.0
   for level, chance in odds.chances(voyage.dossier, course.hinges_on) {
     if chance > 0.0 {
-      total += chance * worth(course.result(voyage.convoy, level), ahead, frost)
+      total += chance * worth(course.result(voyage.convoy, level), voyage.stop + 1, frost)
     }
   }
 
   total
 }
 
-fn worth(convoy: Convoy, ahead: [Stop], frost: [F64]) -> F64 {
-  legs = F64(ahead.count(stop => stop.stage.is_leg))
-  incidents = F64(ahead.size) - legs
+fn worth(convoy: Convoy, next_stop: Int, frost: [F64]) -> F64 {
+  legs = F64(legs_from(next_stop))
+  incidents = F64(stop_count - next_stop) - legs
   arrival = F64(convoy.day) + legs * days_per_leg + incidents * days_per_incident
   lateness = chance_of_being_late(arrival, legs * doubt_in_days_per_leg, frost)
   holes = F64(convoy.count(:holed)) * legs * cost_of_a_hole_per_leg

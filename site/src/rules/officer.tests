@@ -1,9 +1,9 @@
-import ./helpers { sail_blind, winter_of }
+import ./helpers { blind_plan, sail_blind, winter_of }
 import ./winter { Winter }
 
 fn choice_after_scouting(winter: Winter) -> Course {
   var voyage = sail_blind(winter, [])
-  voyage.obey(:scout, winter)
+  voyage.obey(:scout, blind_plan(), winter)
   choose(voyage)
 }
 

@@ -1,5 +1,5 @@
-// A voyage as its commander knows it. It never holds the winter, only the reports about it, so
-// code that's given just a Voyage can't use hindsight.
+// A voyage as its commander knows it. It never holds the winter or the plan, only the reports and
+// the stages so far, so code that's given just a Voyage can't use hindsight.
 import json { Json }
 import ./convoy { Convoy, Cost, Effect }
 import ./courses { Course, Stage }
@@ -20,23 +20,30 @@ pub fn Entry.cost(self) -> Cost { convoy.cost(@before, @after) }
 pub fn Entry.level_met(self) -> Level { @news[0].band.low }
 
 pub type Voyage {
-  pub readonly plan: Plan,
+  // The stages that have been reached, with the one at hand.
+  pub readonly stages: List<Stage>,
   pub readonly dossier: Dossier,
   pub readonly stop: Int where 0 <= it <= stop_count,
   pub readonly convoy: Convoy,
   pub readonly log: List<Entry>,
 }
+  claim @stages.size == min(@stop + 1, stop_count)
 
 pub fn Voyage.new(plan: Plan, winter: Winter) -> Voyage {
-  claim result.dossier.fits(winter)
+  claim result.fits(plan, winter)
 
   var dossier = Dossier()
   dossier.consult(plan.stops[0].surveys, winter)
-  Voyage { plan, dossier, stop: 0, convoy: Convoy {}, log: [] }
+  Voyage { stages: [plan.stops[0].stage], dossier, stop: 0, convoy: Convoy {}, log: [] }
+}
+
+// Whether this plan and this winter agree with all that the voyage has met and been told.
+pub spec fn Voyage.fits(self, plan: Plan, winter: Winter) -> Bool {
+  plan.begins_with(@stages) and @dossier.fits(winter)
 }
 
 // This is none once the voyage is over.
-pub fn Voyage.stage(self) -> Stage? { @plan.stops.get(@stop)?.stage }
+pub fn Voyage.stage(self) -> Stage? { @stages.get(@stop) }
 
 pub fn Voyage.is_over(self) -> Bool { @stop == stop_count }
 
@@ -55,37 +62,39 @@ pub fn Voyage.options(self) -> List<Order> {
 }
 
 // The winter is only read to answer surveys. All that happens follows from their reports.
-pub fn Voyage.obey(edit self, order: Order, winter: Winter) {
-  proved require @dossier.fits(winter)
+// The plan is only read for the next stop.
+pub fn Voyage.obey(edit self, order: Order, plan: Plan, winter: Winter) {
+  proved require @fits(plan, winter)
   require not @is_over()
-  claim @dossier.fits(winter)
+  claim @fits(plan, winter)
 
   // No report is forgotten, and the log gains this order and nothing else.
   claim every i, report in old @dossier.reports { @dossier.reports.get(i) == report }
   claim @log.map(entry => entry.order) == (old @log).map(entry => entry.order) + [order]
 
   known = @dossier.reports.size
-  @dossier.consult(@surveys_after(order), winter)
-  @carry_out(order, @dossier.reports[known..].list())
+  @dossier.consult(@surveys_after(order, plan), winter)
+  @carry_out(order, plan, @dossier.reports[known..].list())
 }
 
-fn Voyage.surveys_after(self, order: Order) -> List<Survey> {
+fn Voyage.surveys_after(self, order: Order, plan: Plan) -> List<Survey> {
   match order {
     :scout => @facts_at_hand().map(fact => Survey { fact })
     :follow(course) => {
-      ahead = @plan.stops.get(@stop + 1)?.surveys else [Survey { fact: :freeze_up }]
+      ahead = plan.stops.get(@stop + 1)?.surveys else [Survey { fact: :freeze_up }]
       [Survey { fact: course.hinges_on }] + ahead
     }
   }
 }
 
-fn Voyage.carry_out(edit self, order: Order, take news: List<Report>) {
+fn Voyage.carry_out(edit self, order: Order, plan: Plan, take news: List<Report>) {
   (stop, before) = (@stop, @convoy)
   match order {
     :scout => @convoy.suffer(Effect { days: 1 }, none)
     :follow(course) => {
       @convoy = course.result(@convoy, @dossier.band(course.hinges_on).low)
       @stop += 1
+      if plan.stops.get(@stop) is some(next) { @stages.push(next.stage) }
     }
   }
 
@@ -96,24 +105,30 @@ fn Voyage.carry_out(edit self, order: Order, take news: List<Report>) {
   @log.push(Entry { order, stop, before, after: @convoy, news })
 }
 
-fn after(take voyage: Voyage, order: Order, winter: Winter) -> Voyage {
-  proved require voyage.dossier.fits(winter)
+fn after(take voyage: Voyage, order: Order, plan: Plan, winter: Winter) -> Voyage {
+  proved require voyage.fits(plan, winter)
 
-  voyage.obey(order, winter)
+  voyage.obey(order, plan, winter)
   voyage
 }
 
 // You couldn't have told them apart: if another winter agrees with the reports that you have after
 // an order, then that order would have gone just the same in it.
-pub proof fn nothing_tells_them_apart(voyage: Voyage, order: Order, real: Winter, other: Winter) {
-  require voyage.dossier.fits(real) and voyage.dossier.fits(other) and not voyage.is_over()
-  claim if after(voyage, order, real) returns lived {
-    if after(voyage, order, other) returns imagined {
+pub proof fn nothing_tells_them_apart(
+  voyage: Voyage,
+  order: Order,
+  plan: Plan,
+  real: Winter,
+  other: Winter,
+) {
+  require voyage.fits(plan, real) and voyage.fits(plan, other) and not voyage.is_over()
+  claim if after(voyage, order, plan, real) returns lived {
+    if after(voyage, order, plan, other) returns imagined {
       if lived.dossier.fits(other) { imagined == lived }
     }
   }
 
-  surveys = voyage.surveys_after(order)
+  surveys = voyage.surveys_after(order, plan)
 
   // The winter only answers surveys, and the other winter would have given the same answers.
   prove every survey in surveys {
@@ -128,6 +143,26 @@ pub proof fn nothing_tells_them_apart(voyage: Voyage, order: Order, real: Winter
 pub proof fn opens_with_no_secrets(plan: Plan, real: Winter, other_plan: Plan, other: Winter) {
   claim if Voyage(plan, real) returns lived {
     if Voyage(other_plan, other) returns imagined {
+      if imagined.stage() == lived.stage() and imagined.dossier == lived.dossier {
+        imagined == lived
+      }
+    }
+  }
+}
+
+// It gains no secret later: if an order leads to the same stage and the same reports under another
+// plan and winter, the two voyages are still equal.
+pub proof fn gains_no_secrets(
+  voyage: Voyage,
+  order: Order,
+  plan: Plan,
+  real: Winter,
+  other_plan: Plan,
+  other: Winter,
+) {
+  require voyage.fits(plan, real) and voyage.fits(other_plan, other) and not voyage.is_over()
+  claim if after(voyage, order, plan, real) returns lived {
+    if after(voyage, order, other_plan, other) returns imagined {
       if imagined.stage() == lived.stage() and imagined.dossier == lived.dossier {
         imagined == lived
       }

@@ -1,4 +1,4 @@
-import ./helpers { sail_blind, winter_of }
+import ./helpers { blind_plan, sail_blind, winter_of }
 
 const careful: List<Course> = [
   :outer_bank, :shore_up, :widows_sound, :cut_out, :gannet_reach, :shelter, :lantern_road,
@@ -24,7 +24,7 @@ test "the aeroplane costs a day, sees both passages, and flies once" {
   winter = winter_of(1, [(:outer_bank, 4)])
   var voyage = sail_blind(winter, [])
   expect voyage.options() == [:follow(:skerry_lead), :follow(:outer_bank), :scout]
-  voyage.obey(:scout, winter)
+  voyage.obey(:scout, blind_plan(), winter)
   expect voyage.convoy.day == 1 and voyage.stop == 0
   expect voyage.dossier.band(:skerry_lead).high == 1 and voyage.dossier.band(:outer_bank).low == 4
   expect voyage.options() == [:follow(:skerry_lead), :follow(:outer_bank)]

@@ -1,6 +1,7 @@
 // The voyage: the chart, the choice at hand, and the log.
 import ../game
 import ../rules/convoy { Convoy, Ship }
+import ../rules/plan
 import ../rules/voyage { Order, Voyage }
 import ../words/log
 import ../words/orders
@@ -52,7 +53,7 @@ view Calendar(voyage: Voyage) {
       }
     </div>
     if not voyage.is_over() {
-      legs = voyage.plan.stops[voyage.stop..].count(stop => stop.stage.is_leg)
+      legs = plan.legs_from(voyage.stop)
       <small>
         "{legs.with_noun("leg", "legs")} to go. The pilot allows 3 or 4 days for a leg."
       </small>

@@ -26,13 +26,13 @@ test "a row of the findings agrees with the hearing that it opens" {
   tab = sail_recklessly()
   skip_to_the_verdict(tab)
   expect tab.texts(css("tbody tr:nth-child(4) td"))
-    == ["Run before it", "4", "Shelter behind the point", "12.47", "A blunder"]
+    == ["Run before it", "4", "Shelter behind the point", "12.39", "A blunder"]
   tab.click("Run before it")
   expect heading(tab) == "“Run before it”" and tab.texts(css(".stamp")) == ["A blunder"]
   [ran, sheltered] =
     tab.texts(css(".average b")).filter_map(text => text.to_float()) else panic("two fans")
-  expect (sheltered - ran).to_fixed(2) == "12.47"
-  expect tab.has_text(css(".reasons"), "“Shelter behind the point” averages 12.47 points more.")
+  expect (sheltered - ran).to_fixed(2) == "12.39"
+  expect tab.has_text(css(".reasons"), "“Shelter behind the point” averages 12.39 points more.")
   tab.click("7. Last leg")
   tab.click("Hear the verdict")
   expect heading(tab) == "A Lucky Fool"

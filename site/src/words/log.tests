@@ -1,4 +1,4 @@
-import ../rules/helpers { sail_blind, winter_of }
+import ../rules/helpers { blind_plan, sail_blind, winter_of }
 
 test "the log tells each course, its losses and the arrival" {
   winter = winter_of(0, [(:needle, 4), (:freeze_up, 4)])
@@ -18,7 +18,7 @@ test "the log tells each course, its losses and the arrival" {
 test "the aeroplane's reports are logged" {
   winter = winter_of(0, [(:outer_bank, 3)])
   var voyage = sail_blind(winter, [])
-  voyage.obey(:scout, winter)
+  voyage.obey(:scout, blind_plan(), winter)
   expect lines(voyage)[2..].map(line => line.text)
     == ["Ice in Skerry Lead: open water.", "Ice on the Outer Bank: close pack."]
 }
