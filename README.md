@@ -54,6 +54,9 @@ for each, at the odds that a real convoy would have from there. The code is in s
 
 - That the winters, and what was still to come in each, are drawn at the right odds. They're compared
   with sums done by hand, and with drawing blindly and throwing away what doesn't fit.
+- That two voyages which read the same on the page are shown the same hearing. The log tells some
+  levels of an incident in the same words, so this is tried on all 9999 convoys, under every run of
+  orders. Each winter keeps the level that was really met.
 - That each convoy's number keeps its winter, incidents and reports, which saves and links rely on.
 - That a whole voyage so far, and not just one order, reads the same in each of the hundred.
 - What a course costs, which options are open, the points and their averages, the newspapers'

@@ -48,10 +48,12 @@ pub fn hear(voyage: Voyage) -> Hearing {
   Hearing { winters, plans, trials }
 }
 
-// The board's dice are seeded by the reports, so the same reports always get the same hearing.
+// The board's dice are seeded by the vague reports, which the log always spells out. An exact one
+// may be the level that an incident met, and the log tells several of those in the same words.
 fn seed_of(dossier: Dossier) -> u64 {
   var seed: u64 = 0
   for report in dossier.reports {
+    if report.band.is_exact() { continue }
     for part in [Int(report.fact), report.band.low, report.band.high] {
       seed = seed *% 31 +% u64(part)
     }
