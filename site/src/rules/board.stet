@@ -90,14 +90,45 @@ pub fn Trial.counts(self) -> List<Int> {
 }
 
 // Each winter counts once. Since there are a hundred, this is also the average in hundredths.
-pub fn Trial.total_points(self) -> Int { @voyages.sum(voyage => voyage.convoy.points()) }
+pub fn Trial.total_points(self) -> Int {
+  claim result == @total_score()
+
+  @voyages.sum(voyage => voyage.convoy.points())
+}
+
+pub spec fn Trial.score_in(self, winter: Int) -> Int {
+  require 0 <= winter < 100
+
+  @voyages[winter].convoy.score()
+}
+
+pub spec fn Trial.total_score(self) -> Int { range_list(0, 100).sum(winter => @score_in(winter)) }
+
+// No winter weighs more than another: a point that's gained in any one of them is a point in the
+// total.
+pub proof fn each_winter_counts_once(one: Trial, other: Trial, winter: Int) {
+  require 0 <= winter < 100
+  require every i in 0..100 { i == winter or one.score_in(i) == other.score_in(i) }
+  claim one.total_score() - other.total_score() == one.score_in(winter) - other.score_in(winter)
+
+  sum_differs_at(range_list(0, 100), winter, i => one.score_in(i), i => other.score_in(i))
+}
 
 // The number of winters in which this order earns more points than the other does.
 pub fn Trial.wins_over(self, other: Trial) -> Int {
+  claim result == range_list(0, 100).count(winter => @score_in(winter) > other.score_in(winter))
+
   var wins = 0
   for i, voyage in @voyages {
     if voyage.convoy.points() > other.voyages[i].convoy.points() { wins += 1 }
   }
 
   wins
+}
+
+// No winter is counted as a win for both orders.
+pub proof fn no_winter_is_won_twice(one: Trial, other: Trial) {
+  claim if one.wins_over(other) returns wins {
+    if other.wins_over(one) returns losses { wins + losses <= 100 }
+  }
 }

@@ -48,6 +48,9 @@ pub fn Convoy.suffer(edit self, effect: Effect, victim: Ship?) {
     if not (old @states[i]).is_sailing() { @states[i] == old @states[i] }
   }
 
+  // No harm ever earns a point, and every day costs one.
+  claim @score() <= (old self).score() - effect.days
+
   @day += effect.days
   if effect.blow is some(blow) {
     // With no ship left to strike, there's no crew to drown either.
@@ -100,7 +103,19 @@ pub fn Convoy.amount(self, item: Item) -> Int {
   }
 }
 
-pub fn Convoy.points(self) -> Int { Item.all.sum(item => item.points * @amount(item)) }
+pub fn Convoy.points(self) -> Int {
+  claim result == @score()
+
+  Item.all.sum(item => item.points * @amount(item))
+}
+
+// The scale as the regulations give it. It's written out again so that a slip in Item is caught.
+pub spec fn Convoy.score(self) -> Int {
+  ships =
+    20 * @states.count(state => state == :sound) + 15 * @states.count(state => state == :holed)
+  losses = 10 * @states.count(state => state == :sunk) + 5 * @lives_lost
+  ships - losses - @day - if @is_frozen_out { 50 } else { 0 }
+}
 
 // From best to worst. A voyage counts under the worst that's true of it.
 pub table Outcome | label: Str {
