@@ -132,6 +132,12 @@ pub fn Convoy.outcome(self) -> Outcome {
     not @is_frozen_out and every state in @states { state is :sound | :holed }
   }
 
+  // Nor is any voyage counted under a worse heading than it earned.
+  claim (result == :frozen_out) == (@is_frozen_out and @lives_lost <= 0)
+  claim if result == :ships_short {
+    any state in @states { state is :sunk | :gone_home }
+  }
+
   if @lives_lost > 0 { return :lives_lost }
   if @is_frozen_out { return :frozen_out }
   if @states.all(state => state.is_sailing()) { :all_through } else { :ships_short }

@@ -17,8 +17,45 @@ pub const doubtful_margin = 8
 
 pub const marks_for_censure = 3
 
-// The shortfall is in hundredths of a point.
-pub data Ruling { hearing: Hearing, given: Int, best: Int, shortfall: Int, finding: Finding }
+// `given` and `best` are positions among the hearing's trials. The shortfall is in hundredths of a
+// point.
+pub type Ruling {
+  pub readonly hearing: Hearing,
+  pub readonly given: Int,
+  pub readonly best: Int,
+  pub readonly shortfall: Int,
+  pub readonly finding: Finding,
+}
+  claim 0 <= @given < @hearing.trials.size and 0 <= @best < @hearing.trials.size
+
+  // No option earned more than the best, and the shortfall is what the given order is behind that.
+  claim every trial in @hearing.trials {
+    trial.total_score() <= @hearing.trials[@best].total_score()
+  }
+  claim @shortfall == @hearing.trials[@best].total_score() - @hearing.trials[@given].total_score()
+
+  // A tie goes to the order that was given.
+  claim (@best == @given) == (@shortfall == 0)
+
+  // An order is sound unless some other option averaged over three points more, and a blunder just
+  // when one averaged over eight more.
+  claim (@finding == :sound) == every trial in @hearing.trials {
+    trial.total_score() - @hearing.trials[@given].total_score() <= 300
+  }
+  claim (@finding == :blunder) == any trial in @hearing.trials {
+    trial.total_score() - @hearing.trials[@given].total_score() > 800
+  }
+
+// Nobody is faulted for an order that did as well as any other in every one of the winters.
+pub proof fn an_unbeaten_order_is_sound(ruling: Ruling) {
+  spec given = ruling.hearing.trials[ruling.given]
+
+  require every trial in ruling.hearing.trials {
+    every winter in 0..100 { trial.score_in(winter) <= given.score_in(winter) }
+  }
+
+  claim ruling.finding == :sound and ruling.shortfall == 0
+}
 
 pub fn Ruling.given_trial(self) -> read Trial { @hearing.trials[@given] }
 
@@ -28,26 +65,22 @@ pub fn rule_on(decision: Decision) -> Ruling {
   // The order that was given has no say in which winters are heard.
   claim result.hearing == board.hear(decision.voyage)
 
+  // It's that order which is judged.
+  claim result.given_trial().order == decision.order
+
   judge(board.hear(decision.voyage), decision.order)
 }
 
 fn judge(take hearing: Hearing, order: Order) -> Ruling {
   claim identical(result.hearing, hearing)
   claim result.given_trial().order == order
-  claim every trial in hearing.trials { trial.total_points() <= result.best_trial().total_points() }
-  claim result.shortfall == result.best_trial().total_points() - result.given_trial().total_points()
-
-  // An order is sound unless some other option averaged over three points more, and a blunder only
-  // if one averaged over eight more.
-  claim (result.finding == :sound) == every trial in hearing.trials {
-    trial.total_points() - result.given_trial().total_points() <= 300
-  }
-
-  claim (result.finding == :blunder) == (result.shortfall > 800)
 
   given = hearing.trials.find_where(trial => trial.order == order) else panic("it wasn't an option")
   var best = given
   for i, trial in hearing.trials {
+    invariant best == given
+      or hearing.trials[best].total_score() > hearing.trials[given].total_score()
+
     if trial.total_points() > hearing.trials[best].total_points() { best = i }
   }
 
@@ -65,6 +98,12 @@ fn finding_for(shortfall: Int) -> Finding {
 pub data Luck { better: Int, worse: Int }
 
 pub fn Ruling.luck(self, real: Voyage, decision: Int) -> Luck {
+  spec really = real.log[decision].after.score()
+  claim result.better
+    == @given_trial().voyages.count(voyage => voyage.log[decision].after.score() > really)
+  claim result.worse
+    == @given_trial().voyages.count(voyage => voyage.log[decision].after.score() < really)
+
   earned = real.log[decision].after.points()
   imagined = @given_trial().voyages.map(voyage => voyage.log[decision].after.points())
   Luck {
@@ -73,18 +112,31 @@ pub fn Ruling.luck(self, real: Voyage, decision: Int) -> Luck {
   }
 }
 
-pub fn black_marks(findings: [Finding]) -> Int { findings.sum(finding => finding.black_marks) }
+pub fn black_marks(findings: [Finding]) -> Int {
+  claim result
+    == findings.count(finding => finding == :doubtful)
+      + 3 * findings.count(finding => finding == :blunder)
+
+  findings.sum(finding => finding.black_marks)
+}
 
 pub fn is_upheld(findings: [Finding]) -> Bool {
   // Nobody is censured whose every order was sound, and no blunder is let off.
   claim if findings.all(finding => finding == :sound) { result }
   claim if findings.has(:blunder) { not result }
 
+  // Short of a blunder, censure begins at the third doubtful order.
+  claim result
+    == (not findings.has(:blunder) and findings.count(finding => finding == :doubtful) <= 2)
+
   black_marks(findings) < marks_for_censure
 }
 
 // The papers cheer if Vesper was reached in time, with nobody lost and at most one ship short.
 pub fn is_cheered(convoy: Convoy) -> Bool {
+  spec missing = convoy.states.count(state => state is :sunk | :gone_home)
+  claim result == (not convoy.is_frozen_out and convoy.lives_lost == 0 and missing <= 1)
+
   not convoy.is_frozen_out and convoy.lives_lost == 0 and convoy.sailing().size >= Ship.all.size - 1
 }
 
@@ -100,4 +152,13 @@ pub table title(was_cheered: Bool, was_upheld: Bool) -> Title {
   true  | false => :lucky_fool
   false | true  => :scapegoat
   false | false => :plain_fool
+}
+
+// Only the Board can call you a fool, and only the papers can call you lucky or a hero.
+claim every was_cheered: Bool {
+  every was_upheld: Bool {
+    earned = title(was_cheered, was_upheld)
+    (earned is :lucky_fool | :plain_fool) == not was_upheld
+      and (earned is :hero | :lucky_fool) == was_cheered
+  }
 }
