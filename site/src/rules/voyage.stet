@@ -31,6 +31,7 @@ pub type Voyage {
 
 pub fn Voyage.new(plan: Plan, winter: Winter) -> Voyage {
   claim result.fits(plan, winter)
+  claim result.stop == 0 and result.log.is_empty() and result.convoy == Convoy {}
 
   var dossier = Dossier()
   dossier.consult(plan.stops[0].surveys, winter)
@@ -52,6 +53,25 @@ pub fn Voyage.facts_at_hand(self) -> List<Fact> { facts_at(@stage() else return 
 
 // The orders that can be given now. The aeroplane only flies if there's something to find out.
 pub fn Voyage.options(self) -> List<Order> {
+  // Every course of the stage at hand is open, no other is, and none is listed twice.
+  claim every course: Course {
+    result.has(:follow(course)) == (@stages.get(@stop) == course.stage)
+  }
+
+  claim every i in 0..result.size {
+    every j in 0..i { result[i] != result[j] }
+  }
+
+  // The aeroplane is offered on a leg, for as long as either passage is in doubt.
+  claim result.has(:scout) == any course: Course {
+    @stages.get(@stop) == course.stage
+      and course.stage.is_leg
+      and not @dossier.band(course.hinges_on).is_exact()
+  }
+
+  // A commander is never left without a choice before the end.
+  claim if @stop < 7 { result.size >= 2 } else { result.is_empty() }
+
   stage = @stage() else return []
   var options = stage.courses().map(course => Order.follow(course))
   if stage.is_leg and @facts_at_hand().any(fact => not @dossier.band(fact).is_exact()) {
@@ -71,6 +91,24 @@ pub fn Voyage.obey(edit self, order: Order, plan: Plan, winter: Winter) {
   // No report is forgotten, and the log gains this order and nothing else.
   claim every i, report in old @dossier.reports { @dossier.reports.get(i) == report }
   claim @log.map(entry => entry.order) == (old @log).map(entry => entry.order) + [order]
+
+  // A course meets the level that this winter really has, and the aeroplane only costs a day.
+  claim match order {
+    :follow(course) => @stop == old @stop + 1
+      and Convoy { ..@convoy, is_frozen_out: old @convoy.is_frozen_out }
+        == course.result(old @convoy, winter.levels[Int(course.hinges_on)])
+    :scout => @stop == old @stop
+      and @convoy == Convoy { ..old @convoy, day: @convoy.day }
+      and @convoy.day == old @convoy.day + 1
+  }
+
+  // The convoy is frozen out just when it arrives after this winter's last open day.
+  claim @convoy.is_frozen_out
+    == if @stop == 7 {
+      @convoy.day > last_open_day(winter.levels[Int(Fact.freeze_up)])
+    } else {
+      old @convoy.is_frozen_out
+    }
 
   known = @dossier.reports.size
   @dossier.consult(@surveys_after(order, plan), winter)
