@@ -1,5 +1,6 @@
 // One game: the real plan and winter, and the voyage through them.
 import random
+import ./history
 import ./odds
 import ./plan { Plan }
 import ./reports { Dossier }
@@ -20,6 +21,17 @@ pub type Command {
 }
   // No report is ever false, and the stages so far are the plan's.
   claim @voyage.fits(@plan, @winter)
+
+  // The voyage is what its orders made it, and each decision is the voyage as it stood after the
+  // orders before.
+  claim history.sailed(Voyage(@plan, @winter), @voyage.orders(), @plan, @winter) == @voyage
+  claim @decisions.map(decision => decision.order) == @voyage.orders()
+  claim every i, decision in @decisions {
+    history.sailed(Voyage(@plan, @winter), @voyage.orders()[..i], @plan, @winter) == decision.voyage
+  }
+
+  // Each order was open when it was given.
+  claim every decision in @decisions { decision.voyage.options().has(decision.order) }
 
 pub data Decision { voyage: Voyage, order: Order }
 

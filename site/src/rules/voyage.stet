@@ -48,6 +48,8 @@ pub fn Voyage.stage(self) -> Stage? { @stages.get(@stop) }
 
 pub fn Voyage.is_over(self) -> Bool { @stop == stop_count }
 
+pub spec fn Voyage.orders(self) -> [Order] { @log.map(entry => entry.order) }
+
 // The facts that the choice at hand hinges on.
 pub fn Voyage.facts_at_hand(self) -> List<Fact> { facts_at(@stage() else return []) }
 
@@ -143,7 +145,7 @@ fn Voyage.carry_out(edit self, order: Order, plan: Plan, take news: List<Report>
   @log.push(Entry { order, stop, before, after: @convoy, news })
 }
 
-fn after(take voyage: Voyage, order: Order, plan: Plan, winter: Winter) -> Voyage {
+pub fn after(take voyage: Voyage, order: Order, plan: Plan, winter: Winter) -> Voyage {
   proved require voyage.fits(plan, winter)
 
   voyage.obey(order, plan, winter)
