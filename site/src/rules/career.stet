@@ -9,17 +9,31 @@ pub data Logged { number: Number, orders: List<Order> }
 pub Logged is Json
 
 pub fn logged(command: Command) -> Logged {
+  claim result.number == command.number and result.orders == command.voyage.orders()
+
   Logged { number: command.number, orders: command.decisions.map(decision => decision.order) }
 }
 
 // Saved orders may have been edited, so this stops at the first that can't be given.
 pub fn Logged.replay(self) -> Command {
+  claim result.number == @number and @orders.starts_with(result.voyage.orders())
+  claim if @orders.get(result.decisions.size) is some(refused) {
+    not result.voyage.options().has(refused)
+  }
+
   var command = Command(@number)
-  for order in @orders {
+  for i, order in @orders {
+    invariant command.number == @number and command.voyage.orders() == @orders[..i]
+
     if not command.give(order) { break }
   }
 
   command
+}
+
+// A saved voyage comes back as the same command, whether it was finished or not.
+pub proof fn a_save_comes_back(saved: Command) {
+  claim if logged(saved).replay() returns restored { restored == saved }
 }
 
 pub data Honor { number: Number, title: Title }
@@ -28,8 +42,16 @@ pub Honor is Json
 pub data Career { latest: Logged? = none, honors: List<Honor> = [] }
 pub Career is Json
 
+pub proof fn a_career_reads_back(career: Career) {
+  claim json.try_decode<Career>(json.encode(career)) == career
+}
+
 // Only the first verdict on a convoy counts, since its commander has hindsight after that.
 pub fn Career.award(edit self, honor: Honor) {
+  spec is_first = every earlier in old @honors { earlier.number != honor.number }
+  claim @honors == if is_first { old @honors + [honor] } else { old @honors }
+  claim @latest == old @latest
+
   if not @honors.any(earlier => earlier.number == honor.number) { @honors.push(honor) }
 }
 

@@ -19,6 +19,9 @@ pub type Command {
   // The voyage as it stood when each order was given.
   pub readonly decisions: List<Decision>,
 }
+  // The number alone fixes the plan and the winter.
+  claim @plan == plan_of(@number) and @winter == winter_of(@number)
+
   // No report is ever false, and the stages so far are the plan's.
   claim @voyage.fits(@plan, @winter)
 
@@ -36,15 +39,26 @@ pub type Command {
 pub data Decision { voyage: Voyage, order: Order }
 
 pub fn Command.new(number: Number) -> Command {
-  var plan_rng = random.stream(number, 0), winter_rng = random.stream(number, 1)
-  winter = odds.imagine(Dossier(), 1, edit winter_rng)[0]
-  drawn = plan.draw(edit plan_rng)
+  claim result.number == number and result.decisions.is_empty()
+
+  (drawn, winter) = (plan_of(number), winter_of(number))
   Command { number, plan: drawn, winter, voyage: Voyage(drawn, winter), decisions: [] }
+}
+
+fn plan_of(number: Number) -> Plan {
+  var rng = random.stream(number, 0)
+  plan.draw(edit rng)
+}
+
+fn winter_of(number: Number) -> Winter {
+  var rng = random.stream(number, 1)
+  odds.imagine(Dossier(), 1, edit rng)[0]
 }
 
 // Returns false, and does nothing, if that order isn't open now.
 pub fn Command.give(edit self, order: Order) -> Bool {
   claim result == (old @voyage).options().has(order)
+  claim @number == old @number
   claim if result {
     @decisions == old @decisions + [Decision { voyage: old @voyage, order }]
   } else {
@@ -60,6 +74,13 @@ pub fn Command.give(edit self, order: Order) -> Bool {
 // The real winter stays hidden until the voyage is over.
 pub fn Command.hindsight(self) -> Winter? {
   claim (result is none) == not @voyage.is_over()
+  claim if result is some(winter) { winter == @winter }
 
   if @voyage.is_over() { @winter } else { none }
+}
+
+// A number and its orders are the whole of a command, so they're all that a save has to keep.
+pub proof fn number_and_orders_are_all(one: Command, other: Command) {
+  require one.number == other.number and one.voyage.orders() == other.voyage.orders()
+  claim one == other
 }
