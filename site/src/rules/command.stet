@@ -1,5 +1,6 @@
 // One game: the real plan and winter, and the voyage through them.
 import random
+import ./board
 import ./history
 import ./odds
 import ./plan { Plan }
@@ -83,4 +84,33 @@ pub fn Command.hindsight(self) -> Winter? {
 pub proof fn number_and_orders_are_all(one: Command, other: Command) {
   require one.number == other.number and one.voyage.orders() == other.voyage.orders()
   claim one == other
+}
+
+// Your orders would have written the same voyage so far in each of a hearing's hundred winters, on
+// any plan that begins as the real one did.
+pub proof fn reads_the_same_in_each_winter(command: Command, turn: Int, other_plan: Plan) {
+  require 0 <= turn < command.decisions.size
+
+  spec lived = command.decisions[turn].voyage
+  spec orders = command.voyage.orders()[..turn]
+
+  require other_plan.stops[..lived.stages.size] == command.plan.stops[..lived.stages.size]
+
+  claim if board.hear(lived) returns hearing {
+    every winter in hearing.winters {
+      if history.sailed(Voyage(other_plan, winter), orders, other_plan, winter) is some(imagined) {
+        imagined == lived
+      }
+    }
+  }
+
+  prove every winter: Winter {
+    if lived.dossier.fits(winter) {
+      if history.sailed(Voyage(other_plan, winter), orders, other_plan, winter) is some(imagined) {
+        imagined == lived
+      }
+    }
+  } by {
+    history.reads_the_same(orders, command.plan, command.winter, other_plan, winter, lived)
+  }
 }

@@ -153,17 +153,21 @@ pub fn after(take voyage: Voyage, order: Order, plan: Plan, winter: Winter) -> V
 }
 
 // You couldn't have told them apart: if another winter agrees with the reports that you have after
-// an order, then that order would have gone just the same in it.
+// an order, and another plan with the stop that you're then at, that order would have gone just the
+// same in them.
 pub proof fn nothing_tells_them_apart(
   voyage: Voyage,
   order: Order,
   plan: Plan,
   real: Winter,
+  other_plan: Plan,
   other: Winter,
 ) {
-  require voyage.fits(plan, real) and voyage.fits(plan, other) and not voyage.is_over()
+  require voyage.fits(plan, real) and voyage.fits(other_plan, other) and not voyage.is_over()
+  require order == :scout
+    or other_plan.stops.get(voyage.stop + 1) == plan.stops.get(voyage.stop + 1)
   claim if after(voyage, order, plan, real) returns lived {
-    if after(voyage, order, plan, other) returns imagined {
+    if after(voyage, order, other_plan, other) returns imagined {
       if lived.dossier.fits(other) { imagined == lived }
     }
   }
@@ -172,6 +176,22 @@ pub proof fn nothing_tells_them_apart(
 
   // The winter only answers surveys, and the other winter would have given the same answers.
   prove every survey in surveys {
+    if survey.answer(real).is_true_of(other) { survey.answer(other) == survey.answer(real) }
+  } by {
+    reports.report_hides_the_rest(survey, real, other)
+  }
+}
+
+// Nor could you have told them apart before the first order.
+pub proof fn opens_the_same(plan: Plan, real: Winter, other_plan: Plan, other: Winter) {
+  require other_plan.stops[0] == plan.stops[0]
+  claim if Voyage(plan, real) returns lived {
+    if Voyage(other_plan, other) returns imagined {
+      if lived.dossier.fits(other) { imagined == lived }
+    }
+  }
+
+  prove every survey in plan.stops[0].surveys {
     if survey.answer(real).is_true_of(other) { survey.answer(other) == survey.answer(real) }
   } by {
     reports.report_hides_the_rest(survey, real, other)
