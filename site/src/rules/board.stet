@@ -2,6 +2,7 @@
 // what was still to come, and tries every option that was open on one set of a hundred winters.
 import random
 import ./convoy { Outcome }
+import ./history { sailed }
 import ./odds
 import ./officer
 import ./plan { Plan }
@@ -71,10 +72,82 @@ fn rerun(take voyage: Voyage, order: Order, plan: Plan, winter: Winter) -> Voyag
   // Whatever the order, it meets the plan's incidents, in the plan's order.
   claim result.stages == plan.stops.map(stop => stop.stage)
 
+  // It's sailed in that plan and winter, and each later order is the officer's.
+  claim is_officers_work(old voyage, result, plan, winter)
+  claim terminates
+
+  spec heard = voyage
   voyage.obey(order, plan, winter)
-  while not voyage.is_over() { voyage.obey(:follow(officer.choose(voyage)), plan, winter) }
+  while not voyage.is_over() {
+    invariant is_officers_work(heard, voyage, plan, winter)
+
+    voyage.obey(:follow(officer.choose(voyage)), plan, winter)
+  }
 
   voyage
+}
+
+// Whether `rerun` is `heard` sailed on, with every order but the first chosen by the officer from
+// the voyage as it then stood.
+spec fn is_officers_work(heard: Voyage, rerun: Voyage, plan: Plan, winter: Winter) -> Bool {
+  require heard.fits(plan, winter)
+
+  if rerun.log.size <= heard.log.size { return false }
+  orders = rerun.orders()[heard.log.size..]
+  sailed(heard, orders, plan, winter) == rerun and every i in 1..orders.size {
+    sailed(heard, orders[..i], plan, winter) is some(stood)
+      and orders[i] == :follow(officer.choose(stood))
+  }
+}
+
+// No order in a rerun foresees anything. Two reruns that have written the same log, and have come
+// to the same stage, are given the same order there, whatever their winters and plans have in
+// store.
+pub proof fn no_rerun_has_foresight(
+  heard: Voyage,
+  order: Order,
+  plan: Plan,
+  winter: Winter,
+  other_plan: Plan,
+  other_winter: Winter,
+  turn: Size,
+) {
+  require heard.fits(plan, winter) and heard.fits(other_plan, other_winter)
+  require turn > heard.log.size
+  claim if rerun(heard, order, plan, winter) returns one {
+    if rerun(heard, order, other_plan, other_winter) returns other {
+      if turn < one.log.size and turn < other.log.size and one.log[..turn] == other.log[..turn] {
+        if every stop in 0..=one.log[turn].stop { one.stages.get(stop) == other.stages.get(stop) } {
+          one.log[turn].order == other.log[turn].order
+        }
+      }
+    }
+  }
+
+  if rerun(heard, order, plan, winter) returns one {
+    if rerun(heard, order, other_plan, other_winter) returns other {
+      if turn < one.log.size and turn < other.log.size and one.log[..turn] == other.log[..turn] {
+        count = turn - heard.log.size
+        ours = one.orders()[heard.log.size..]
+        theirs = other.orders()[heard.log.size..]
+        history.log_is_kept(heard, ours, count, plan, winter)
+        history.log_is_kept(heard, theirs, count, other_plan, other_winter)
+        if sailed(heard, ours[..count], plan, winter) is some(a) {
+          if sailed(heard, theirs[..count], other_plan, other_winter) is some(b) {
+            prove a.log == b.log
+            prove a.stop == b.stop and a.convoy == b.convoy
+            prove a.dossier == b.dossier
+            if every stop in 0..=one.log[turn].stop {
+              one.stages.get(stop) == other.stages.get(stop)
+            } {
+              prove a.stages == b.stages
+              prove a == b
+            }
+          }
+        }
+      }
+    }
+  }
 }
 
 // How many of the voyages ended in each way, in the order of `Outcome.all`.

@@ -10,6 +10,16 @@ pub spec fn sailed(start: Voyage, orders: [Order], plan: Plan, winter: Winter) -
     end.fits(plan, winter) and end.orders() == start.orders() + orders
   }
 
+  // The new entries in the log account for all that has changed.
+  claim if result is some(end) {
+    end.log.starts_with(start.log)
+      and end.log.size == start.log.size + orders.size
+      and end.dossier.reports
+        == start.dossier.reports + end.log[start.log.size..].flat_map(entry => entry.news)
+      and end.stop == start.stop + orders.count(order => order != :scout)
+      and (orders.is_empty() or end.log.last()?.after == end.convoy)
+  }
+
   last = orders.last() else return start
   next(try sailed(start, orders[..orders.size - 1], plan, winter), last, plan, winter)
 }
@@ -19,6 +29,20 @@ pub fn next(stood: Voyage, order: Order, plan: Plan, winter: Winter) -> Voyage? 
 
   if stood.is_over() { return none }
   voyage.after(stood, order, plan, winter)
+}
+
+// A later order never rewrites the log.
+pub proof fn log_is_kept(start: Voyage, orders: [Order], count: Int, plan: Plan, winter: Winter) {
+  require start.fits(plan, winter) and 0 <= count < orders.size
+  claim if sailed(start, orders, plan, winter) is some(end) {
+    sailed(start, orders[..count], plan, winter) is some(stood)
+      and end.log.starts_with(stood.log)
+      and end.log[start.log.size + count].stop == stood.stop
+  }
+
+  if count < orders.size - 1 {
+    log_is_kept(start, orders[..orders.size - 1], count, plan, winter)
+  }
 }
 
 // You couldn't have told them apart, however long the voyage: if another winter agrees with its

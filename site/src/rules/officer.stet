@@ -15,6 +15,9 @@ const cost_of_a_hole_per_leg = 3.0
 
 // She takes the course that promises the most points, looking one stage ahead.
 pub fn choose(voyage: Voyage) -> Course {
+  // She only ever gives an order that's open.
+  claim voyage.stages.get(voyage.stop) == result.stage
+
   stage = voyage.stage() else panic("there's nothing to choose once a voyage is over")
   frost = odds.chances(voyage.dossier, :freeze_up)
   best = stage.courses().max_by(course => promise(voyage, course, frost))
