@@ -1,12 +1,17 @@
 import widgets/dialog
 import widgets/toasts
 import ./game
+import ./rules/career { Career }
+import ./rules/session { Session }
 import ./views/bridge { Bridge }
 import ./views/briefing { Briefing }
 import ./views/hearing { Inquiry }
 import ./views/judgment { Judgment }
 import ./views/newspaper { Newspaper }
 import ./views/regulations { Regulations }
+
+// The only title that's ever put on record is the one that the session has earned.
+claim before Career.award(honor: honor) { Session.honor returned some(honor) }
 
 view Page() {
   <div id="top" class="dark" tabindex="-1">

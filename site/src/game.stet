@@ -1,11 +1,9 @@
 // The state of the game that's being played.
 import storage
-import ./rules/career { Career, Honor }
+import ./rules/career { Career }
 import ./rules/command { Command, Number }
-import ./rules/verdict { Title }
+import ./rules/session { Screen, Session }
 import ./rules/voyage { Order }
-
-pub type Screen = briefing | bridge | newspaper | inquiry | judgment
 
 // An order takes effect at once, but the bridge only hears the result after this long.
 pub const passage_time = 1800ms
@@ -13,12 +11,13 @@ pub const passage_time = 1800ms
 live saved = storage.slot("career", Career {})
 pub live record = @saved.value
 
-pub var screen = Screen.briefing
-
 // Until a command has been taken, `command` is only a stand-in.
 pub var has_command = @saved.value.latest is not none
-pub var command = @saved.value.latest?.replay() else Command(1)
+pub var session = Session(@saved.value.latest?.replay() else Command(1))
 pub var under_way: Order? = none
+
+pub live command = @session.command
+pub live screen = @session.screen
 
 // The voyage as the bridge shows it.
 pub live voyage = match @command.decisions.last() {
@@ -27,7 +26,7 @@ pub live voyage = match @command.decisions.last() {
 }
 
 pub fn start(number: Number) {
-  @command = Command(number)
+  @session = Session(Command(number))
   @has_command = true
   save()
   show(:bridge)
@@ -36,14 +35,14 @@ pub fn start(number: Number) {
 pub fn show(next: Screen) {
   give.stop()
   @under_way = none
-  @screen = next
+  @session.show(next)
   Window.scroll_to("top")
 }
 
 pub action give(order: Order) {
   skip if running
 
-  if not @command.give(order) { return }
+  if not @session.give(order) { return }
   save()
   @under_way = order
   await sleep(passage_time)
@@ -51,11 +50,11 @@ pub action give(order: Order) {
 }
 
 fn save() {
-  latest = career.logged(@command)
+  latest = career.logged(@session.command)
   @saved.change(it => it.latest = latest)
 }
 
-pub fn award(title: Title) {
-  honor = Honor { number: @command.number, title }
+pub fn award() {
+  honor = @session.honor() else return
   @saved.change(it => it.award(honor))
 }

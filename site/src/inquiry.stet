@@ -1,12 +1,11 @@
 // The state of the inquiry.
 import ./game
-import ./rules/verdict { Ruling }
 
 // One of a hearing's voyages, by the positions of its trial and its winter.
 pub data Exhibit { trial: Int, winter: Int }
 
 // There's a ruling for each decision, in the same order.
-pub var rulings: List<Ruling> = []
+pub live rulings = game.session.rulings
 pub var current = 0
 
 var picked = Exhibit { trial: 0, winter: 0 }
@@ -15,17 +14,14 @@ var pointed_at: Exhibit? = none
 // The voyage that's on the chart. Its winter is marked in every fan.
 pub live exhibit = @pointed_at else @picked
 
-pub live findings = @rulings.map(ruling => ruling.finding)
-pub live title = verdict.title(verdict.is_cheered(game.voyage.convoy), verdict.is_upheld(@findings))
+pub live findings = game.session.findings()
+pub live title = game.session.title()
 
-pub fn convene() {
-  @rulings = game.command.decisions.map(verdict.rule_on)
-  reopen(0)
-}
+pub fn convene() { reopen(0) }
 
 pub fn reopen(decision: Int) {
-  open(decision)
   game.show(:inquiry)
+  open(decision)
 }
 
 pub fn open(decision: Int) {
@@ -34,8 +30,8 @@ pub fn open(decision: Int) {
 }
 
 pub fn conclude() {
-  game.award(@title)
   game.show(:judgment)
+  game.award()
 }
 
 pub fn pick(choice: Exhibit) {

@@ -56,7 +56,7 @@ view Hearing(decision: Decision, ruling: Ruling) {
     </p>
     <p class="hindsight">
       <b>"The real winter, which the Board disregards. "</b>
-      {findings.hindsight(ruling, game.voyage, inquiry.current)}
+      {findings.hindsight(ruling, game.command.voyage, inquiry.current)}
     </p>
     <ExhibitView hearing={ruling.hearing} heard={decision.voyage}/>
   </div>

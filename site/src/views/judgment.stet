@@ -21,7 +21,7 @@ pub view Judgment() {
       <dl>
         <div>
           <dt>"The papers, on the result"</dt>
-          <dd>"“{press.headline(game.voyage.convoy)}”"</dd>
+          <dd>"“{press.headline(game.command.voyage.convoy)}”"</dd>
         </div>
         <div>
           <dt>"The Board, on the choices"</dt>

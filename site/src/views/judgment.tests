@@ -2,6 +2,7 @@ import test_tabs { BrowserTab, css }
 import ../rules/command { Command }
 import ../steps { give, heading, sail_recklessly, take_command }
 import ../rules/board
+import ../rules/helpers { play }
 
 with test_tabs
 
@@ -68,4 +69,49 @@ test "the best order every time, in a cruel winter, makes a blameless scapegoat"
   skip_to_the_verdict(tab)
   expect heading(tab) == "A Blameless Scapegoat"
   expect tab.texts(css(".finding")) == List.filled(command.decisions.size, "Sound")
+}
+
+// The table of findings that the rules give for these orders, one cell after another.
+fn findings_for(command: Command) -> List<Text> {
+  command.decisions.flat_map(decision => {
+    ruling = verdict.rule_on(decision)
+    is_best = ruling.best_trial().order == decision.order
+    [
+      orders.command(decision.order),
+      "{decision.voyage.convoy.day}",
+      if is_best { "The same" } else { orders.command(ruling.best_trial().order) },
+      (F64(ruling.shortfall) / 100.0).to_fixed(2),
+      "{ruling.finding.label}",
+    ].list()
+  })
+}
+
+test "each voyage in a tab gets its own findings, and the same ones after a reload" {
+  set_time_limit(120s)
+  tab = sail_recklessly()
+  skip_to_the_verdict(tab)
+
+  // The first has as many orders as the voyage before it, and the second is on the same convoy.
+  for (number, pick) in [(7, u8(1)), (7, u8(2))] {
+    command = play(number, [pick; 11])
+    tab.click("Take another convoy")
+    tab.type("Convoy number", "{number}")
+    tab.click("Take command")
+    for decision in command.decisions { give(tab, [orders.command(decision.order)]) }
+    tab.click("Read the papers")
+    skip_to_the_verdict(tab)
+    expect tab.texts(css("tbody td")) == findings_for(command)
+  }
+
+  (title, table) = (heading(tab), tab.texts(css("tbody td")))
+  tab.reload()
+  tab.click("Return to convoy 7")
+  tab.click("Read the papers")
+  skip_to_the_verdict(tab)
+  expect heading(tab) == title and tab.texts(css("tbody td")) == table
+
+  // Only the first verdict on convoy 7 is on record.
+  expect title == "A Plain Fool"
+  expect tab.texts(css(".quarter")).filter(text => text.contains("so far"))
+    == ["A Lucky Fool on 1 convoy so far", "A Blameless Scapegoat on 1 convoy so far"]
 }

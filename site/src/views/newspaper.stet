@@ -5,7 +5,7 @@ import ../words/press
 import ./chart { Chart }
 
 pub view Newspaper() {
-  live convoy = game.voyage.convoy
+  live convoy = game.command.voyage.convoy
 
   <main class="newsstand">
     <article>
@@ -22,7 +22,7 @@ pub view Newspaper() {
       <figure>
         <Chart
           label="The convoy’s track"
-          voyage={game.voyage}
+          voyage={game.command.voyage}
           revealed={game.command.hindsight()}
           is_still={true}
         />
@@ -30,7 +30,7 @@ pub view Newspaper() {
       </figure>
       <div class="copy">
         <p class="story">{press.story(@convoy)}</p>
-        <p class="editorial"><b>"Our view. "</b>{press.editorial(game.voyage)}</p>
+        <p class="editorial"><b>"Our view. "</b>{press.editorial(game.command.voyage)}</p>
       </div>
     </article>
     <footer>

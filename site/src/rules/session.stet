@@ -1,0 +1,89 @@
+// What the page holds: the command, the screen that's up, and the Board's rulings. They're one
+// value so that no handler can leave the rulings of one voyage beside the command of another.
+import ./career { Honor }
+import ./command { Command }
+import ./verdict { Finding, Ruling, Title }
+import ./voyage { Order }
+
+pub table Screen | is_ashore: Bool | shows_rulings: Bool {
+  briefing       | false           | false
+  bridge         | false           | false
+  newspaper      | true            | false
+  inquiry        | true            | true
+  judgment       | true            | true
+}
+
+pub type Session {
+  pub readonly command: Command,
+  pub readonly screen: Screen,
+  // This is empty until the Board has sat.
+  pub readonly rulings: List<Ruling>,
+}
+  // Nobody judges a voyage before it's over, and the Board's screens have a ruling for every order.
+  claim if @screen is :newspaper | :inquiry | :judgment { @command.voyage.is_over() }
+  claim if @screen is :inquiry | :judgment or not @rulings.is_empty() {
+    @command.voyage.is_over() and @rulings.size == @command.decisions.size
+  }
+
+  // Each ruling is on this command's decision of the same number.
+  claim every i, ruling in @rulings { ruling == verdict.rule_on(@command.decisions[i]) }
+
+pub fn Session.new(take command: Command) -> Session {
+  claim result.command == old command and result.screen == :briefing
+
+  Session { command, screen: :briefing, rulings: [] }
+}
+
+// Returns false, and does nothing, if that order isn't open now.
+pub fn Session.give(edit self, order: Order) -> Bool {
+  claim result == (old @command).voyage.options().has(order)
+  claim @command.number == old @command.number and @screen == old @screen
+  claim @command.voyage.orders()
+    == (old @command).voyage.orders() + if result { [order] } else { [] }
+
+  @command.give(order)
+}
+
+// A screen that judges the voyage is refused until it's over. The Board sits when it's first
+// needed.
+pub fn Session.show(edit self, next: Screen) {
+  claim @command == old @command
+  claim if next is :briefing | :bridge or @command.voyage.is_over() { @screen == next }
+
+  if next.is_ashore and not @command.voyage.is_over() { return }
+  if next.shows_rulings and @rulings.is_empty() {
+    @rulings = @command.decisions.map(verdict.rule_on)
+  }
+
+  @screen = next
+}
+
+pub fn Session.findings(self) -> List<Finding> {
+  claim result.size == @rulings.size
+  claim every i, finding in result { finding == verdict.rule_on(@command.decisions[i]).finding }
+
+  @rulings.map(ruling => ruling.finding)
+}
+
+// The papers judge this voyage's result, and the Board its orders.
+pub fn Session.title(self) -> Title {
+  spec is_censured = @rulings.any(ruling => ruling.finding == :blunder)
+    or @rulings.count(ruling => ruling.finding == :doubtful) >= 3
+  claim (result is :lucky_fool | :plain_fool) == is_censured
+  claim (result is :hero | :lucky_fool) == verdict.is_cheered(@command.voyage.convoy)
+
+  verdict.title(verdict.is_cheered(@command.voyage.convoy), verdict.is_upheld(@findings()))
+}
+
+// A title is only earned once the verdict has been given.
+pub fn Session.honor(self) -> Honor? {
+  claim result
+    == if @screen == :judgment {
+      some(Honor { number: @command.number, title: @title() })
+    } else {
+      none
+    }
+
+  if @screen != :judgment { return none }
+  Honor { number: @command.number, title: @title() }
+}
