@@ -48,6 +48,9 @@ fn Span.radius(self, day: F64) -> F64 {
 
 // The winters from left to right: by outcome, and within one outcome by points.
 pub fn ranking(trial: Trial) -> List<Int> {
+  // Each of the hundred has one place in the fan.
+  claim is_permutation(result, range_list(0, 100))
+
   List.filled_by(winter_count, i => i).sorted_by(i => {
     convoy = trial.voyages[i].convoy
     (Int(convoy.outcome()), -convoy.points())

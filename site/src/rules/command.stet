@@ -114,3 +114,28 @@ pub proof fn reads_the_same_in_each_winter(command: Command, turn: Int, other_pl
     history.reads_the_same(orders, command.plan, command.winter, other_plan, winter, lived)
   }
 }
+
+// Whether two commanders gave the same orders before this turn, and had the same stage and the same
+// reports in front of them at every turn up to it.
+pub spec fn are_told_the_same(one: Command, other: Command, turn: Int) -> Bool {
+  0 <= turn < min(one.decisions.size, other.decisions.size) and every i in 0..=turn {
+    (ours, theirs) = (one.decisions[i], other.decisions[i])
+    ours.voyage.stage() == theirs.voyage.stage()
+      and ours.voyage.dossier == theirs.voyage.dossier
+      and (i == turn or ours.order == theirs.order)
+  }
+}
+
+// Then their voyages stand alike, whatever their real winters and plans are.
+pub proof fn stand_alike(one: Command, other: Command, turn: Int) {
+  require are_told_the_same(one, other, turn)
+  claim one.decisions[turn].voyage == other.decisions[turn].voyage
+
+  if turn == 0 {
+    voyage.opens_with_no_secrets(one.plan, one.winter, other.plan, other.winter)
+  } else {
+    stand_alike(one, other, turn - 1)
+    last = one.decisions[turn - 1]
+    voyage.gains_no_secrets(last.voyage, last.order, one.plan, one.winter, other.plan, other.winter)
+  }
+}

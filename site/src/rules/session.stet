@@ -1,5 +1,6 @@
 // What the page holds: the command, the screen that's up, and the Board's rulings. They're one
 // value so that no handler can leave the rulings of one voyage beside the command of another.
+import ./board
 import ./career { Honor }
 import ./command { Command }
 import ./verdict { Finding, Ruling, Title }
@@ -27,6 +28,7 @@ pub type Session {
 
   // Each ruling is on this command's decision of the same number.
   claim every i, ruling in @rulings { ruling == verdict.rule_on(@command.decisions[i]) }
+  claim every i, ruling in @rulings { ruling.hearing == board.hear(@command.decisions[i].voyage) }
 
 pub fn Session.new(take command: Command) -> Session {
   claim result.command == old command and result.screen == :briefing
@@ -86,4 +88,17 @@ pub fn Session.honor(self) -> Honor? {
 
   if @screen != :judgment { return none }
   Honor { number: @command.number, title: @title() }
+}
+
+// The real winter and the real plan have no say in what the page holds. Two commanders who had been
+// told the same get the same hearing, and if they gave the same order, the same finding.
+pub proof fn luck_has_no_say(one: Session, other: Session, turn: Int) {
+  require turn < min(one.rulings.size, other.rulings.size)
+  require command.are_told_the_same(one.command, other.command, turn)
+  claim one.rulings[turn].hearing == other.rulings[turn].hearing
+  claim if one.command.decisions[turn].order == other.command.decisions[turn].order {
+    one.rulings[turn] == other.rulings[turn]
+  }
+
+  command.stand_alike(one.command, other.command, turn)
 }
