@@ -48,6 +48,22 @@ pub fn Convoy.suffer(edit self, effect: Effect, victim: Ship?) {
     if not (old @states[i]).is_sailing() { @states[i] == old @states[i] }
   }
 
+  // A blow falls on its victim alone. It holes a sound ship only if it's a nip, and a second hole
+  // sinks her.
+  claim every ship: Ship {
+    (was, now) = (old @states[Int(ship)], @states[Int(ship)])
+    if victim != ship or was is :sunk | :gone_home {
+      now == was
+    } else {
+      now == match effect.blow {
+        none => was
+        some(:send_home) => :gone_home
+        some(:nip) if was == :sound => :holed
+        some(_) => :sunk
+      }
+    }
+  }
+
   // No harm ever earns a point, and every day costs one.
   claim @score() <= (old self).score() - effect.days
 

@@ -94,6 +94,18 @@ pub fn Voyage.obey(edit self, order: Order, plan: Plan, winter: Winter) {
   claim every i, report in old @dossier.reports { @dossier.reports.get(i) == report }
   claim @log.map(entry => entry.order) == (old @log).map(entry => entry.order) + [order]
 
+  // Its entry in the log tells just what changed.
+  claim @log
+    == old @log + [
+      Entry {
+        order,
+        stop: old @stop,
+        before: old @convoy,
+        after: @convoy,
+        news: @dossier.reports[old @dossier.reports.size..],
+      },
+    ]
+
   // A course meets the level that this winter really has, and the aeroplane only costs a day.
   claim match order {
     :follow(course) => @stop == old @stop + 1

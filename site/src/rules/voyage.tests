@@ -29,3 +29,5 @@ test "the aeroplane costs a day, sees both passages, and flies once" {
   expect voyage.dossier.band(:skerry_lead).high == 1 and voyage.dossier.band(:outer_bank).low == 4
   expect voyage.options() == [:follow(:skerry_lead), :follow(:outer_bank)]
 }
+
+expect List.filled_by(5, level => last_open_day(level)) == [23, 21, 19, 17, 15]
