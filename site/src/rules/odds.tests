@@ -41,3 +41,22 @@ test "a hundred winters keep close to the odds" (seed: u16) {
   winters = imagine(Dossier(), 100, edit rng)
   expect 14 <= winters.count(winter => winter.level(:wind) == 4) <= 16
 }
+
+test "two facts go together only as far as the season ties them" {
+  // A fact that follows the season is at level 3 or 4 with these chances. Any other always has
+  // 0.37.
+  by_season = [0.19, 0.37, 0.59]
+  var rng = random.new(1)
+  winters = imagine(Dossier(), 20_000, edit rng)
+  for i, one in Fact.all {
+    for other in Fact.all[..i] {
+      chance = by_season.sum(tied => {
+        (if one.follows_season { tied } else { 0.37 })
+          * (if other.follows_season { tied } else { 0.37 }) / 3.0
+      })
+
+      both = winters.count(winter => winter.level(one) >= 3 and winter.level(other) >= 3)
+      expect (F64(both) / 20_000.0 - chance).abs() < 0.01
+    }
+  }
+}
