@@ -1,1 +1,27 @@
+import ../rules/command { Number }
+import ../rules/helpers { play }
+
 expect [9767, 305, 0, -7, -9100].map(average) == ["97.67", "3.05", "0.00", "−0.07", "−91.00"]
+
+// The Board's words on one order, in a voyage that always takes the first option.
+fn remarks(number: Number, turn: Int) -> (Text, Text) {
+  sailed = play(number, [])
+  ruling = verdict.rule_on(sailed.decisions[turn])
+  (reasons(ruling), hindsight(ruling, sailed.voyage, turn))
+}
+
+test "the reasons fit the finding, and own up when the best order loses more often" {
+  expect remarks(11, 4).0 == "No other order does better over the hundred winters."
+  expect remarks(7, 1).0
+    == "“Stop and shore her up” averages 0.41 points more, which is too little to quarrel over."
+  expect remarks(7, 3).0
+    == "“Send a sledge party” averages 5.94 points more. It beats your order in 65 winters, and loses in 32."
+  expect remarks(7, 2).0
+    .ends_with("It beats your order in 43 winters, and loses in 53, but by less.")
+}
+
+test "the remark on the real winter tells good luck, bad luck and none" {
+  expect remarks(7, 5).1.ends_with("That order went better in 0 of the hundred, and worse in 41.")
+  expect remarks(7, 4).1.ends_with("That order went better in 65 of the hundred, and worse in 0.")
+  expect remarks(11, 4).1.ends_with("It would have cost the same in all hundred.")
+}
