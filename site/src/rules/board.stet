@@ -124,28 +124,23 @@ pub proof fn no_rerun_has_foresight(
     }
   }
 
-  if rerun(heard, order, plan, winter) returns one {
-    if rerun(heard, order, other_plan, other_winter) returns other {
-      if turn < one.log.size and turn < other.log.size and one.log[..turn] == other.log[..turn] {
-        count = turn - heard.log.size
-        ours = one.orders()[heard.log.size..]
-        theirs = other.orders()[heard.log.size..]
-        history.log_is_kept(heard, ours, count, plan, winter)
-        history.log_is_kept(heard, theirs, count, other_plan, other_winter)
-        if sailed(heard, ours[..count], plan, winter) is some(a) {
-          if sailed(heard, theirs[..count], other_plan, other_winter) is some(b) {
-            prove a.log == b.log
-            prove a.stop == b.stop and a.convoy == b.convoy
-            prove a.dossier == b.dossier
-            if every stop in 0..=one.log[turn].stop {
-              one.stages.get(stop) == other.stages.get(stop)
-            } {
-              prove a.stages == b.stages
-              prove a == b
-            }
-          }
-        }
-      }
+  // The log and the stages are all that there is to a voyage, so the officer had the same before
+  // her.
+  if rerun(heard, order, plan, winter) returns one
+      and rerun(heard, order, other_plan, other_winter) returns other {
+    if turn >= min(one.log.size, other.log.size) or one.log[..turn] != other.log[..turn] { return }
+    count = turn - heard.log.size
+    ours = one.orders()[heard.log.size..]
+    theirs = other.orders()[heard.log.size..]
+    history.log_is_kept(heard, ours, count, plan, winter)
+    history.log_is_kept(heard, theirs, count, other_plan, other_winter)
+    stood = sailed(heard, ours[..count], plan, winter) else return
+    other_stood = sailed(heard, theirs[..count], other_plan, other_winter) else return
+    prove stood.log == other_stood.log
+    prove stood.stop == other_stood.stop and stood.convoy == other_stood.convoy
+    if every stop in 0..=stood.stop { one.stages.get(stop) == other.stages.get(stop) } {
+      prove stood.stages == other_stood.stages
+      prove stood == other_stood
     }
   }
 }

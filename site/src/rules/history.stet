@@ -63,17 +63,17 @@ pub proof fn reads_the_same(
     imagined == lived
   }
 
+  // It was the same before the last order, and that order can't tell them apart.
   if orders.last() is some(last) {
     earlier = orders[..orders.size - 1]
     if sailed(Voyage(plan, real), earlier, plan, real) is some(stood) {
-      prove stood.dossier.fits(other)
-      prove stood.stages.size <= lived.stages.size
       reads_the_same(earlier, plan, real, other_plan, other, stood)
       if sailed(Voyage(other_plan, other), earlier, other_plan, other) is not none {
         voyage.nothing_tells_them_apart(stood, last, plan, real, other_plan, other)
       }
     }
   } else {
+    // Before any order, there are only the opening reports.
     voyage.opens_the_same(plan, real, other_plan, other)
   }
 }

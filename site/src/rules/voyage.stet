@@ -190,6 +190,7 @@ pub proof fn nothing_tells_them_apart(
   prove every survey in surveys {
     if survey.answer(real).is_true_of(other) { survey.answer(other) == survey.answer(real) }
   } by {
+    // A report tells no more than it says.
     reports.report_hides_the_rest(survey, real, other)
   }
 }
@@ -201,12 +202,6 @@ pub proof fn opens_the_same(plan: Plan, real: Winter, other_plan: Plan, other: W
     if Voyage(other_plan, other) returns imagined {
       if lived.dossier.fits(other) { imagined == lived }
     }
-  }
-
-  prove every survey in plan.stops[0].surveys {
-    if survey.answer(real).is_true_of(other) { survey.answer(other) == survey.answer(real) }
-  } by {
-    reports.report_hides_the_rest(survey, real, other)
   }
 }
 
