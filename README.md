@@ -32,36 +32,72 @@ incidents come and in what order, which reports arrive, and how vague they are. 
 happened before the order is the same in all hundred winters. What was still to come is drawn afresh
 for each, at the odds that a real convoy would have from there. The code is in site/src/rules.
 
-**Proved,** for every input on which the code returns:
+**Proved,** for every input on which the code returns. That it never panics isn't proved.
+
+*The voyage*
+
+- Every voyage, real or alternative, has the four legs, with Voss once, either the caught ship or the
+  sealer, and either the gale or the fog. No report is false of the real winter, and none is forgotten.
+- The options are the courses of the stage at hand, and the aeroplane while a passage is in doubt.
+  There are always at least two, and any other order is refused.
+- A course meets the level that its winter really has, and a convoy is frozen out just when it arrives
+  after that winter's last day. A blow falls on one ship, and a second hole sinks her.
+- Each decision that the Board hears is the voyage as it stood after the orders before it, with the
+  order that you then gave.
+
+*The hearing*
 
 - Every alternative winter agrees with all the reports that you had at that moment, and with the legs
-  and incidents that you had met. No report is false of the real winter, and none is forgotten.
-- Every voyage, real or alternative, has the four legs, with Voss once, either the caught ship or the
-  sealer, and either the gale or the fog.
-- You couldn't have told them apart. If another winter agrees with your reports after an order,
-  that order would have gone exactly the same in it, on the same plan.
+  and incidents that you had met.
+- You couldn't have told them apart. Sailed from the harbour with your orders, the whole voyage so far
+  is exactly the same in each of the hundred, on any plan that begins as the real one did.
 - A hearing has a hundred winters, and tries every option that was open once in each of them. Within
   one winter, every option meets the same incidents in the same order.
-- Neither the real winter nor the real plan gets extra weight. A hearing is worked out from the voyage
-  as it stood before the order, and two voyages that have had the same orders, stages and reports at
-  each step are equal. The order on trial doesn't change the hearing either.
+- After the order on trial, every order is the officer's choice from that voyage as it then stood. Two
+  reruns with the same log and stages so far get the same next order, whatever is in store for each.
+- Neither the real winter nor the real plan gets extra weight. Two commanders who have had the same
+  orders, stages and reports at each step get the same hearing, whichever order is on trial, and the
+  same ruling if they gave the same one.
 - An option's outcome counts add up to a hundred, and each is the number of its voyages that ended
-  that way. A voyage with a death is never counted under a milder heading.
+  that way. A voyage counts under the worst that's true of it.
+
+*The judgment*
+
+- A voyage's points follow the published scale, and no blow or delay earns any. An option's total
+  counts each of the hundred winters once. Its wins over another are the winters in which it earned more.
 - An order is sound just when no option averaged over 3 points more, and a blunder just when one
-  averaged over 8 more. A commander whose orders were all sound is upheld, and one who blundered isn't.
+  averaged over 8 more. One that did as well as any other in every winter is never faulted.
+- A commander is censured just when there was a blunder, or at least three doubtful orders. The papers
+  cheer just when Vesper was reached in time, with nobody dead and at most one ship short. Only the
+  Board can make you a fool, and only the papers lucky or a hero.
+- The hearings, findings and title that the page holds are those of its own command, whatever a
+  handler does. The papers and the Board only come up once that voyage is over, and the Board's
+  screens have a ruling for every order.
+
+*Saving*
+
+- A voyage that's saved as its number and its orders comes back as the same command, finished or not.
+  An edited one is sailed up to its first order that wasn't open. A career reads back from its JSON.
+- A title is only awarded at the verdict, and is the one that was earned. An award never replaces an
+  earlier title on that convoy.
 
 **Only tested:**
 
 - That the winters, and what was still to come in each, are drawn at the right odds. They're compared
-  with sums done by hand, and with drawing blindly and throwing away what doesn't fit.
-- That two voyages which read the same on the page are shown the same hearing. The log tells some
-  levels of an incident in the same words, so this is tried on all 9999 convoys, under every run of
-  orders. Each winter keeps the level that was really met.
-- That each convoy's number keeps its winter, incidents and reports, which saves and links rely on.
-- That a whole voyage so far, and not just one order, reads the same in each of the hundred.
-- What a course costs, which options are open, the points and their averages, the newspapers'
-  judgment, and saving.
-- What the page shows: the cards, the log, the chart, the fans, the counts and the verdict.
+  with sums done by hand, for single facts and for pairs, and with drawing blindly and throwing away
+  what doesn't fit.
+- That two voyages which read the same on the page are shown the same hearing. The proof is for those
+  with the same reports, and the log tells some levels of an incident in the same words. So this is
+  tried on all 9999 convoys, under every run of orders. Each winter keeps the level that was really met.
+- That each convoy's number keeps its winter, incidents and reports from one version to the next, and
+  each course its costs, which saves and links rely on.
+- What a course costs at each level, which ship it strikes, the last day at each level of the
+  freeze-up, and the odds on the cards.
+- That the officer chooses well. The proofs only say what she's allowed to know.
+- That the page gives the order that you clicked, saves after each one, and reads the save back from
+  the browser. A save is checked as it's read, and ignored if it isn't a valid career.
+- What the page draws from what it holds: the cards, the log, the chart, the fans, the counts, the
+  averages, the papers, and the Board's words.
 
 **What a finding means.** After the order on trial, the Board's own officer finishes each voyage. She
 has only that voyage's reports, looks one stage ahead and never calls the aeroplane, so she's competent
@@ -71,7 +107,8 @@ margin. The real winter isn't put among the hundred, and isn't kept out if it's 
 ## The code
 
 In site/src, rules/ has the game, words/ its prose, draw/ the canvas pictures and views/ the screens.
-game.stet and inquiry.stet hold the state.
+game.stet holds the state, most of it in one Session, and inquiry.stet what's being looked at in a
+hearing. rules/history.stet is only for the proofs, and proofs/ keeps those that took a long search.
 
 It uses Stet's look, tabs, dialog, toasts, data_table and zoomable. The bridge's chart isn't a
 zoomable, because on a phone it follows the icebreaker by itself. A card's odds and the Board's scale
