@@ -39,7 +39,7 @@ for each, at the odds that a real convoy would have from there. The code is in s
 - Every voyage, real or alternative, has the four legs, with Voss once, either the caught ship or the
   sealer, and either the gale or the fog. No report is false of the real winter, and none is forgotten.
 - The options are the courses of the stage at hand, and the aeroplane while a passage is in doubt.
-  There are always at least two, and any other order is refused.
+  Until the end there are at least two, and any other order is refused.
 - A course meets the level that its winter really has, and a convoy is frozen out just when it arrives
   after that winter's last day. A blow falls on one ship, and a second hole sinks her.
 - Each decision that the Board hears is the voyage as it stood after the orders before it, with the
@@ -79,7 +79,8 @@ for each, at the odds that a real convoy would have from there. The code is in s
 - A voyage that's saved as its number and its orders comes back as the same command, finished or not.
   An edited one is sailed up to its first order that wasn't open. A career reads back from its JSON.
 - A title is only awarded at the verdict, and is the one that was earned. An award never replaces an
-  earlier title on that convoy.
+  earlier title on that convoy. This is about awards: code that wrote to the record itself could get
+  round it, and there's none today.
 
 **Only tested:**
 
