@@ -1,3 +1,4 @@
+import ../rules/board
 import ../rules/helpers { blind_plan, sail_blind, winter_of }
 
 test "the log tells each course, its losses and the arrival" {
@@ -21,4 +22,16 @@ test "the aeroplane's reports are logged" {
   voyage.obey(:scout, blind_plan(), winter)
   expect lines(voyage)[2..].map(line => line.text)
     == ["Ice in Skerry Lead: open water.", "Ice on the Outer Bank: close pack."]
+}
+
+test "the Board doesn't know more of the ice on Voss's way home than the log tells" {
+  [clear, packed] = [0, 3].map(level => {
+    sail_blind(winter_of(0, [(:ice_astern, level)]), [:skerry_lead, :let_go])
+  }) else panic("there are two winters")
+
+  expect lines(clear) != lines(packed) or totals(clear) == totals(packed)
+}
+
+fn totals(voyage: Voyage) -> List<Int> {
+  board.hear(voyage).trials.map(trial => trial.total_points())
 }
