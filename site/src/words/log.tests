@@ -1,5 +1,8 @@
+import random
 import ../rules/board
 import ../rules/helpers { blind_plan, sail_blind, winter_of }
+import ../rules/plan
+import ../rules/winter { Winter }
 
 test "the log tells each course, its losses and the arrival" {
   winter = winter_of(0, [(:needle, 4), (:freeze_up, 4)])
@@ -34,4 +37,30 @@ test "the Board doesn't know more of the ice on Voss's way home than the log tel
 
 fn totals(voyage: Voyage) -> List<Int> {
   board.hear(voyage).trials.map(trial => trial.total_points())
+}
+
+// The Board, its officer and the cards are only given a Voyage, so this covers them all.
+test "a voyage holds nothing of its winter that the log doesn't tell" (
+  seed: u16,
+  levels: [Level; 16],
+  picks: [u8; 11],
+) {
+  var rng = random.new(seed)
+  (drawn, real) = (plan.draw(edit rng), Winter { levels: levels.list() })
+  for fact in Fact.all {
+    for level in 0..=4 {
+      var other = copy real
+      other.levels[Int(fact)] = level
+      var lived = Voyage(drawn, real), imagined = Voyage(drawn, other)
+      for pick in picks {
+        if lived.is_over() or imagined != lived { break }
+        options = lived.options()
+        order = options[Int(pick) % options.size]
+        lived.obey(order, drawn, real)
+        imagined.obey(order, drawn, other)
+      }
+
+      expect (lines(imagined) == lines(lived)) == (imagined == lived)
+    }
+  }
 }
