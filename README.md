@@ -27,10 +27,11 @@ that you earn on each convoy.
 ## The rules that it keeps
 
 A winter is sixteen hidden facts, each at one of five levels, and a report gives a range for one of
-them. What you meet on a course is filed as a report too. A voyage also has a hidden plan: which
-incidents come and in what order, which reports arrive, and how vague they are. In a hearing, what had
-happened before the order is the same in all hundred winters. What was still to come is drawn afresh
-for each, at the odds that a real convoy would have from there. The code is in site/src/rules.
+them. What you meet on a course is a report too, and the log tells every report. A voyage also has a
+hidden plan: which incidents come and in what order, which reports arrive, and how vague they are. In a
+hearing, what had happened before the order is the same in all hundred winters. What was still to come
+is drawn afresh for each, at the odds that a real convoy would have from there. The code is in
+site/src/rules.
 
 **Proved,** for every input on which the code returns. That it never panics isn't proved.
 
@@ -87,9 +88,9 @@ for each, at the odds that a real convoy would have from there. The code is in s
 - That the winters, and what was still to come in each, are drawn at the right odds. They're compared
   with sums done by hand, for single facts and for pairs, and with drawing blindly and throwing away
   what doesn't fit.
-- That two voyages which read the same on the page are shown the same hearing. The proof is for those
-  with the same reports, and the log tells some levels of an incident in the same words. So this is
-  tried on all 9999 convoys, under every run of orders. Each winter keeps the level that was really met.
+- That the log tells every report, so that "the reports that you had" in the proofs are ones that you
+  could read. It's tried by changing each fact of a winter in turn, and by comparing any of the 9999
+  convoys that read alike.
 - That each convoy's number keeps its winter, incidents and reports from one version to the next, and
   each course its costs, which saves and links rely on.
 - What a course costs at each level, which ship it strikes, the last day at each level of the

@@ -49,8 +49,8 @@ pub fn hear(voyage: Voyage) -> Hearing {
   Hearing { winters, plans, trials }
 }
 
-// The board's dice are seeded by the vague reports, which the log always spells out. An exact one
-// may be the level that an incident met, and the log tells several of those in the same words.
+// The board's dice are seeded by the vague reports. Seeding them any other way would change the
+// findings on saved voyages.
 fn seed_of(dossier: Dossier) -> u64 {
   var seed: u64 = 0
   for report in dossier.reports {

@@ -100,7 +100,7 @@ test "when only the weather is to come, it's a gale about half the time, and oth
   expect 35 <= gales <= 65 and gales + fogs == 100
 }
 
-test "a level that the log doesn't tell has no say in a hearing" {
+test "a level that bears on nothing ahead has no say in a hearing" {
   // She came free in two days in both, with the pressure easing in one and steady in the other.
   (one, other) = (sail(5716, [:skerry_lead, :cut_out]), sail(7479, [:skerry_lead, :cut_out]))
   expect one.log[1].level_met() != other.log[1].level_met()

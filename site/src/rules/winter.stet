@@ -31,8 +31,8 @@ pub table Fact  | subject: Str                   | scale: Scale | follows_season
   martens_hull  | "The Marten’s hull"            | :leak        | false
   sealers_hull  | "The sealer’s hull"            | :leak        | false
   pressure      | "Pressure in the pack"         | :pressure    | false
-  wind          | "The coming wind"              | :wind        | false
-  fog           | "The fog ahead"                | :fog         | false
+  wind          | "The wind"                     | :wind        | false
+  fog           | "The fog"                      | :fog         | false
 }
 
 pub fn Fact.word(self, level: Level) -> Str { @scale.words[level] }

@@ -19,8 +19,9 @@ pub fn lines(voyage: Voyage) -> List<Line> {
   for entry in voyage.log {
     written.push(line_of(entry))
 
-    // A course's own news is already in its account.
-    told = if entry.order == :scout { 0 } else { 1 }
+    // The Board goes by every report, so each has to be told. A leg's account names the ice that it
+    // met, but an incident's may be the same at several levels.
+    told = if entry.order is :follow(course) and course.stage.is_leg { 1 } else { 0 }
     written.append(report_lines(entry.news[told..], entry.after.day))
   }
 

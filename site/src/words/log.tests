@@ -10,13 +10,18 @@ test "the log tells each course, its losses and the arrival" {
     :outer_bank, :let_go, :needle, :cut_out, :gannet_reach, :shelter, :lantern_road,
   ])
   written = lines(voyage)
-  expect written.map(line => line.day) == [0, 3, 3, 6, 7, 10, 11, 15, 15, 15]
+  expect written.map(line => line.day) == [0, 3, 3, 3, 6, 7, 7, 10, 11, 11, 15, 15, 15]
   expect written[2].text
     == "Voss turned the Marten for home, and got there. Vesper won’t get her flour."
-  expect written[3].text.ends_with("The Dagmar sank with the mail aboard. 2 lives lost.")
-  expect written[3].kind == :loss and written[4].kind == :event
-  expect written[8].text == "Freeze-up at Vesper: very early. Last day to enter: 15."
-  expect written[9].text == "Berthed at Vesper with 4 ships."
+  expect written[4].text.ends_with("The Dagmar sank with the mail aboard. 2 lives lost.")
+  expect written[4].kind == :loss and written[5].kind == :event
+  expect written.filter(line => line.kind == :report).map(line => line.text) == [
+    "Ice on the way home: open water.",
+    "Pressure in the pack: slack.",
+    "The wind: a breeze.",
+    "Freeze-up at Vesper: very early. Last day to enter: 15.",
+  ]
+  expect written[12].text == "Berthed at Vesper with 4 ships."
 }
 
 test "the aeroplane's reports are logged" {
@@ -61,6 +66,14 @@ test "a voyage holds nothing of its winter that the log doesn't tell" (
       }
 
       expect (lines(imagined) == lines(lived)) == (imagined == lived)
+    }
+  }
+}
+
+test "a leg's account names the ice that it met" {
+  for course in Course.all.filter(course => course.stage.is_leg) {
+    for level in 0..=4 {
+      expect scene(course, level).lower_ascii().contains(course.hinges_on.word(level))
     }
   }
 }
