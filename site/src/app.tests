@@ -24,6 +24,17 @@ test "an unfinished voyage is only dropped after asking" {
   expect tab.texts(css(".calendar strong")) == ["Day 4"]
 }
 
+test "a voyage that has arrived, and had no verdict, is only dropped after asking" {
+  set_time_limit(120s)
+  tab = sail_recklessly()
+  tab.reload()
+  tab.click("Take command")
+  expect tab.is_visible("Leave convoy 11 without a verdict?")
+  tab.press("escape")
+  tab.click("Return to convoy 11")
+  expect heading(tab) == "Vesper"
+}
+
 test "a save that can't be read is ignored" {
   tab = open_page()
   tab.store(:local, "career", `{"latest":{"number":0,"orders":[]},"honors":[]}`)
