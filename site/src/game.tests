@@ -1,0 +1,40 @@
+import json
+import test_tabs { BrowserTab }
+import ./rules/career { Honor, Logged }
+import ./rules/helpers { play }
+import ./steps { open_page }
+
+with test_tabs
+
+// Convoy 11 after this many orders. It arrives with the seventh.
+fn voyage_after(count: Int) -> Logged {
+  Logged { number: 11, orders: career.logged(play(11, [])).orders[..count].list() }
+}
+
+fn career_with(latest: Logged, titled: Number) -> Text {
+  json.encode(Career { latest, honors: [Honor { number: titled, title: :hero }] })
+}
+
+fn saved_voyage(tab: BrowserTab) -> Logged? {
+  json.decode<Career>(try tab.stored(:local, "career")).latest
+}
+
+// Takes command, but says no to any question. Returns whether that left the save as it was.
+fn is_guarded(tab: BrowserTab) -> Bool {
+  before = saved_voyage(tab)
+  tab.click("Take command")
+  tab.press("escape")
+  saved_voyage(tab) == before
+}
+
+test "a voyage is guarded by a question from its first order until it has arrived and has a title" {
+  set_time_limit(120s)
+  tab = open_page()
+  for titled in [11, 12] {
+    for count in 0..=7 {
+      tab.store(:local, "career", career_with(voyage_after(count), titled))
+      tab.reload()
+      expect (count, is_guarded(tab)) == (count, count != 0 and (count, titled) != (7, 11))
+    }
+  }
+}
