@@ -55,6 +55,12 @@ pub fn Career.award(edit self, honor: Honor) {
   if not @honors.any(earlier => earlier.number == honor.number) { @honors.push(honor) }
 }
 
+// A voyage is worth keeping from its first order until it's over and its convoy has a title.
+pub fn Career.awaits(self, command: Command) -> Bool {
+  is_titled = @honors.any(honor => honor.number == command.number)
+  not command.decisions.is_empty() and not (command.voyage.is_over() and is_titled)
+}
+
 pub fn Career.times_called(self, title: Title) -> Int {
   @honors.count(honor => honor.title == title)
 }

@@ -64,18 +64,16 @@ fn first_number() -> Number {
 
 fn take_command(number: Number?) {
   chosen = number else return
-  if not game.command.decisions.is_empty() and not game.command.voyage.is_over() {
-    question = "Leave convoy {game.command.number} in the ice?"
-    detail = "That voyage will be forgotten."
-    if not await dialog.confirm(
-      question,
-      detail: detail,
-      accept: "Leave it",
-      is_destructive: true,
-    ) {
-      return
-    }
-  }
-
+  if game.record.awaits(game.command) and not await agrees_to_leave(game.command) { return }
   game.start(chosen)
+}
+
+fn agrees_to_leave(command: Command) -> Bool {
+  plight = if command.voyage.is_over() { "without a verdict" } else { "in the ice" }
+  await dialog.confirm(
+    "Leave convoy {command.number} {plight}?",
+    detail: "That voyage will be forgotten.",
+    accept: "Leave it",
+    is_destructive: true,
+  )
 }
