@@ -113,3 +113,19 @@ test "two tabs sail their own convoys, and neither erases the other's title" {
   first.reload()
   expect first.is_visible("Return to convoy 7")
 }
+
+test "a tab that was opened earlier asks before it drops another tab's voyage" {
+  idle = open_page()
+  give(take_command(7), ["Take Skerry Lead"])
+  idle.click("Take command")
+  expect idle.is_visible("Leave convoy 7 in the ice?")
+}
+
+test "a tab that was opened earlier doesn't take a voyage back to where it was" {
+  tab = take_command(7)
+  idle = open_page()
+  give(tab, ["Take Skerry Lead", "Let him go home"])
+  tab.close()
+  idle.click("Return to convoy 7")
+  expect heading(idle) == "Round Widow Island"
+}
