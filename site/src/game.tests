@@ -1,5 +1,5 @@
 import json
-import test_tabs { BrowserTab }
+import test_tabs { BrowserTab, css }
 import ./rules/career { Honor, Logged }
 import ./rules/helpers { play }
 import ./steps { open_page }
@@ -35,6 +35,39 @@ test "a voyage is guarded by a question from its first order until it has arrive
       tab.store(:local, "career", career_with(voyage_after(count), titled))
       tab.reload()
       expect (count, is_guarded(tab)) == (count, count != 0 and (count, titled) != (7, 11))
+    }
+  }
+}
+
+test "another tab's voyage is guarded too, whatever this tab holds" {
+  set_time_limit(120s)
+  tab = open_page()
+  others = [Logged { number: 12, orders: [] }, career.logged(play(12, []))]
+  for held in others[..] + [voyage_after(0), voyage_after(5)] {
+    for count in [3, 7] {
+      tab.store(:local, "career", career_with(held, 12))
+      tab.reload()
+      tab.store(:local, "career", career_with(voyage_after(count), 12))
+      expect is_guarded(tab)
+    }
+  }
+}
+
+test "however far behind a tab was, its next order is added to those that are saved" {
+  set_time_limit(120s)
+  tab = open_page()
+  for count in [1, 3, 6] {
+    for held in 0..count {
+      tab.store(:local, "career", career_with(voyage_after(held), 12))
+      tab.reload()
+      tab.click("Return to convoy 11")
+
+      // A tab that's out of sight may be frozen, and not hear of the save.
+      tab.hide()
+      tab.store(:local, "career", career_with(voyage_after(count), 12), is_heard: held % 2 == 0)
+      tab.show()
+      tab.click(css(".cards article:first-child button"))
+      expect saved_voyage(tab) == voyage_after(count + 1)
     }
   }
 }
