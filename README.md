@@ -21,8 +21,9 @@ It's a web page written in Stet, whose pages are experimental. It has only been 
 4. **Hear the verdict,** which is one of four titles.
 
 A convoy's number fixes its winter, so "Copy a challenge" gives a friend the same one. The browser
-keeps your latest voyage, which is the last one played if you have several tabs, and the first title
-that you earn on each convoy.
+keeps your latest voyage, and the first title that you earn on each convoy. "Take command" asks before
+it drops a voyage that you've begun, unless that's over and its convoy has a title. Tabs on the same
+voyage follow each other's orders. If they're on different ones, only the last one played is saved.
 
 ## The rules that it keeps
 

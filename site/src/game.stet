@@ -1,5 +1,6 @@
 // The state of the game that's being played.
 import storage
+import tab
 import ./rules/career { Career }
 import ./rules/command { Command, Number }
 import ./rules/session { Screen, Session }
@@ -8,7 +9,7 @@ import ./rules/voyage { Order }
 // An order takes effect at once, but the bridge only hears the result after this long.
 pub const passage_time = 1800ms
 
-live saved = storage.slot("career", Career {})
+live saved = storage.slot("career", Career {}, on.outside_change: catch_up())
 pub live record = @saved.value
 
 // Until a command has been taken, `command` is only a stand-in.
@@ -25,6 +26,36 @@ pub live voyage = match @command.decisions.last() {
   else => @command.voyage
 }
 
+// What a new command would drop before its verdict: this tab's voyage, and one that another tab has
+// saved since.
+pub fn voyages_at_stake() -> List<Command> {
+  var held = [@command].list()
+  if @record.latest?.replay() is some(latest) and latest != @command { held.push(latest) }
+  held.filter(one => @record.awaits(one))
+}
+
+// A tab follows the orders that another gives to its voyage, or its next would be saved over them.
+// One that has no voyage takes up the other's.
+fn catch_up() {
+  latest = @record.latest else return
+  if not @has_command {
+    @session = Session(latest.replay())
+    @has_command = true
+  }
+
+  for order in latest.orders_since(career.logged(@session.command)) {
+    if not @session.give(order) { break }
+    end_passage()
+  }
+}
+
+// A tab that was frozen, or waiting behind the Back button, heard of no saves meanwhile.
+task read_missed_saves {
+  run while tab.visible
+
+  @saved.read_again()
+}
+
 pub fn start(number: Number) {
   @session = Session(Command(number))
   @has_command = true
@@ -33,8 +64,7 @@ pub fn start(number: Number) {
 }
 
 pub fn show(next: Screen) {
-  give.stop()
-  @under_way = none
+  end_passage()
   @session.show(next)
   Window.scroll_to("top")
 }
@@ -46,6 +76,11 @@ pub action give(order: Order) {
   save()
   @under_way = order
   await sleep(passage_time)
+  @under_way = none
+}
+
+fn end_passage() {
+  give.stop()
   @under_way = none
 }
 

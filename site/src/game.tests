@@ -1,5 +1,5 @@
 import json
-import test_tabs { BrowserTab, css }
+import test_tabs { BrowserTab, css, wait }
 import ./rules/career { Honor, Logged }
 import ./rules/helpers { play }
 import ./steps { open_page }
@@ -70,4 +70,19 @@ test "however far behind a tab was, its next order is added to those that are sa
       expect saved_voyage(tab) == voyage_after(count + 1)
     }
   }
+}
+
+test "with two voyages at stake, each is asked about before the new one starts" {
+  tab = open_page()
+  tab.store(:local, "career", career_with(career.logged(play(12, [])), 1))
+  tab.store(:local, "career", career_with(voyage_after(3), 1))
+  tab.type("Convoy number", "13")
+  tab.click("Take command")
+  for question in ["Leave convoy 12 without a verdict?", "Leave convoy 11 in the ice?"] {
+    wait(1s)
+    expect tab.is_visible(question) and saved_voyage(tab) == voyage_after(3)
+    tab.click("Leave it")
+  }
+
+  expect saved_voyage(tab) == Logged { number: 13, orders: [] }
 }

@@ -31,6 +31,12 @@ pub fn Logged.replay(self) -> Command {
   command
 }
 
+// The orders that take the earlier voyage on to this one. There are none if it isn't on the way.
+pub fn Logged.orders_since(self, earlier: Logged) -> List<Order> {
+  if @number != earlier.number or not @orders.starts_with(earlier.orders) { return [] }
+  @orders[earlier.orders.size..].list()
+}
+
 // A saved voyage comes back as the same command, whether it was finished or not.
 pub proof fn a_save_comes_back(saved: Command) {
   claim if logged(saved).replay() returns restored { restored == saved }

@@ -17,3 +17,11 @@ test "a second verdict on one convoy doesn't count" {
   career.award(Honor { number: 8, title: :plain_fool })
   expect Title.all.map(title => career.times_called(title)) == [0, 0, 0, 2]
 }
+
+test "a voyage only catches up with one that it was on the way to" {
+  further = Logged { number: 7, orders: [:scout, :follow(:skerry_lead), :follow(:let_go)] }
+  expect further.orders_since(Logged { number: 7, orders: [:scout] }) == further.orders[1..]
+  expect further.orders_since(Logged { number: 8, orders: [:scout] }).is_empty()
+  expect further.orders_since(Logged { number: 7, orders: [:follow(:outer_bank)] }).is_empty()
+  expect Logged { number: 7, orders: [] }.orders_since(further).is_empty()
+}

@@ -64,7 +64,10 @@ fn first_number() -> Number {
 
 fn take_command(number: Number?) {
   chosen = number else return
-  if game.record.awaits(game.command) and not await agrees_to_leave(game.command) { return }
+  for at_stake in game.voyages_at_stake() {
+    if not await agrees_to_leave(at_stake) { return }
+  }
+
   game.start(chosen)
 }
 
