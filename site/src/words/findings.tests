@@ -25,3 +25,14 @@ test "the remark on the real winter tells good luck, bad luck and none" {
   expect remarks(7, 4).1.ends_with("That order went better in 65 of the hundred, and worse in 0.")
   expect remarks(11, 4).1.ends_with("It would have cost the same in all hundred.")
 }
+
+test "an ending counts one point in the singular" {
+  sunk = Convoy { states: [:sound, :sound, :sound, :sunk, :sunk, :sunk], lives_lost: 2 }
+  expect [18, 19, 20, 21, 22].map(day => ending(Convoy { ..sunk, day })) == [
+    "lives lost, day 18, 2 points",
+    "lives lost, day 19, 1 point",
+    "lives lost, day 20, 0 points",
+    "lives lost, day 21, −1 point",
+    "lives lost, day 22, −2 points",
+  ]
+}
