@@ -8,8 +8,7 @@ import ./orders
 
 // A total over the hundred winters, written as their average. Two decimals make it exact.
 pub fn average(total: Int) -> Text {
-  sign = if total < 0 { "−" } else { "" }
-  "{sign}{total.abs() / 100}.{(total.abs() % 100).zero_pad(2)}"
+  "{sign(total)}{total.abs() / 100}.{(total.abs() % 100).zero_pad(2)}"
 }
 
 pub fn reasons(ruling: Ruling) -> Text {
@@ -37,11 +36,14 @@ pub fn hindsight(ruling: Ruling, real: Voyage, decision: Int) -> Text {
 }
 
 pub fn ending(convoy: Convoy) -> Text {
-  "{convoy.outcome().label.lower_ascii()}, day {convoy.day}, {points(convoy.points())} points"
+  earned = "{sign(convoy.points())}{convoy.points().abs().with_noun("point", "points")}"
+  "{convoy.outcome().label.lower_ascii()}, day {convoy.day}, {earned}"
 }
 
-pub fn points(number: Int) -> Text {
-  if number < 0 { "−{-number}" } else { "{number}" }
+pub fn points(number: Int) -> Text { "{sign(number)}{number.abs()}" }
+
+fn sign(number: Int) -> Str {
+  if number < 0 { "−" } else { "" }
 }
 
 fn winters(count: Int) -> Text { count.with_noun("winter", "winters") }
