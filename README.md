@@ -81,8 +81,8 @@ site/src/rules.
 - A voyage that's saved as its number and its orders comes back as the same command, finished or not.
   An edited one is sailed up to its first order that wasn't open. A career reads back from its JSON.
 - A title is only awarded at the verdict, and is the one that was earned. An award never replaces an
-  earlier title on that convoy. This is about awards: code that wrote to the record itself could get
-  round it, and there's none today.
+  earlier title on that convoy, and nothing that's done to a career removes one. Code that saved a
+  whole new career over yours could get round this, and there's none today.
 
 **Only tested:**
 

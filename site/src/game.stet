@@ -9,7 +9,7 @@ import ./rules/voyage { Order }
 // An order takes effect at once, but the bridge only hears the result after this long.
 pub const passage_time = 1800ms
 
-live saved = storage.slot("career", Career {}, on.outside_change: catch_up())
+live saved = storage.slot("career", Career(), on.outside_change: catch_up())
 pub live record = @saved.value
 
 // Until a command has been taken, `command` is only a stand-in.

@@ -12,7 +12,10 @@ fn voyage_after(count: Int) -> Logged {
 }
 
 fn career_with(latest: Logged, titled: Number) -> Text {
-  json.encode(Career { latest, honors: [Honor { number: titled, title: :hero }] })
+  var kept = Career()
+  kept.latest = latest
+  kept.award(Honor { number: titled, title: :hero })
+  json.encode(kept)
 }
 
 fn saved_voyage(tab: BrowserTab) -> Logged? {

@@ -45,8 +45,13 @@ pub proof fn a_save_comes_back(saved: Command) {
 pub data Honor { number: Number, title: Title }
 pub Honor is Json
 
-pub data Career { latest: Logged? = none, honors: List<Honor> = [] }
+pub type Career { pub latest: Logged? = none, pub readonly honors: List<Honor> = [] }
+  // A title that's on record stays there.
+  claim every method { @honors.starts_with(old @honors) }
+
 pub Career is Json
+
+pub fn Career.new() -> Career { Career {} }
 
 pub proof fn a_career_reads_back(career: Career) {
   claim json.try_decode<Career>(json.encode(career)) == career

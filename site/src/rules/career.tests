@@ -25,3 +25,10 @@ test "a voyage only catches up with one that it was on the way to" {
   expect further.orders_since(Logged { number: 7, orders: [:follow(:outer_bank)] }).is_empty()
   expect Logged { number: 7, orders: [] }.orders_since(further).is_empty()
 }
+
+test "a career is read and written as browsers already hold it" {
+  text = `{"latest":{"number":7,"orders":["scout",{"follow":"skerry_lead"}]},"honors":[{"number":11,"title":"lucky_fool"}]}`
+  career = json.decode<Career>(text)
+  expect career.latest == Logged { number: 7, orders: [:scout, :follow(:skerry_lead)] }
+  expect career.honors == [Honor { number: 11, title: :lucky_fool }] and json.encode(career) == text
+}
