@@ -43,7 +43,8 @@ site/src/rules.
 - The options are the courses of the stage at hand, and the aeroplane while a passage is in doubt.
   Until the end there are at least two, and any other order is refused.
 - A course meets the level that its winter really has, and a convoy is frozen out just when it arrives
-  after that winter's last day. A blow falls on one ship, and a second hole sinks her.
+  after that winter's last day. A blow falls on one ship, a second hole sinks her, and every death is
+  counted. The aeroplane costs a day, and leaves neither passage in doubt.
 - Each decision that the Board hears is the voyage as it stood after the orders before it, with the
   order that you then gave.
 

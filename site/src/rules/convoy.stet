@@ -64,6 +64,11 @@ pub fn Convoy.suffer(edit self, effect: Effect, victim: Ship?) {
     }
   }
 
+  // Every death is counted, unless it was to come of a blow that found no ship.
+  spec is_spared = effect.blow is not none
+    and not (victim is some(ship) and old @states[Int(ship)] is :sound | :holed)
+  claim @lives_lost == old @lives_lost + if is_spared { 0 } else { effect.lives }
+
   // No harm ever earns a point, and every day costs one.
   claim @score() <= (old self).score() - effect.days
 

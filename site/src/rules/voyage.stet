@@ -116,6 +116,13 @@ pub fn Voyage.obey(edit self, order: Order, plan: Plan, winter: Winter) {
       and @convoy.day == old @convoy.day + 1
   }
 
+  // The aeroplane leaves neither passage in doubt.
+  claim if order == :scout {
+    every course: Course {
+      @stages.get(@stop) != course.stage or @dossier.band(course.hinges_on).is_exact()
+    }
+  }
+
   // The convoy is frozen out just when it arrives after this winter's last open day.
   claim @convoy.is_frozen_out
     == if @stop == 7 {
