@@ -11,6 +11,25 @@ It's a web page written in Stet, whose pages are experimental. It has only been 
     stet test           # runs the tests, most of the page's in Chromium
     stet release        # writes the site to site/dist
 
+## Questions for the owner
+
+SPEC.md is silent on these. Each says what the page does today.
+
+1. **Should a title count if you've seen the winter?** The first verdict on a convoy counts. So you can
+   read the papers and the hearings, leave before the verdict, and sail it again for a better title.
+   The career could record each convoy that was begun, and count only the first sailing.
+2. **Should each tab's voyage be saved?** There's one save. An order in one tab replaces a different
+   voyage from another without asking, and that one is lost once its tab is closed or reloaded. The
+   first screen could list a save for each convoy.
+3. **Are the margins wide enough for a sample of a hundred?** Along the best routes of 400 convoys, 9% of
+   options got a different finding from the one that 3000 winters give. The best order by those was
+   called doubtful 15 times in 3110, and never a blunder. Wider margins would let off more bad orders.
+4. **Should a challenge offer a convoy that you've already taken?** If it's your current one, or you have
+   its title, the link offers a random number and doesn't say so.
+5. **Should the titles survive a damaged save?** If any of it can't be read, the page starts a new career
+   without a word, and keeps the old text under "career.unread". A browser that's killed can also lose
+   its last minute of saves. Storing each title as a record would guard them against both.
+
 ## How to play
 
 1. **Sail.** There are four legs and three incidents. Each order's card shows what it may meet, the
@@ -73,9 +92,9 @@ site/src/rules.
 - A commander is censured just when there was a blunder, or at least three doubtful orders. The papers
   cheer just when Vesper was reached in time, with nobody dead and at most one ship short. Only the
   Board can make you a fool, and only the papers lucky or a hero.
-- The hearings, findings and title that the page holds are those of its own command, whatever a
-  handler does. The papers and the Board only come up once that voyage is over, and the Board's
-  screens have a ruling for every order.
+- On the Board's screens, the page holds a ruling for every order, and its hearings, findings and title
+  are those of its own command, whatever a handler does. The papers and the Board only come up once
+  that voyage is over.
 
 *Saving*
 
@@ -100,6 +119,7 @@ site/src/rules.
 - That the officer chooses well. The proofs only say what she's allowed to know.
 - That the page gives the order that you clicked, saves after each one, and reads the save back from
   the browser. A save is checked as it's read, and ignored if it isn't a valid career.
+- That it asks before a new command drops a voyage, and that a tab catches up with another.
 - What the page draws from what it holds: the cards, the log, the chart, the fans, the counts, the
   averages, the papers, and the Board's words.
 
