@@ -64,6 +64,7 @@ fn first_hearing(number: Int) -> List<Text> {
     }
   }
 
+  tab.click("Skip to the verdict")
   tab.close()
   shown
 }
