@@ -1,5 +1,8 @@
 import test_tabs { css, wait }
-import ./steps { give, heading, open_page, sail_recklessly, take_command }
+import ./steps {
+  choose_convoy, give, heading, hear_the_verdict, offers, open_page, place, sail_recklessly,
+  take_command,
+}
 
 with test_tabs
 
@@ -128,4 +131,32 @@ test "a tab that was opened earlier doesn't take a voyage back to where it was" 
   tab.close()
   idle.click("Return to convoy 7")
   expect heading(idle) == "Round Widow Island"
+}
+
+test "a voyage that's left before its verdict can't be sailed again with hindsight" {
+  set_time_limit(120s)
+  tab = sail_recklessly()
+  tab.click("Face the Board")
+  tab.click("The Board of Hindsight")
+  choose_convoy(tab, 11)
+  expect place(tab) == "Vesper, Day 8"
+  hear_the_verdict(tab)
+  expect heading(tab) == "A Lucky Fool" and not tab.has_text(css("main"), "practice")
+  expect tab.is_visible("Censured. 6 of 7 orders sound, and 3 black marks.")
+}
+
+test "two tabs on different convoys each keep their voyage" {
+  (first, second) = (take_command(7), take_command(11))
+  give(first, ["Take Skerry Lead", "Let him go home"])
+  give(second, ["Take Skerry Lead"])
+  first.close()
+  second.close()
+
+  tab = open_page()
+  expect offers(tab) == [11, 7]
+  tab.click("Return to convoy 11")
+  expect place(tab) == "A ship is caught, Day 2"
+  tab.click("The Board of Hindsight")
+  tab.click("Return to convoy 7")
+  expect place(tab) == "Round Widow Island, Day 4"
 }
