@@ -15,18 +15,9 @@ It's a web page written in Stet, whose pages are experimental. It has only been 
 
 SPEC.md is silent on these. Each says what the page does today.
 
-1. **Should a title count if you've seen the winter?** The first verdict on a convoy counts. So you can
-   read the papers and the hearings, leave before the verdict, and sail it again for a better title.
-   The career could record each convoy that was begun, and count only the first sailing.
-2. **Should each tab's voyage be saved?** There's one save. An order in one tab replaces a different
-   voyage from another without asking, and that one is lost once its tab is closed or reloaded. The
-   first screen could list a save for each convoy.
-3. **Are the margins wide enough for a sample of a hundred?** Along the best routes of 400 convoys, 9% of
-   options got a different finding from the one that 3000 winters give. The best order by those was
-   called doubtful 15 times in 3110, and never a blunder. Wider margins would let off more bad orders.
-4. **Should a challenge offer a convoy that you've already taken?** If it's your current one, or you have
+1. **Should a challenge offer a convoy that you've already taken?** If it's your current one, or you have
    its title, the link offers a random number and doesn't say so.
-5. **Should the titles survive a damaged save?** If any of it can't be read, the page starts a new career
+2. **Should the titles survive a damaged save?** If any of it can't be read, the page starts a new career
    without a word, and keeps the old text under "career.unread". A browser that's killed can also lose
    its last minute of saves. Storing each title as a record would guard them against both.
 
@@ -39,10 +30,22 @@ SPEC.md is silent on these. Each says what the page does today.
    slider, to see that winter under every option, with its chart and its log.
 4. **Hear the verdict,** which is one of four titles.
 
-A convoy's number fixes its winter, so "Copy a challenge" gives a friend the same one. The browser
-keeps your latest voyage, and the first title that you earn on each convoy. "Take command" asks before
-it drops a voyage that you've begun, unless that's over and its convoy has a title. Tabs on the same
-voyage follow each other's orders. If they're on different ones, only the last one played is saved.
+A convoy's number fixes its winter, so "Copy a challenge" gives a friend the same one.
+
+## What the browser keeps
+
+A voyage is *waiting* from its first order until its verdict is heard.
+
+- Every waiting voyage is saved, one for each convoy, and nothing drops it. The first screen lists
+  them, with the one most recently given an order first. "Take command" on one returns to it.
+- Your latest voyage is also offered when it isn't waiting. That's the last that you began, gave an
+  order to, or first heard the verdict on.
+- A convoy's title is the one that your first sailing earned. After that verdict, you can sail it
+  afresh as practice. That voyage waits like any other, and its verdict names the title that stands.
+- Tabs on one convoy follow each other. An order from a tab that had fallen behind is dropped, and the
+  tab goes to the saved orders. One that has arrived is left to read on while another tab practises.
+- An older page's save doesn't say whether a verdict was heard. Its voyage counts as heard if it's
+  over and its convoy has a title.
 
 ## The rules that it keeps
 
@@ -100,9 +103,13 @@ site/src/rules.
 
 - A voyage that's saved as its number and its orders comes back as the same command, finished or not.
   An edited one is sailed up to its first order that wasn't open. A career reads back from its JSON.
-- A title is only awarded at the verdict, and is the one that was earned. An award never replaces an
-  earlier title on that convoy, and nothing that's done to a career removes one. Code that saved a
-  whole new career over yours could get round this, and there's none today.
+- Nothing that's done to a career loses or takes back an order of a waiting voyage, and only a verdict
+  on those very orders ends its wait. An order is added just when its tab agrees with the record, or
+  the record has no voyage on that convoy.
+- A title is only awarded at the verdict, and is the one that was earned. A voyage that's begun on a
+  titled convoy is practice, stays so while it waits, and earns none. Nothing that's done to a career
+  changes or removes a title.
+- Code that saved a whole new career over yours could get round those two, and there's none today.
 
 **Only tested:**
 
@@ -119,14 +126,17 @@ site/src/rules.
 - That the officer chooses well. The proofs only say what she's allowed to know.
 - That the page gives the order that you clicked, saves after each one, and reads the save back from
   the browser. A save is checked as it's read, and ignored if it isn't a valid career.
-- That it asks before a new command drops a voyage, and that a tab catches up with another.
+- That a tab catches up with another, the order of the first screen's list, and what a verdict says of
+  practice. Three tabs are played at random against a model of these rules.
 - What the page draws from what it holds: the cards, the log, the chart, the fans, the counts, the
   averages, the papers, and the Board's words.
 
 **What a finding means.** After the order on trial, the Board's own officer finishes each voyage. She
 has only that voyage's reports, looks one stage ahead and never calls the aeroplane, so she's competent
 and not perfect. A hundred winters are also only a sample, which is why a sound order is allowed a
-margin. The real winter isn't put among the hundred, and isn't kept out if it's drawn by chance.
+margin. Even so, a close finding can differ from what more winters would give: along the best routes of
+400 convoys, 9% of options got a different one from 3000 winters. The
+real winter isn't put among the hundred, and isn't kept out if it's drawn by chance.
 
 ## The code
 

@@ -1,7 +1,6 @@
-import widgets/dialog
 import widgets/toasts
 import ./game
-import ./rules/career { Career }
+import ./rules/career { Career, Honor }
 import ./rules/session { Session }
 import ./views/bridge { Bridge }
 import ./views/briefing { Briefing }
@@ -11,7 +10,9 @@ import ./views/newspaper { Newspaper }
 import ./views/regulations { Regulations }
 
 // The only title that's ever put on record is the one that the session has earned.
-claim before Career.award(honor: honor) { Session.honor returned some(honor) }
+claim before Career.hear(held: held, title: title) {
+  Session.logged returned held and Session.honor returned some(Honor { number: held.number, title })
+}
 
 view Page() {
   <div id="top" class="dark" tabindex="-1">
@@ -23,7 +24,6 @@ view Page() {
       :inquiry => <Inquiry/>
       :judgment => <Judgment/>
     }
-    <dialog.ConfirmDialog/>
     <toasts.ToastList/>
   </div>
 }

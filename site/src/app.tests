@@ -16,24 +16,23 @@ test "a reload keeps the voyage, even an order that was still under way" {
   expect tab.texts(css(".calendar strong")) == ["Day 5"]
 }
 
-test "an unfinished voyage is only dropped after asking" {
+test "taking command of a waiting convoy returns to its voyage, even after another" {
   tab = take_command(7)
   give(tab, ["Take Skerry Lead"])
   tab.click("The Board of Hindsight")
-  tab.click("Take command")
-  expect tab.is_visible("Leave convoy 7 in the ice?")
-  tab.press("escape")
-  tab.click("Return to convoy 7")
-  expect tab.texts(css(".calendar strong")) == ["Day 4"]
+  choose_convoy(tab, 12)
+  tab.click("The Board of Hindsight")
+  expect offers(tab) == [12, 7]
+  choose_convoy(tab, 7)
+  expect place(tab) == "Captain Voss wants to turn back, Day 4"
 }
 
-test "a voyage that has arrived, and had no verdict, is only dropped after asking" {
+test "a voyage that has arrived waits for its verdict, through a reload and another command" {
   set_time_limit(120s)
   tab = sail_recklessly()
   tab.reload()
-  tab.click("Take command")
-  expect tab.is_visible("Leave convoy 11 without a verdict?")
-  tab.press("escape")
+  choose_convoy(tab, 12)
+  tab.reload()
   tab.click("Return to convoy 11")
   expect heading(tab) == "Vesper"
 }
@@ -48,8 +47,8 @@ test "a save that can't be read is ignored" {
 test "the game goes on when nothing can be saved" {
   tab = take_command(7)
   tab.set_storage_full(true)
-  give(tab, ["Take Skerry Lead"])
-  expect tab.texts(css(".calendar strong")) == ["Day 4"]
+  give(tab, ["Take Skerry Lead", "Let him go home", "Take the Needle"])
+  expect tab.texts(css(".calendar strong")) == ["Day 6"]
 }
 
 test "a title counts once, and its challenge leads a friend to the same convoy" {
@@ -117,11 +116,12 @@ test "two tabs sail their own convoys, and neither erases the other's title" {
   expect first.is_visible("Return to convoy 7")
 }
 
-test "a tab that was opened earlier asks before it drops another tab's voyage" {
+test "a tab that was opened earlier keeps another tab's voyage" {
   idle = open_page()
   give(take_command(7), ["Take Skerry Lead"])
-  idle.click("Take command")
-  expect idle.is_visible("Leave convoy 7 in the ice?")
+  choose_convoy(idle, 12)
+  idle.reload()
+  expect offers(idle) == [12, 7]
 }
 
 test "a tab that was opened earlier doesn't take a voyage back to where it was" {
@@ -159,4 +159,25 @@ test "two tabs on different convoys each keep their voyage" {
   tab.click("The Board of Hindsight")
   tab.click("Return to convoy 7")
   expect place(tab) == "Round Widow Island, Day 4"
+}
+
+test "thirty convoys wait at once, and each can be reached on a phone" {
+  set_time_limit(240s)
+  tab = open_page()
+  for number in 1..=30 {
+    choose_convoy(tab, number)
+    tab.click("Take Skerry Lead")
+    tab.click("The Board of Hindsight")
+  }
+
+  tab.reload()
+  expect offers(tab) == List.filled_by(30, i => 30 - i)
+  tab.resize(390, 800)
+  expect not tab.overflows_horizontally(css("html"))
+  expect tab.bounding_box("Take command").y < tab.bounding_box("Return to convoy 30").y
+  for number in 1..=30 {
+    tab.click("Return to convoy {number}")
+    expect tab.is_visible("Convoy {number}")
+    tab.click("The Board of Hindsight")
+  }
 }

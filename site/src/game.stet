@@ -9,12 +9,11 @@ import ./rules/voyage { Order }
 // An order takes effect at once, but the bridge only hears the result after this long.
 pub const passage_time = 1800ms
 
-live saved = storage.slot("career", Career(), on.outside_change: catch_up())
+live saved = storage.slot("career", Career(), from_text: Career.read, on.outside_change: catch_up())
 pub live record = @saved.value
 
-// Until a command has been taken, `command` is only a stand-in.
-pub var has_command = @saved.value.latest is not none
-pub var session = Session(@saved.value.latest?.replay() else Command(1))
+// Until a command has been taken, this is only a stand-in.
+pub var session = Session(Command(1))
 pub var under_way: Order? = none
 
 pub live command = @session.command
@@ -26,27 +25,16 @@ pub live voyage = match @command.decisions.last() {
   else => @command.voyage
 }
 
-// What a new command would drop before its verdict: this tab's voyage, and one that another tab has
-// saved since.
-pub fn voyages_at_stake() -> List<Command> {
-  var held = [@command].list()
-  if @record.latest?.replay() is some(latest) and latest != @command { held.push(latest) }
-  held.filter(one => @record.awaits(one))
+// A tab follows the saved voyage on its convoy. But one that has arrived is left to read the papers
+// and the hearings, while another sails that convoy again.
+fn catch_up() {
+  number = @session.command.number
+  if @session.command.voyage.is_over() and @record.voyage_on(number)?.is_practice == true { return }
+  follow_record(number)
 }
 
-// A tab follows the orders that another gives to its voyage, or its next would be saved over them.
-// One that has no voyage takes up the other's.
-fn catch_up() {
-  latest = @record.latest else return
-  if not @has_command {
-    @session = Session(latest.replay())
-    @has_command = true
-  }
-
-  for order in latest.orders_since(career.logged(@session.command)) {
-    if not @session.give(order) { break }
-    end_passage()
-  }
+fn follow_record(number: Number) {
+  if @record.voyage_on(number) is some(kept) and @session.follow(kept) { end_passage() }
 }
 
 // A tab that was frozen, or waiting behind the Back button, heard of no saves meanwhile.
@@ -57,9 +45,14 @@ task read_missed_saves {
 }
 
 pub fn start(number: Number) {
-  @session = Session(Command(number))
-  @has_command = true
-  save()
+  @saved.change(it => it.begin(number))
+  resume(number)
+}
+
+pub fn resume(number: Number) {
+  @saved.read_again()
+  if @record.voyage_on(number) is none { return }
+  follow_record(number)
   show(:bridge)
 }
 
@@ -69,27 +62,31 @@ pub fn show(next: Screen) {
   Window.scroll_to("top")
 }
 
-pub action give(order: Order) {
+pub fn give(order: Order) {
+  held = @session.logged()
+  if @under_way is not none or not @session.give(order) { return }
+  @saved.change(it => it.add_order(held, order))
+
+  // If another tab has given an order that this one hadn't heard of, that one stands.
+  follow_record(held.number)
+  if @session.logged().orders == held.orders + [order] { make_passage(order) }
+}
+
+action make_passage(order: Order) {
   skip if running
 
-  if not @session.give(order) { return }
-  save()
   @under_way = order
   await sleep(passage_time)
   @under_way = none
 }
 
 fn end_passage() {
-  give.stop()
+  make_passage.stop()
   @under_way = none
 }
 
-fn save() {
-  latest = career.logged(@session.command)
-  @saved.change(it => it.latest = latest)
-}
-
-pub fn award() {
-  honor = @session.honor() else return
-  @saved.change(it => it.award(honor))
+pub fn hear_verdict() {
+  title = @session.honor()?.title else return
+  held = @session.logged()
+  @saved.change(it => it.hear(held, title))
 }

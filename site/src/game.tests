@@ -1,8 +1,8 @@
 import json
-import test_tabs { BrowserTab, css, wait }
+import test_tabs { BrowserTab, css }
 import ./rules/career { Honor, Logged }
 import ./rules/helpers { play }
-import ./steps { open_page }
+import ./steps { choose_convoy, heading, offers, open_page, place, take_command }
 
 with test_tabs
 
@@ -11,47 +11,45 @@ fn voyage_after(count: Int) -> Logged {
   Logged { number: 11, orders: career.logged(play(11, [])).orders[..count].list() }
 }
 
+// A save from before voyages waited, when it held only the latest.
 fn career_with(latest: Logged, titled: Number) -> Text {
-  var kept = Career()
-  kept.latest = latest
-  kept.award(Honor { number: titled, title: :hero })
-  json.encode(kept)
+  json.fill(`{"latest":{"number":?,"orders":?},"honors":[?]}`, latest.number, latest.orders, Honor {
+    number: titled,
+    title: :hero,
+  })
 }
 
-fn saved_voyage(tab: BrowserTab) -> Logged? {
-  json.decode<Career>(try tab.stored(:local, "career")).latest
+fn saved_voyage(tab: BrowserTab, number: Number = 11) -> Logged? {
+  json.decode<Career>(try tab.stored(:local, "career")).voyage_on(number)
 }
 
-// Takes command, but says no to any question. Returns whether that left the save as it was.
-fn is_guarded(tab: BrowserTab) -> Bool {
-  before = saved_voyage(tab)
-  tab.click("Take command")
-  tab.press("escape")
-  saved_voyage(tab) == before
-}
-
-test "a voyage is guarded by a question from its first order until it has arrived and has a title" {
+test "an older save's voyage waits from its first order until it has arrived and has a title" {
   set_time_limit(120s)
   tab = open_page()
   for titled in [11, 12] {
     for count in 0..=7 {
       tab.store(:local, "career", career_with(voyage_after(count), titled))
       tab.reload()
-      expect (count, is_guarded(tab)) == (count, count != 0 and (count, titled) != (7, 11))
+      expect offers(tab) == [11]
+      choose_convoy(tab, 11)
+      kept = if (count, titled) == (7, 11) { 0 } else { count }
+      expect saved_voyage(tab)?.orders == voyage_after(kept).orders
+      expect tab.is_visible("Day {voyage_after(kept).replay().voyage.convoy.day}")
     }
   }
 }
 
-test "another tab's voyage is guarded too, whatever this tab holds" {
+test "a voyage that a tab hasn't heard of is kept too, whatever that tab holds" {
   set_time_limit(120s)
   tab = open_page()
   others = [Logged { number: 12, orders: [] }, career.logged(play(12, []))]
   for held in others[..] + [voyage_after(0), voyage_after(5)] {
-    for count in [3, 7] {
+    for (count, chosen) in [(3, 11), (7, 13)] {
       tab.store(:local, "career", career_with(held, 12))
       tab.reload()
-      tab.store(:local, "career", career_with(voyage_after(count), 12))
-      expect is_guarded(tab)
+      tab.store(:local, "career", career_with(voyage_after(count), 12), is_heard: false)
+      choose_convoy(tab, chosen)
+      expect saved_voyage(tab) == voyage_after(count)
     }
   }
 }
@@ -75,17 +73,30 @@ test "however far behind a tab was, its next order is added to those that are sa
   }
 }
 
-test "with two voyages at stake, each is asked about before the new one starts" {
-  tab = open_page()
-  tab.store(:local, "career", career_with(career.logged(play(12, [])), 1))
-  tab.store(:local, "career", career_with(voyage_after(3), 1))
-  tab.type("Convoy number", "13")
-  tab.click("Take command")
-  for question in ["Leave convoy 12 without a verdict?", "Leave convoy 11 in the ice?"] {
-    wait(1s)
-    expect tab.is_visible(question) and saved_voyage(tab) == voyage_after(3)
-    tab.click("Leave it")
+test "an order that crosses another tab's is dropped, and the saved one stands" {
+  set_time_limit(120s)
+  for order in ["Take the Outer Bank", "Wait for the aeroplane", "Take Skerry Lead"] {
+    tab = take_command(11)
+    tab.store(:local, "career", career_with(voyage_after(1), 12), is_heard: false)
+    steps.give(tab, [order])
+    expect place(tab) == "A ship is caught, Day 2" and saved_voyage(tab) == voyage_after(1)
+    steps.give(tab, ["Go back and cut her out"])
+    expect saved_voyage(tab) == voyage_after(2)
+    tab.store(:local, "career", none)
+    tab.close()
   }
+}
 
-  expect saved_voyage(tab) == Logged { number: 13, orders: [] }
+test "an order is saved beside one that another tab has just given to another convoy" {
+  tab = take_command(7)
+  tab.store(:local, "career", career_with(voyage_after(1), 12), is_heard: false)
+  steps.give(tab, ["Take Skerry Lead", "Let him go home"])
+  expect saved_voyage(tab) == voyage_after(1) and saved_voyage(tab, number: 7)?.orders.size == 2
+}
+
+test "a tab that slept through a voyage's end and its verdict can't sail it another way" {
+  tab = take_command(11)
+  tab.store(:local, "career", career_with(voyage_after(7), 11), is_heard: false)
+  steps.give(tab, ["Take the Outer Bank"])
+  expect heading(tab) == "Vesper" and saved_voyage(tab)?.orders == voyage_after(7).orders
 }

@@ -31,7 +31,7 @@ pub fn open(decision: Int) {
 
 pub fn conclude() {
   game.show(:judgment)
-  game.award()
+  game.hear_verdict()
 }
 
 pub fn pick(choice: Exhibit) {

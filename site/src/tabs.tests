@@ -1,6 +1,6 @@
 // Plays at random in several tabs, against a plain model of the rules in README.md.
 import random
-import test_tabs { BrowserTab, css, wait }
+import test_tabs { BrowserTab, css }
 import ./rules/command { Command, Number }
 import ./rules/verdict { Title }
 import ./steps { choose_convoy, give, heading, hear_the_verdict, offers, open_page, titles }
@@ -90,7 +90,6 @@ test "whatever is done in three tabs, no order is lost and only a first sailing 
       some(sailing) => sail_on(tab, sailing.command.number, rng.below(6), edit model)
     }
 
-    wait(1s)
     for i, other in tabs {
       var sailing = held[i] else continue
       if not sailing.command.voyage.is_over() { sailing = model.sailings[sailing.command.number] }

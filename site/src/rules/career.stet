@@ -1,12 +1,27 @@
-// What's kept between visits: the latest voyage, and the titles that have been earned.
+// What's kept between visits: the last voyage on each convoy, and the titles that have been earned.
 import json { Json }
 import ./command { Command, Number }
 import ./verdict { Title }
 import ./voyage { Order }
 
 // A number and its orders are enough to sail a voyage again.
-pub data Logged { number: Number, orders: List<Order> }
+pub data Logged {
+  number: Number,
+  orders: List<Order>,
+  // Whether its convoy had a title when it began.
+  is_practice: Bool = false,
+  // Whether its verdict has been heard.
+  is_heard: Bool = false,
+}
+
 pub Logged is Json
+
+pub fn Logged.is_waiting(self) -> Bool { not @orders.is_empty() and not @is_heard }
+
+// Whether it's the same voyage at the same point, heard or not.
+pub fn Logged.matches(self, other: Logged) -> Bool {
+  @number == other.number and @orders == other.orders and @is_practice == other.is_practice
+}
 
 pub fn logged(command: Command) -> Logged {
   claim result.number == command.number and result.orders == command.voyage.orders()
@@ -31,12 +46,6 @@ pub fn Logged.replay(self) -> Command {
   command
 }
 
-// The orders that take the earlier voyage on to this one. There are none if it isn't on the way.
-pub fn Logged.orders_since(self, earlier: Logged) -> List<Order> {
-  if @number != earlier.number or not @orders.starts_with(earlier.orders) { return [] }
-  @orders[earlier.orders.size..].list()
-}
-
 // A saved voyage comes back as the same command, whether it was finished or not.
 pub proof fn a_save_comes_back(saved: Command) {
   claim if logged(saved).replay() returns restored { restored == saved }
@@ -45,31 +54,157 @@ pub proof fn a_save_comes_back(saved: Command) {
 pub data Honor { number: Number, title: Title }
 pub Honor is Json
 
-pub type Career { pub latest: Logged? = none, pub readonly honors: List<Honor> = [] }
+// A voyage stays after its verdict, so that a tab that fell behind can't carry it on another way.
+pub type Career {
+  pub readonly latest: Logged? = none,
+  // Those on the other convoys, most recent first.
+  earlier: List<Logged> = [],
+  pub readonly honors: List<Honor> = [],
+}
   // A title that's on record stays there.
   claim every method { @honors.starts_with(old @honors) }
+
+  // No order of a waiting voyage is lost or taken back, and it never stops or starts being
+  // practice.
+  claim every method {
+    every number: Number {
+      if (old self).voyage_on(number) is some(was) and was.is_waiting() {
+        @voyage_on(number) is some(now)
+          and now.orders.starts_with(was.orders)
+          and now.is_practice == was.is_practice
+      }
+    }
+  }
+
+  // Only a verdict ends the wait, or brings a title.
+  claim every method except [hear] {
+    @honors == old @honors and every number: Number {
+      if (old self).is_waiting(number) { @is_waiting(number) }
+    }
+  }
 
 pub Career is Json
 
 pub fn Career.new() -> Career { Career {} }
 
+pub fn Career.read(text: Str) -> Career? {
+  saved = try json.try_decode<Career>(text)
+  Career {
+    latest: saved.latest.map(voyage => saved.mended(voyage)),
+    earlier: saved.earlier.map(voyage => saved.mended(voyage)),
+    honors: saved.honors,
+  }
+}
+
+// An edited voyage keeps the orders that could be given. Older pages saved neither of its flags, so
+// one of theirs on a titled convoy counts as heard if it's over, and otherwise as practice.
+fn Career.mended(self, voyage: Logged) -> Logged {
+  command = voyage.replay()
+  is_over = command.voyage.is_over()
+  is_unmarked = @title_on(voyage.number) is not none and not voyage.is_practice
+  Logged {
+    ..logged(command),
+    is_practice: voyage.is_practice or (is_unmarked and not is_over),
+    is_heard: is_over and (voyage.is_heard or is_unmarked),
+  }
+}
+
 pub proof fn a_career_reads_back(career: Career) {
   claim json.try_decode<Career>(json.encode(career)) == career
 }
 
-// Only the first verdict on a convoy counts, since its commander has hindsight after that.
-pub fn Career.award(edit self, honor: Honor) {
-  spec is_first = every earlier in old @honors { earlier.number != honor.number }
-  claim @honors == if is_first { old @honors + [honor] } else { old @honors }
-  claim @latest == old @latest
-
-  if not @honors.any(earlier => earlier.number == honor.number) { @honors.push(honor) }
+fn Career.voyages(self) -> List<Logged> {
+  if @latest is some(latest) { [latest] + @earlier } else { @earlier }
 }
 
-// A voyage is worth keeping from its first order until it's over and its convoy has a title.
-pub fn Career.awaits(self, command: Command) -> Bool {
-  is_titled = @honors.any(honor => honor.number == command.number)
-  not command.decisions.is_empty() and not (command.voyage.is_over() and is_titled)
+pub fn Career.voyage_on(self, number: Number) -> Logged? {
+  if @latest?.number == number { return @latest }
+  @earlier.first_where(voyage => voyage.number == number)
+}
+
+pub fn Career.title_on(self, number: Number) -> Title? {
+  @honors.first_where(honor => honor.number == number)?.title
+}
+
+pub fn Career.is_waiting(self, number: Number) -> Bool { @voyage_on(number)?.is_waiting() == true }
+
+// The one that was most recently given an order comes first.
+pub fn Career.waiting(self) -> List<Number> {
+  @voyages().filter(voyage => voyage.is_waiting()).map(voyage => voyage.number)
+}
+
+// Starts a voyage afresh, unless one is waiting.
+pub fn Career.begin(edit self, number: Number) {
+  claim if (old self).is_waiting(number) {
+    identical(self, old self)
+  } else {
+    @latest is some(fresh)
+      and fresh.number == number
+      and fresh.orders.is_empty()
+      and fresh.is_practice == @honors.any(honor => honor.number == number)
+  }
+
+  if @is_waiting(number) { return }
+  fresh = Logged { number, orders: [], is_practice: @title_on(number) is not none }
+  put(edit @latest, edit @earlier, fresh)
+}
+
+// `held` is the voyage as a tab has it. Where the record disagrees, the record stands.
+pub fn Career.add_order(edit self, held: Logged, order: Order) {
+  spec is_open = (old self).voyage_on(held.number)
+      .map(saved => saved.matches(held) and not saved.is_heard)
+    else true
+  claim if is_open {
+    @is_waiting(held.number) and @voyage_on(held.number)?.orders == held.orders + [order]
+  } else {
+    identical(self, old self)
+  }
+
+  if @voyage_on(held.number) is some(saved) and (saved.is_heard or not saved.matches(held)) {
+    return
+  }
+
+  put(edit @latest, edit @earlier, Logged {
+    ..held,
+    orders: held.orders + [order],
+    is_heard: false,
+  })
+}
+
+// Ends a voyage's wait. Only a first sailing earns a title, since its commander has hindsight after
+// that.
+pub fn Career.hear(edit self, held: Logged, title: Title) {
+  spec is_saved = (old self).voyage_on(held.number).map(saved => saved.matches(held)) else true
+  spec is_first = not held.is_practice
+    and every honor in old @honors { honor.number != held.number }
+  claim @honors
+    == if is_saved and is_first {
+      old @honors + [Honor { number: held.number, title }]
+    } else {
+      old @honors
+    }
+
+  claim if is_saved { not @is_waiting(held.number) } else { identical(self, old self) }
+  claim every other: Number {
+    other == held.number or @voyage_on(other) == (old self).voyage_on(other)
+  }
+
+  saved = @voyage_on(held.number) else held
+  if not saved.matches(held) { return }
+  if not saved.is_heard {
+    put(edit @latest, edit @earlier, Logged { ..held, is_heard: true })
+  }
+
+  if not held.is_practice and @title_on(held.number) is none {
+    @honors.push(Honor { number: held.number, title })
+  }
+}
+
+// Makes this the latest voyage, in place of any other on its convoy.
+fn put(edit latest: Logged?, edit earlier: List<Logged>, take voyage: Logged) {
+  if latest.take() is some(previous) { earlier.insert(0, previous) }
+  earlier.retain(other => other.number != voyage.number)
+  latest = voyage
 }
 
 pub fn Career.times_called(self, title: Title) -> Int {

@@ -10,25 +10,58 @@ test "a replay stops at an order that couldn't have been given" {
   expect logged(edited.replay()).orders == [:scout]
 }
 
+// Sails a whole voyage on the record, and returns it as its tab then holds it.
+fn record_voyage(edit career: Career, number: Number, picks: [u8]) -> Logged {
+  career.begin(number)
+  for decision in play(number, picks).decisions {
+    career.add_order(career.latest else panic("it has begun"), decision.order)
+  }
+
+  career.latest else panic("it has begun")
+}
+
 test "a second verdict on one convoy doesn't count" {
   var career = Career {}
-  career.award(Honor { number: 7, title: :plain_fool })
-  career.award(Honor { number: 7, title: :hero })
-  career.award(Honor { number: 8, title: :plain_fool })
+  for (number, title) in [(7, Title.plain_fool), (7, :hero), (8, :plain_fool)] {
+    held = record_voyage(edit career, number, [])
+    career.hear(held, title)
+  }
+
   expect Title.all.map(title => career.times_called(title)) == [0, 0, 0, 2]
+  expect career.waiting().is_empty()
 }
 
-test "a voyage only catches up with one that it was on the way to" {
-  further = Logged { number: 7, orders: [:scout, :follow(:skerry_lead), :follow(:let_go)] }
-  expect further.orders_since(Logged { number: 7, orders: [:scout] }) == further.orders[1..]
-  expect further.orders_since(Logged { number: 8, orders: [:scout] }).is_empty()
-  expect further.orders_since(Logged { number: 7, orders: [:follow(:outer_bank)] }).is_empty()
-  expect Logged { number: 7, orders: [] }.orders_since(further).is_empty()
+test "an order or a verdict from a tab that disagrees with the record changes nothing" {
+  var career = Career {}
+  held = record_voyage(edit career, 7, [])
+  before = copy career
+  for count in 0..held.orders.size {
+    career.add_order(Logged { ..held, orders: held.orders[..count].list() }, :scout)
+  }
+
+  career.hear(logged(play(7, [1])), :hero)
+  expect career == before
 }
 
-test "a career is read and written as browsers already hold it" {
+test "the first sailing's verdict, heard again, leaves a practice voyage waiting" {
+  var career = Career {}
+  first = record_voyage(edit career, 7, [])
+  career.hear(first, :scapegoat)
+  practice = record_voyage(edit career, 7, [])
+  career.hear(first, :scapegoat)
+  expect practice.is_practice and career.waiting() == [7]
+}
+
+test "a career is read as browsers already hold it" {
   text = `{"latest":{"number":7,"orders":["scout",{"follow":"skerry_lead"}]},"honors":[{"number":11,"title":"lucky_fool"}]}`
-  career = json.decode<Career>(text)
-  expect career.latest == Logged { number: 7, orders: [:scout, :follow(:skerry_lead)] }
-  expect career.honors == [Honor { number: 11, title: :lucky_fool }] and json.encode(career) == text
+  expect Career.read(text) == Career {
+    latest: Logged { number: 7, orders: [:scout, :follow(:skerry_lead)] },
+    honors: [Honor { number: 11, title: :lucky_fool }],
+  }
+}
+
+test "a career is written and read in the form that this page saves" {
+  text = `{"latest":{"number":7,"orders":["scout"],"is_practice":true,"is_heard":false},"earlier":[{"number":8,"orders":[{"follow":"skerry_lead"}],"is_practice":false,"is_heard":false}],"honors":[{"number":7,"title":"hero"}]}`
+  career = Career.read(text) else panic("it can be read")
+  expect career.waiting() == [7, 8] and json.encode(career) == text
 }

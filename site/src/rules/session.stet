@@ -1,7 +1,7 @@
 // What the page holds: the command, the screen that's up, and the Board's rulings. They're one
 // value so that no handler can leave the rulings of one voyage beside the command of another.
 import ./board
-import ./career { Honor }
+import ./career { Honor, Logged }
 import ./command { Command }
 import ./verdict { Finding, Ruling, Title }
 import ./voyage { Order }
@@ -16,6 +16,7 @@ pub table Screen | is_ashore: Bool | shows_rulings: Bool {
 
 pub type Session {
   pub readonly command: Command,
+  pub readonly is_practice: Bool,
   pub readonly screen: Screen,
   // This is empty until the Board has sat.
   pub readonly rulings: List<Ruling>,
@@ -33,7 +34,14 @@ pub type Session {
 pub fn Session.new(take command: Command) -> Session {
   claim result.command == old command and result.screen == :briefing
 
-  Session { command, screen: :briefing, rulings: [] }
+  Session { command, is_practice: false, screen: :briefing, rulings: [] }
+}
+
+pub fn Session.logged(self) -> Logged {
+  claim result.number == @command.number and result.orders == @command.voyage.orders()
+  claim result.is_practice == @is_practice
+
+  Logged { ..career.logged(@command), is_practice: @is_practice }
 }
 
 // Returns false, and does nothing, if that order isn't open now.
@@ -44,6 +52,21 @@ pub fn Session.give(edit self, order: Order) -> Bool {
     == (old @command).voyage.orders() + if result { [order] } else { [] }
 
   @command.give(order)
+}
+
+// Goes to the saved voyage, unless it's there already. Returns whether it had to.
+pub fn Session.follow(edit self, saved: Logged) -> Bool {
+  claim result == not (old self).logged().matches(saved)
+  claim if result {
+    @command == saved.replay() and @is_practice == saved.is_practice
+  } else {
+    identical(self, old self)
+  }
+
+  if @logged().matches(saved) { return false }
+  screen: Screen = if @screen == :briefing { :briefing } else { :bridge }
+  self = Session { command: saved.replay(), is_practice: saved.is_practice, screen, rulings: [] }
+  true
 }
 
 // A screen that judges the voyage is refused until it's over. The Board sits when it's first

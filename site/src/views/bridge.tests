@@ -67,7 +67,6 @@ test "a new command that's taken while an order is under way starts clean" {
   tab.click("Take Skerry Lead")
   tab.click("The Board of Hindsight")
   tab.click("Take command")
-  tab.click("Leave it")
   expect not tab.is_disabled("Take Skerry Lead")
   wait(5s)
   expect tab.texts(css(".calendar strong")) == ["Day 0"]

@@ -50,3 +50,24 @@ small {
   margin: 0;
   color: var(--muted-foreground);
 }
+
+section {
+  flex-basis: 100%;
+}
+
+h2 {
+  font-weight: normal;
+}
+
+ul {
+  display: grid;
+  grid-template-columns: repeat(auto-fill, minmax(12rem, 1fr));
+  gap: 0.5rem;
+  margin: 0.5rem 0 0;
+  padding: 0;
+  list-style: none;
+}
+
+li {
+  margin: 0;
+}

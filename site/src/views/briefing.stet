@@ -1,6 +1,5 @@
 // The first screen.
 import router
-import widgets/dialog
 import ../game
 import ../rules/command { Command, Number }
 import ../rules/reports { any_level }
@@ -9,10 +8,11 @@ import ./regulations { Regulations }
 
 pub view Briefing() {
   var number: Number? = first_number()
-  live waiting = Command(@number else 1).voyage
+  live in_harbor = Command(@number else 1).voyage
+  live waiting = game.record.waiting()
 
   <main class="briefing">
-    <Chart label="A chart of the gulf, with a convoy waiting" voyage={@waiting}/>
+    <Chart label="A chart of the gulf, with a convoy waiting" voyage={@in_harbor}/>
     <div class="letter">
       <hgroup>
         <p class="eyebrow">"November 1929"</p>
@@ -27,7 +27,7 @@ pub view Briefing() {
         </p>
         <div><Regulations/></div>
       </hgroup>
-      <form on.submit={await take_command(@number)}>
+      <form on.submit={if @number is some(number) { game.start(number) }}>
         <label>
           "Convoy number"
           <input inputmode="numeric" value={edit @number}/>
@@ -40,43 +40,34 @@ pub view Briefing() {
           }
         </small>
         <button class="primary" disabled={@number is none}>"Take command"</button>
-        if game.has_command {
-          <button type="button" on.click={game.show(:bridge)}>
-            "Return to convoy {game.command.number}"
-          </button>
+        if game.record.latest is some(latest) and not latest.is_waiting() {
+          <Return number={latest.number}/>
         }
       </form>
+      if not @waiting.is_empty() {
+        <section aria-labelledby="unjudged">
+          <h2 id="unjudged" class="eyebrow">"Still to be judged"</h2>
+          <ul>
+            for convoy in @waiting { <li><Return number={convoy}/></li> }
+          </ul>
+        </section>
+      }
     </div>
   </main>
+}
+
+view Return(number: Number) {
+  <button type="button" on.click={game.resume(number)}>"Return to convoy {number}"</button>
 }
 
 // A link may name a convoy, which is offered until it has been taken.
 fn first_number() -> Number {
   if router.query("convoy")?.to_int() is some(given) and Number.of(given) is some(linked) {
-    is_current = game.has_command and game.command.number == linked
+    is_current = game.record.latest?.number == linked
     if not is_current and not game.record.honors.any(honor => honor.number == linked) {
       return linked
     }
   }
 
   1 + Random.below(9999)
-}
-
-fn take_command(number: Number?) {
-  chosen = number else return
-  for at_stake in game.voyages_at_stake() {
-    if not await agrees_to_leave(at_stake) { return }
-  }
-
-  game.start(chosen)
-}
-
-fn agrees_to_leave(command: Command) -> Bool {
-  plight = if command.voyage.is_over() { "without a verdict" } else { "in the ice" }
-  await dialog.confirm(
-    "Leave convoy {command.number} {plight}?",
-    detail: "That voyage will be forgotten.",
-    accept: "Leave it",
-    is_destructive: true,
-  )
 }

@@ -25,6 +25,12 @@ hgroup p:not(.eyebrow) {
   font-size: 1.15rem;
 }
 
+.practice {
+  padding: 0.5rem 0.9rem;
+  border: 1px dashed var(--lamp);
+  border-radius: var(--radius);
+}
+
 dl {
   display: grid;
   grid-template-columns: repeat(auto-fit, minmax(14rem, 1fr));

@@ -18,6 +18,7 @@ pub view Judgment() {
         <h1>{inquiry.title.label}</h1>
         <p>{findings.epitaph(inquiry.title)}</p>
       </hgroup>
+      <Practice/>
       <dl>
         <div>
           <dt>"The papers, on the result"</dt>
@@ -36,6 +37,23 @@ pub view Judgment() {
     <Quarters/>
     <Record/>
   </main>
+}
+
+view Practice() {
+  number = game.command.number
+  standing = game.record.title_on(number)
+
+  // An older page didn't mark a second sailing, but one that earns another title must be one.
+  if game.session.is_practice or (standing is not none and standing != inquiry.title) {
+    <p class="practice">
+      "This was practice. "
+      if standing is some(title) {
+        "Your title on convoy {number} stands: " <b>{title.label}</b> "."
+      } else {
+        "The title that your first sailing earned is no longer on record."
+      }
+    </p>
+  }
 }
 
 fn share() {

@@ -1,6 +1,9 @@
 import test_tabs { BrowserTab, css }
 import ../rules/command { Command }
-import ../steps { give, heading, sail_recklessly, take_command }
+import ../steps {
+  choose_convoy, give, heading, hear_the_verdict, offers, reckless_orders, sail_recklessly,
+  take_command, titles,
+}
 import ../rules/board
 import ../rules/helpers { play }
 
@@ -114,4 +117,39 @@ test "each voyage in a tab gets its own findings, and the same ones after a relo
   expect title == "A Plain Fool"
   expect tab.texts(css(".quarter")).filter(text => text.contains("so far"))
     == ["A Lucky Fool on 1 convoy so far", "A Blameless Scapegoat on 1 convoy so far"]
+}
+
+test "a second sailing is practice, which waits like any other and leaves the title as it was" {
+  set_time_limit(120s)
+  tab = sail_recklessly()
+  skip_to_the_verdict(tab)
+
+  // To hear the first verdict again isn't practice.
+  tab.reload()
+  tab.click("Return to convoy 11")
+  hear_the_verdict(tab)
+  expect heading(tab) == "A Lucky Fool" and tab.count(css(".practice")) == 0
+
+  tab.click("Take another convoy")
+  choose_convoy(tab, 11)
+  expect tab.texts(css(".calendar strong")) == ["Day 0"]
+  give(tab, reckless_orders.map(order => if order == "Run before it" {
+    "Shelter behind the point"
+  } else {
+    order
+  }))
+
+  tab.reload()
+  choose_convoy(tab, 11)
+  hear_the_verdict(tab)
+  expect heading(tab) == "A Proper Hero"
+  expect tab.is_visible("Upheld. 7 of 7 orders sound, and 0 black marks.")
+  expect tab.texts(css(".practice"))
+    == ["This was practice. Your title on convoy 11 stands: A Lucky Fool."]
+  expect titles(tab) == ["A Lucky Fool on 1 convoy so far"]
+
+  tab.click("Take another convoy")
+  choose_convoy(tab, 12)
+  tab.click("The Board of Hindsight")
+  expect offers(tab) == [12]
 }
