@@ -181,3 +181,10 @@ test "thirty convoys wait at once, and each can be reached on a phone" {
     tab.click("The Board of Hindsight")
   }
 }
+
+test "a link offers its convoy while that's waiting, and says so" {
+  tab = take_command(7)
+  give(tab, ["Take Skerry Lead"])
+  tab.visit("/?convoy=7")
+  expect tab.value("Convoy number") == "7" and tab.has_text(css("form"), "Convoy 7 is waiting")
+}
