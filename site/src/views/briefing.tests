@@ -1,0 +1,71 @@
+import json
+import test_tabs { BrowserTab, css }
+import ../rules/career { Honor, Logged }
+import ../steps { choose_convoy, open_page }
+
+with test_tabs
+
+fn store_career(tab: BrowserTab, voyages: List<Logged>, titled: [Number]) {
+  honors = titled.map(number => Honor { number, title: :lucky_fool })
+  text =
+    json.fill(`{"latest":?,"earlier":?,"honors":?}`, voyages.first(), voyages[1..].list(), honors)
+  tab.store(:local, "career", text)
+}
+
+fn advice(tab: BrowserTab) -> Text { tab.texts(css("form small")).join(" ") }
+
+test "whatever a convoy's past, its link offers it, and the box says where it stands" {
+  set_time_limit(120s)
+  tab = open_page()
+  store_career(
+    tab,
+    [
+      Logged { number: 1, orders: [] },
+      Logged { number: 2, orders: [:follow(:skerry_lead)] },
+      Logged { number: 3, orders: [:follow(:skerry_lead)], is_practice: true },
+    ],
+    [3, 4],
+  )
+
+  untouched = "The same number always gets the same winter."
+  titled = "Your title on it is A Lucky Fool, and sailing it again is practice."
+  said = [
+    untouched,
+    "Convoy 2 is waiting for you.",
+    "Convoy 3 is waiting for you. {titled}",
+    "Convoy 4 has been judged. {titled}",
+    untouched,
+  ]
+
+  for i, words in said {
+    tab.visit("/?convoy={i + 1}")
+    expect (tab.value("Convoy number"), advice(tab)) == ("{i + 1}", words)
+    tab.click("Return to convoy 2")
+    tab.reload()
+    expect tab.value("Convoy number") == "{i + 1}"
+  }
+
+  for i, words in said {
+    tab.type("Convoy number", "{i + 1}")
+    expect advice(tab) == words
+  }
+}
+
+test "coming back from play offers a number that's neither waiting nor titled, while there is one" {
+  set_time_limit(120s)
+  tab = open_page()
+  waiting = [Logged { number: 7, orders: [:follow(:skerry_lead)] }].list()
+  others = List.filled_by(9999, i => Number(i + 1)).filter(number => number != 7)
+  store_career(tab, waiting, others.filter(number => number != 4321))
+  tab.visit("/?convoy=11")
+  for number in [11, 7, 12] {
+    choose_convoy(tab, number)
+    tab.click("The Board of Hindsight")
+    expect tab.value("Convoy number") == "4321"
+  }
+
+  store_career(tab, waiting, others)
+  choose_convoy(tab, 7)
+  tab.click("The Board of Hindsight")
+  expect tab.is_enabled("Take command")
+}
