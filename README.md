@@ -15,9 +15,7 @@ It's a web page written in Stet, whose pages are experimental. It has only been 
 
 SPEC.md is silent on these. Each says what the page does today.
 
-1. **Should a challenge offer a convoy that you've already taken?** If it's your current one, or you have
-   its title, the link offers a random number and doesn't say so.
-2. **Should the titles survive a damaged save?** If any of it can't be read, the page starts a new career
+1. **Should the titles survive a damaged save?** If any of it can't be read, the page starts a new career
    without a word, and keeps the old text under "career.unread". A browser that's killed can also lose
    its last minute of saves. Storing each title as a record would guard them against both.
 
@@ -30,7 +28,9 @@ SPEC.md is silent on these. Each says what the page does today.
    slider, to see that winter under every option, with its chart and its log.
 4. **Hear the verdict,** which is one of four titles.
 
-A convoy's number fixes its winter, so "Copy a challenge" gives a friend the same one.
+A convoy's number fixes its winter, so "Copy a challenge" gives a friend the same one. Opening or
+reloading a link always offers its convoy. The first screen says if the number in the box is waiting or
+has a title. After play, it offers one that's neither, while there is one.
 
 ## What the browser keeps
 

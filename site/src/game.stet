@@ -12,7 +12,8 @@ pub const passage_time = 1800ms
 live saved = storage.slot("career", Career(), from_text: Career.read, on.outside_change: catch_up())
 pub live record = @saved.value
 
-// Until a command has been taken, this is only a stand-in.
+// Until a command has been taken on this visit, `session` is only a stand-in.
+pub var has_command = false
 pub var session = Session(Command(1))
 pub var under_way: Order? = none
 
@@ -53,6 +54,7 @@ pub fn resume(number: Number) {
   @saved.read_again()
   if @record.voyage_on(number) is none { return }
   follow_record(number)
+  @has_command = true
   show(:bridge)
 }
 

@@ -133,6 +133,18 @@ pub fn Career.waiting(self) -> List<Number> {
   @voyages().filter(voyage => voyage.is_waiting()).map(voyage => voyage.number)
 }
 
+// The convoys that are neither waiting nor titled.
+pub fn Career.fresh_numbers(self) -> List<Number> {
+  claim every number: Number {
+    result.has(number) == (not @waiting().has(number) and @title_on(number) is none)
+  }
+
+  taken = Set.of(@waiting() + @honors.map(honor => honor.number))
+  numbers = List.filled_by(9999, i => Number(i + 1))
+  prove every number: Number { numbers[number - 1] == number }
+  numbers.filter(number => not taken.has(number))
+}
+
 // Starts a voyage afresh, unless one is waiting.
 pub fn Career.begin(edit self, number: Number) {
   claim if (old self).is_waiting(number) {

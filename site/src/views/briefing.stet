@@ -32,13 +32,7 @@ pub view Briefing() {
           "Convoy number"
           <input inputmode="numeric" value={edit @number}/>
         </label>
-        <small>
-          if @number is none {
-            "Choose a number from 1 to 9999."
-          } else {
-            "The same number always gets the same winter."
-          }
-        </small>
+        <small role="status">{advice(@number)}</small>
         <button class="primary" disabled={@number is none}>"Take command"</button>
         if game.record.latest is some(latest) and not latest.is_waiting() {
           <Return number={latest.number}/>
@@ -60,14 +54,30 @@ view Return(number: Number) {
   <button type="button" on.click={game.resume(number)}>"Return to convoy {number}"</button>
 }
 
-// A link may name a convoy, which is offered until it has been taken.
+fn advice(chosen: Number?) -> Text {
+  number = chosen else return "Choose a number from 1 to 9999."
+  is_waiting = game.record.is_waiting(number)
+  state = if is_waiting {
+    "Convoy {number} is waiting for you."
+  } else {
+    "Convoy {number} has been judged."
+  }
+
+  if game.record.title_on(number) is some(title) {
+    return "{state} Your title on it is {title.label}, and sailing it again is practice."
+  }
+
+  if is_waiting { state } else { "The same number always gets the same winter." }
+}
+
+// A link's convoy is always offered as the page opens, and after play until it has been taken.
 fn first_number() -> Number {
+  fresh = game.record.fresh_numbers()
   if router.query("convoy")?.to_int() is some(given) and Number.of(given) is some(linked) {
-    is_current = game.record.latest?.number == linked
-    if not is_current and not game.record.honors.any(honor => honor.number == linked) {
+    if not game.has_command or (linked != game.command.number and fresh.has(linked)) {
       return linked
     }
   }
 
-  1 + Random.below(9999)
+  if fresh.is_empty() { 1 + Random.below(9999) } else { fresh[Random.below(fresh.size)] }
 }

@@ -12,7 +12,7 @@ fn store_career(tab: BrowserTab, voyages: List<Logged>, titled: [Number]) {
   tab.store(:local, "career", text)
 }
 
-fn advice(tab: BrowserTab) -> Text { tab.texts(css("form small")).join(" ") }
+fn hint(tab: BrowserTab) -> Text { tab.texts(css("form small")).join(" ") }
 
 test "whatever a convoy's past, its link offers it, and the box says where it stands" {
   set_time_limit(120s)
@@ -39,7 +39,7 @@ test "whatever a convoy's past, its link offers it, and the box says where it st
 
   for i, words in said {
     tab.visit("/?convoy={i + 1}")
-    expect (tab.value("Convoy number"), advice(tab)) == ("{i + 1}", words)
+    expect (tab.value("Convoy number"), hint(tab)) == ("{i + 1}", words)
     tab.click("Return to convoy 2")
     tab.reload()
     expect tab.value("Convoy number") == "{i + 1}"
@@ -47,7 +47,7 @@ test "whatever a convoy's past, its link offers it, and the box says where it st
 
   for i, words in said {
     tab.type("Convoy number", "{i + 1}")
-    expect advice(tab) == words
+    expect hint(tab) == words
   }
 }
 

@@ -131,7 +131,10 @@ test "a second sailing is practice, which waits like any other and leaves the ti
   expect heading(tab) == "A Lucky Fool" and tab.count(css(".practice")) == 0
 
   tab.click("Take another convoy")
-  choose_convoy(tab, 11)
+  expect tab.value("Convoy number") != "11"
+  tab.visit("/?convoy=11")
+  expect tab.has_text(css("form"), "A Lucky Fool, and sailing it again is practice.")
+  tab.click("Take command")
   expect tab.texts(css(".calendar strong")) == ["Day 0"]
   give(tab, reckless_orders.map(order => if order == "Run before it" {
     "Shelter behind the point"
