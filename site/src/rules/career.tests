@@ -65,3 +65,49 @@ test "a career is written and read in the form that this page saves" {
   career = Career.read(text) else panic("it can be read")
   expect career.waiting() == [7, 8] and json.encode(career) == text
 }
+
+// One voyage of each kind and two titles. No slip of one digit turns a number into another's.
+fn long_career() -> Career {
+  var career = Career {}
+  for (number, title) in [(1111, Title.lucky_fool), (2222, :hero)] {
+    held = record_voyage(edit career, number, [])
+    career.hear(held, title)
+  }
+
+  _ = record_voyage(edit career, 3333, [2, 1])
+  for number in [2222, 4444] {
+    career.begin(number)
+    career.add_order(career.latest else panic("it has begun"), :follow(:outer_bank))
+  }
+
+  career
+}
+
+// The JSON of each voyage and each title.
+fn parts_of(career: Career) -> List<Text> {
+  career.voyages().map(voyage => json.encode(voyage))
+    + career.honors.map(honor => json.encode(honor))
+}
+
+test "a slip anywhere in the save costs at most the title or the voyage that it's in" {
+  set_time_limit(120s)
+  career = long_career()
+  (save, parts) = (json.encode(career), parts_of(career))
+  for at in 0..save.size {
+    for slip in ["", "x", "9", `"`, ",", ":", `{`, `}`, "[", "]", "é"] {
+      damaged = "{save[..at]}{slip}{save[at + 1..]}"
+      kept = parts_of(Career.read(damaged) else Career {})
+      untouched = parts.filter(part => damaged.contains(part))
+      expect kept.filter(part => untouched.has(part)) == untouched
+    }
+  }
+}
+
+test "a save that's cut short keeps all that came before the cut" {
+  career = long_career()
+  (save, parts) = (json.encode(career), parts_of(career))
+  for size in 0..=save.size {
+    kept = parts_of(Career.read(save[..size]) else Career {})
+    expect kept == parts.filter(part => save[..size].contains(part))
+  }
+}
