@@ -11,14 +11,6 @@ It's a web page written in Stet, whose pages are experimental. It has only been 
     stet test           # runs the tests, most of the page's in Chromium
     stet release        # writes the site to site/dist
 
-## Questions for the owner
-
-SPEC.md is silent on these. Each says what the page does today.
-
-1. **Should the titles survive a damaged save?** If any of it can't be read, the page starts a new career
-   without a word, and keeps the old text under "career.unread". A browser that's killed can also lose
-   its last minute of saves. Storing each title as a record would guard them against both.
-
 ## How to play
 
 1. **Sail.** There are four legs and three incidents. Each order's card shows what it may meet, the
@@ -46,6 +38,15 @@ A voyage is *waiting* from its first order until its verdict is heard.
   tab goes to the saved orders. One that has arrived is left to read on while another tab practises.
 - An older page's save doesn't say whether a verdict was heard. Its voyage counts as heard if it's
   over and its convoy has a title.
+- A title or a voyage that can't be read costs only itself, and if nothing can be read, a new career
+  starts. The first screen says so on that visit, and the old text is kept under "career.unread".
+- A convoy whose title was lost can earn one again, but not by a voyage that began as practice.
+
+**The limits.** Clearing the browser's data forgets everything, and a killed browser may lose its last
+saves. If its storage is full, the page says so and plays on unsaved. A browser has no lock on the save,
+so of two orders given in different tabs within a few milliseconds, one may be lost. A tab that's still
+running an older page saves only its own voyage and the titles. Damage that leaves a valid save, such
+as one convoy's number turned into another's, can't be told from the truth.
 
 ## The rules that it keeps
 
@@ -102,7 +103,8 @@ site/src/rules.
 *Saving*
 
 - A voyage that's saved as its number and its orders comes back as the same command, finished or not.
-  An edited one is sailed up to its first order that wasn't open. A career reads back from its JSON.
+  An edited one is sailed up to its first order that wasn't open. A career reads back from its JSON,
+  though the checks that the page then makes of it are only tested.
 - Nothing that's done to a career loses or takes back an order of a waiting voyage, and only a verdict
   on those very orders ends its wait. An order is added just when its tab agrees with the record, or
   the record has no voyage on that convoy.
@@ -125,7 +127,9 @@ site/src/rules.
   freeze-up, and the odds on the cards.
 - That the officer chooses well. The proofs only say what she's allowed to know.
 - That the page gives the order that you clicked, saves after each one, and reads the save back from
-  the browser. A save is checked as it's read, and ignored if it isn't a valid career.
+  the browser.
+- That damage to one title or voyage loses no other, and is told of. It's tried with a slip at every
+  character of a save, and a cut at every length.
 - That a tab catches up with another, the order of the first screen's list, and what a verdict says of
   practice. Three tabs are played at random against a model of these rules.
 - What the page draws from what it holds: the cards, the log, the chart, the fans, the counts, the

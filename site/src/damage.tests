@@ -1,6 +1,9 @@
 // What the page makes of a damaged save.
 import test_tabs { BrowserTab, css }
-import ./steps { choose_convoy, give, offers, open_page, place }
+import ./steps {
+  choose_convoy, give, hear_the_verdict, offers, open_page, place, reckless_orders, sail_recklessly,
+  titles,
+}
 
 with test_tabs
 
@@ -93,4 +96,17 @@ test "damage that's done while the page is open is told of too" {
   sail_convoy_12_and_reload(tab)
   expect titles_shown(tab) == ["A Lucky Fool"] and offers(tab) == [12, 7]
   expect tab.stored(:local, "career.unread") == damaged
+}
+
+test "a practice voyage earns nothing, even if the title before it was lost" {
+  set_time_limit(120s)
+  tab = sail_recklessly()
+  tab.click("Face the Board")
+  tab.click("Skip to the verdict")
+  tab.click("Take another convoy")
+  choose_convoy(tab, 11)
+  give(tab, reckless_orders)
+  tab.store(:local, "career", tab.stored(:local, "career")?.replace("lucky_fool", "lucky_foal"))
+  hear_the_verdict(tab)
+  expect tab.has_text(css(".practice"), "no longer on record") and titles(tab).is_empty()
 }

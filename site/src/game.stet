@@ -1,4 +1,5 @@
 // The state of the game that's being played.
+import json
 import storage
 import tab
 import ./rules/career { Career }
@@ -11,6 +12,9 @@ pub const passage_time = 1800ms
 
 live saved = storage.slot("career", Career(), from_text: Career.read, on.outside_change: catch_up())
 pub live record = @saved.value
+
+// Whether the save has been found damaged at any time on this visit.
+pub var has_lost_some = false
 
 // Until a command has been taken on this visit, `session` is only a stand-in.
 pub var has_command = false
@@ -29,6 +33,7 @@ pub live voyage = match @command.decisions.last() {
 // A tab follows the saved voyage on its convoy. But one that has arrived is left to read the papers
 // and the hearings, while another sails that convoy again.
 fn catch_up() {
+  look_for_damage()
   number = @session.command.number
   if @session.command.voyage.is_over() and @record.voyage_on(number)?.is_practice == true { return }
   follow_record(number)
@@ -37,6 +42,16 @@ fn catch_up() {
 fn follow_record(number: Number) {
   if @record.voyage_on(number) is some(kept) and @session.follow(kept) { end_passage() }
 }
+
+// The slot takes what was salvaged for the whole save, so the old text has to be kept from here.
+fn look_for_damage() {
+  text = Storage.get(:local, "career") else return
+  if text == json.encode(@record) or not career.is_damaged(text) { return }
+  @has_lost_some = true
+  _ = Storage.set(:local, "career.unread", text)
+}
+
+task inspect_the_save { look_for_damage() }
 
 // A tab that was frozen, or waiting behind the Back button, heard of no saves meanwhile.
 task read_missed_saves {

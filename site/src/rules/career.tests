@@ -99,6 +99,7 @@ test "a slip anywhere in the save costs at most the title or the voyage that it'
       kept = parts_of(Career.read(damaged) else Career {})
       untouched = parts.filter(part => damaged.contains(part))
       expect kept.filter(part => untouched.has(part)) == untouched
+      expect kept.size == parts.size or is_damaged(damaged)
     }
   }
 }
@@ -109,5 +110,43 @@ test "a save that's cut short keeps all that came before the cut" {
   for size in 0..=save.size {
     kept = parts_of(Career.read(save[..size]) else Career {})
     expect kept == parts.filter(part => save[..size].contains(part))
+    expect is_damaged(save[..size]) == (size < save.size)
+  }
+}
+
+test "whatever the page does to a career, it reads back undamaged" (
+  steps: List<(Bool, [u8; 11], u8)>,
+) {
+  var career = Career {}
+  for (is_seven, picks, count) in steps {
+    number: Number = if is_seven { 7 } else { 11 }
+    career.begin(number)
+    for pick in picks[..Int(count) % 12] {
+      held = career.voyage_on(number) else panic("it has begun")
+      options = held.replay().voyage.options()
+      if options.is_empty() {
+        career.hear(held, :hero)
+      } else {
+        career.add_order(held, options[Int(pick) % options.size])
+      }
+    }
+
+    save = json.encode(career)
+    expect Career.read(save) == career and not is_damaged(save)
+  }
+}
+
+test "an order that wasn't open, or a second entry for one convoy, counts as damage" {
+  kept = Career {
+    latest: Logged { number: 7, orders: [:scout] },
+    honors: [Honor { number: 8, title: :hero }],
+  }
+
+  for save in [
+    `{"latest":{"number":7,"orders":["scout","scout"]},"honors":[{"number":8,"title":"hero"}]}`,
+    `{"latest":{"number":7,"orders":["scout"]},"earlier":[{"number":7,"orders":[]}],"honors":[{"number":8,"title":"hero"}]}`,
+    `{"latest":{"number":7,"orders":["scout"]},"honors":[{"number":8,"title":"hero"},{"number":8,"title":"scapegoat"}]}`,
+  ] {
+    expect is_damaged(save) and Career.read(save) == kept
   }
 }

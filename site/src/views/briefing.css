@@ -51,6 +51,7 @@ small {
   color: var(--muted-foreground);
 }
 
+.alert,
 section {
   flex-basis: 100%;
 }

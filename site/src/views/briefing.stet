@@ -14,6 +14,11 @@ pub view Briefing() {
   <main class="briefing">
     <Chart label="A chart of the gulf, with a convoy waiting" voyage={@in_harbor}/>
     <div class="letter">
+      if game.has_lost_some {
+        <p class="alert warning" role="alert">
+          "Some of your record was lost, because the save was damaged. All that could be read has been kept."
+        </p>
+      }
       <hgroup>
         <p class="eyebrow">"November 1929"</p>
         <h1>"The Board of Hindsight"</h1>
