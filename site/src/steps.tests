@@ -43,6 +43,17 @@ pub fn sail_recklessly() -> BrowserTab {
   tab
 }
 
+// This loses the Dagmar there.
+pub fn sail_into_the_anvil() -> BrowserTab {
+  tab = take_command(7231)
+  give(tab, [
+    "Take the Outer Bank", "Keep full speed", "Take the Needle", "Go back and cut her out",
+    "Take the Anvil", "Order him to keep station", "Take Hunger Strait",
+  ])
+  tab.click("Read the papers")
+  tab
+}
+
 // Goes from the end of a voyage to its verdict.
 pub fn hear_the_verdict(tab: BrowserTab) {
   for step in ["Read the papers", "Face the Board", "Skip to the verdict"] { tab.click(step) }

@@ -1,7 +1,7 @@
 import test_tabs { BrowserTab, css }
 import ../rules/command { Command }
 import ../steps {
-  choose_convoy, give, heading, hear_the_verdict, offers, reckless_orders, sail_recklessly,
+  choose_convoy, give, heading, hear_the_verdict, offers, reckless_orders, sail_into_the_anvil, sail_recklessly,
   take_command, titles,
 }
 import ../rules/board
@@ -27,12 +27,7 @@ test "gambles that all come off make a lucky fool" {
 
 test "two doubtful orders aren't enough for a censure" {
   set_time_limit(120s)
-  tab = take_command(7231)
-  give(tab, [
-    "Take the Outer Bank", "Keep full speed", "Take the Needle", "Go back and cut her out",
-    "Take the Anvil", "Order him to keep station", "Take Hunger Strait",
-  ])
-  tab.click("Read the papers")
+  tab = sail_into_the_anvil()
   skip_to_the_verdict(tab)
   expect heading(tab) == "A Proper Hero"
   expect tab.texts(css(".finding"))

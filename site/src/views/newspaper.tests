@@ -1,5 +1,6 @@
 import test_tabs { css }
-import ../steps { give, heading, sail_recklessly, take_command }
+import ../draw/geography
+import ../steps { give, heading, sail_into_the_anvil, sail_recklessly, take_command }
 
 with test_tabs
 
@@ -16,12 +17,7 @@ test "the papers cheer a convoy that got through" {
 
 test "the papers cheer a convoy that's one ship short" {
   set_time_limit(120s)
-  tab = take_command(7231)
-  give(tab, [
-    "Take the Outer Bank", "Keep full speed", "Take the Needle", "Go back and cut her out",
-    "Take the Anvil", "Order him to keep station", "Take Hunger Strait",
-  ])
-  tab.click("Read the papers")
+  tab = sail_into_the_anvil()
   expect heading(tab) == "Vesper Is Saved!"
   expect tab.texts(css(".story")) == [
     "The icebreaker Fortitude entered Vesper on day 15 with 5 of her 6 ships. At the bottom of the gulf: Dagmar. Holed, but afloat: St Olaf. Not a life was lost.",
@@ -44,4 +40,19 @@ test "the papers blame the order that cost most" {
     "The icebreaker Fortitude found Vesper frozen shut on day 24, and must winter outside it with 5 of her 6 ships. At the bottom of the gulf: Marten. Holed, but afloat: Dagmar. The voyage cost 4 lives.",
   ]
   expect tab.has_text(css(".editorial"), "“Let him go home,” said the commander on day 5.")
+}
+
+test "the Dagmar's wreck is named clear of the Anvil and its ice" {
+  set_time_limit(120s)
+  tab = sail_into_the_anvil()
+  scale = tab.bounding_box(css(".scene")).width / geography.width
+  caption = geography.Passage.anvil.caption
+
+  // Only snow, which is faint, may fall where those two lines are.
+  for dy in -9..=27 by 3 {
+    for dx in -40..=40 by 5 {
+      point = caption.shifted(F64(dx), F64(dy))
+      expect tab.color_at(css(".scene"), point.x * scale, point.y * scale).a < 128
+    }
+  }
 }
