@@ -26,6 +26,20 @@ pub table Passage | course: Course | title: Str      | leg: Int | bulge: F64 | c
   lantern_road    | :lantern_road  | "Lantern Road"  | 3        | 148.0      | at(1030.0, 408.0)
 }
 
+// Words on the chart. `size` is the height of their type.
+pub data Name { text: Text, center: Point, size: F64 }
+
+pub const towns = [
+  Name { text: "KETTLE HARBOUR", center: at(118.0, 468.0), size: 17.0 },
+  Name { text: "VESPER", center: at(1150.0, 120.0), size: 17.0 },
+]
+
+pub fn Passage.heading(self) -> Name { Name { text: @title, center: @caption, size: 19.0 } }
+
+pub fn Passage.remark(self, text: Str) -> Name {
+  Name { text, center: @caption.shifted(0.0, 19.0), size: 15.0 }
+}
+
 pub fn passage_of(course: Course) -> Passage? {
   Passage.all.first_where(passage => passage.course == course)
 }

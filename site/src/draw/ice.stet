@@ -5,7 +5,7 @@ import math { tau }
 import random
 import ../rules/reports { Band, any_level }
 import ./geography { Passage, height, width }
-import ./pen { Pen, label, line, polygon }
+import ./pen { Pen, line, polygon }
 import ./terrain
 
 // The share of a passage's floes that are drawn at each level, and their size.
@@ -42,9 +42,9 @@ fn paint_floes(pen: Pen, passage: Passage, band: Band) {
 }
 
 fn paint_caption(pen: Pen, passage: Passage, band: Band) {
-  label(pen, passage.title, passage.caption, "italic 19px", "#eef5f9")
+  terrain.paint_name(pen, passage.heading(), "italic", "#eef5f9")
   if band != any_level {
     words = passage.course.hinges_on.describe(band.low, band.high)
-    label(pen, words, passage.caption.shifted(0.0, 19.0), "15px", "#a9d0e8")
+    terrain.paint_name(pen, passage.remark(words), "normal", "#a9d0e8")
   }
 }

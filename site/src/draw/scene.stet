@@ -2,10 +2,10 @@
 import browser
 import math { tau }
 import random
-import ../rules/convoy { Convoy }
+import ../rules/convoy { Convoy, Ship }
 import ../rules/voyage { Entry, Order, Voyage }
-import ./geography { Passage, height, passage_of, position, width }
-import ./pen { Pen, cross, disc, glow, label, line, polygon }
+import ./geography { Name, Passage, height, passage_of, position, width }
+import ./pen { Pen, cross, disc, glow, line, polygon }
 import ./point { Point, at, ease }
 import ./terrain
 import ./vessels { fraction }
@@ -56,17 +56,23 @@ fn paint_track(pen: Pen, route: [Passage], legs: F64) {
   line(pen, track, "#ffcd78", 2.0)
 }
 
+data Wreck { place: Point, name: Name }
+
 // A ship that's lost on a leg lies halfway along it, and one that's lost between legs lies there.
+fn wreck_of(ship: Ship, route: [Passage], is_on_leg: Bool) -> Wreck {
+  back = if is_on_leg { 0.5 } else { 0.0 }
+  place = position(route, F64(route.size) - back).shifted(0.0, 20.0)
+  Wreck { place, name: Name { text: ship.title, center: place.shifted(0.0, 18.0), size: 15.0 } }
+}
+
 fn paint_wrecks(pen: Pen, log: [Entry]) {
   for i, entry in log {
     hit = entry.cost().casualty else continue
     if hit.state != :sunk { continue }
-    route = route_of(log[..i + 1])
-    back = if passage_for(entry.order) is none { 0.0 } else { 0.5 }
-    place = position(route, F64(route.size) - back).shifted(0.0, 20.0)
-    cross(pen, place, 6.0, "#081523", 7.0)
-    cross(pen, place, 6.0, "#ff7d6e", 3.0)
-    label(pen, hit.ship.title, place.shifted(0.0, 18.0), "italic 15px", "#ffa596")
+    wreck = wreck_of(hit.ship, route_of(log[..i + 1]), passage_for(entry.order) is not none)
+    cross(pen, wreck.place, 6.0, "#081523", 7.0)
+    cross(pen, wreck.place, 6.0, "#ff7d6e", 3.0)
+    terrain.paint_name(pen, wreck.name, "italic", "#ffa596")
   }
 }
 

@@ -2,7 +2,7 @@
 import browser
 import math { tau }
 import random { Rng }
-import ./geography { Land, Passage, height, width }
+import ./geography { Land, Name, Passage, height, width }
 import ./pen { Pen, disc, glow, label, line, polygon }
 import ./point { Point, at }
 
@@ -15,8 +15,11 @@ pub fn paint(pen: Pen) {
   paint_graticule(pen)
   paint_town(pen, at(112.0, 432.0), edit rng)
   paint_town(pen, at(1146.0, 160.0), edit rng)
-  label(pen, "KETTLE HARBOUR", at(118.0, 468.0), "bold 17px", "#ffe2a8")
-  label(pen, "VESPER", at(1150.0, 120.0), "bold 17px", "#ffe2a8")
+  for town in geography.towns { paint_name(pen, town, "bold", "#ffe2a8") }
+}
+
+pub fn paint_name(pen: Pen, name: Name, style: Str, color: Str) {
+  label(pen, name.text, name.center, "{style} {name.size}px", color)
 }
 
 fn paint_sea(pen: Pen) {
