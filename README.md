@@ -132,6 +132,7 @@ site/src/rules.
   character of a save, and a cut at every length.
 - That a tab catches up with another, the order of the first screen's list, and what a verdict says of
   practice. Three tabs are played at random against a model of these rules.
+- That no wreck's name overlaps another name, at any stop of any route. The names' widths are estimated.
 - What the page draws from what it holds: the cards, the log, the chart, the fans, the counts, the
   averages, the papers, and the Board's words.
 

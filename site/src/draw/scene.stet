@@ -62,7 +62,11 @@ data Wreck { place: Point, name: Name }
 fn wreck_of(ship: Ship, route: [Passage], is_on_leg: Bool) -> Wreck {
   back = if is_on_leg { 0.5 } else { 0.0 }
   place = position(route, F64(route.size) - back).shifted(0.0, 20.0)
-  Wreck { place, name: Name { text: ship.title, center: place.shifted(0.0, 18.0), size: 15.0 } }
+
+  // A southern passage has its own name below it, so the wreck's goes to one side.
+  is_southern = is_on_leg and route[route.size - 1].bulge > 0.0
+  center = if is_southern { place.shifted(44.0, 0.0) } else { place.shifted(0.0, 18.0) }
+  Wreck { place, name: Name { text: ship.title, center, size: 15.0 } }
 }
 
 fn paint_wrecks(pen: Pen, log: [Entry]) {
