@@ -1,7 +1,7 @@
 import test_tabs { BrowserTab, css, wait }
 import ../draw/fan
 import ../draw/geography
-import ../steps { sail_recklessly }
+import ../steps { sail_into_the_anvil, sail_recklessly }
 
 with test_tabs
 
@@ -133,4 +133,28 @@ test "the chart has the ice that the winter's log tells of" {
   }
 
   expect seen.size == 2
+}
+
+fn face_the_board_at(width: Int) -> BrowserTab {
+  tab = sail_into_the_anvil()
+  tab.resize(width, 800)
+  tab.click("Face the Board")
+  tab
+}
+
+// Whether the log's last line is inside its list and its sheet, with nothing to scroll.
+fn is_log_whole(tab: BrowserTab) -> Bool {
+  last = tab.bounding_box(css(".exhibit li:last-child"))
+  tab.bounding_boxes(css(".exhibit .logbook, .exhibit ol"))
+    .all(box => box.y + box.height >= last.y + last.height)
+}
+
+test "the first winter's log shows down to its berth" {
+  set_time_limit(120s)
+  tab = face_the_board_at(1280)
+  expect tab.texts(css(".average b")) == ["59.49", "54.00", "55.69"]
+  expect tab.texts(css(".exhibit .words")).last() == "Berthed at Vesper with 5 ships."
+  expect is_log_whole(tab)
+  tab.resize(390, 800)
+  expect is_log_whole(tab)
 }
