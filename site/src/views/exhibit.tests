@@ -158,3 +158,18 @@ test "the first winter's log shows down to its berth" {
   tab.resize(390, 800)
   expect is_log_whole(tab)
 }
+
+test "any winter's log shows whole, at any width" {
+  set_time_limit(120s)
+  tab = face_the_board_at(1280)
+
+  // After the aeroplane, a log has one line more.
+  tab.click(css(".trial:nth-child(3) .ending"))
+  for width in [320, 390, 959, 960, 1280, 1920] {
+    tab.resize(width, 800)
+    for winter in 1..=100 by 9 {
+      tab.type("Winter", "{winter}")
+      expect (width, winter, is_log_whole(tab)) == (width, winter, true)
+    }
+  }
+}
