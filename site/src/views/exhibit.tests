@@ -173,3 +173,13 @@ test "any winter's log shows whole, at any width" {
     }
   }
 }
+
+test "the page keeps its height as the pointer crosses a fan, whatever each log's length" {
+  set_time_limit(120s)
+  tab = face_the_board_at(1280)
+  height = tab.bounding_box(css("main")).height
+  for slot in 0..100 by 7 {
+    point_at_rib(tab, slot)
+    expect tab.bounding_box(css("main")).height == height
+  }
+}

@@ -1,8 +1,4 @@
 .logbook {
-  flex: 1 1 0;
-  display: flex;
-  flex-direction: column;
-  min-height: 18rem;
   border-radius: var(--radius);
   background: var(--paper);
   color: var(--ink);
@@ -17,11 +13,21 @@
 }
 
 .logbook ol {
-  flex: 1 1 0;
   margin: 0;
   padding: 0.4rem 0.9rem 0.9rem;
-  overflow-y: auto;
   list-style: none;
+}
+
+.open {
+  flex: 1 1 0;
+  display: flex;
+  flex-direction: column;
+  min-height: 18rem;
+}
+
+.open ol {
+  flex: 1 1 0;
+  overflow-y: auto;
   scrollbar-color: #a89b7d transparent;
 }
 
@@ -49,7 +55,7 @@
 }
 
 @media (width < 960px) {
-  .logbook {
+  .open {
     min-height: 24rem;
   }
 }

@@ -1,13 +1,13 @@
 import ../words/log { Line }
 
-// A log that's `still_open` keeps its newest line in view.
+// A log that's `still_open` scrolls, and keeps its newest line in view. Any other is shown whole.
 pub view Logbook(title: Str, lines: List<Line>, still_open: Bool = false) {
-  <section class="logbook">
+  <section class="logbook" class.open={still_open}>
     <h2>{title}</h2>
     if still_open {
       <ol tabindex="0" aria-label={title} follow={lines.size}><Lines lines={lines}/></ol>
     } else {
-      <ol tabindex="0" aria-label={title}><Lines lines={lines}/></ol>
+      <ol aria-label={title}><Lines lines={lines}/></ol>
     }
   </section>
 }
