@@ -183,3 +183,41 @@ test "the page keeps its height as the pointer crosses a fan, whatever each log'
     expect tab.bounding_box(css("main")).height == height
   }
 }
+
+// Whether all of its height is in a window that's 800 high.
+fn is_in_sight(tab: BrowserTab, target: Str) -> Bool {
+  box = tab.bounding_box(target)
+  box.y >= 0.0 and box.y + box.height <= 800.0
+}
+
+fn tap_rib(tab: BrowserTab, canvas: Str, slot: Int) {
+  scale = tab.bounding_box(canvas).width / fan.width
+  point = fan.pivot.step(fan.angle_of(F64(slot)), 170.0)
+  tab.finger_down(canvas, point.x * scale, point.y * scale)
+  tab.finger_up()
+}
+
+// The height of the chart's smallest type, on the screen.
+fn smallest_type(tab: BrowserTab) -> F64 {
+  scale = tab.bounding_box(css(".exhibit .scene")).width / geography.width
+  geography.Passage.anvil.remark("").size * scale
+}
+
+// Picks a rib, and goes to its chart and back by buttons that need no scrolling to.
+fn visit_a_winter(tab: BrowserTab, option: Int) {
+  canvas = css(".trial:nth-child({option}) canvas")
+  tap_rib(tab, canvas, 50)
+  number = tab.value("Winter")
+  expect number != "1" and is_in_sight(tab, "See winter {number}’s chart and log")
+  tab.tap("See winter {number}’s chart and log")
+  expect is_in_sight(tab, css(".exhibit .scene")) and is_in_sight(tab, css(".exhibit h2"))
+  expect title(tab) == "Winter {number} of 100" and smallest_type(tab) >= 12.0
+  expect is_in_sight(tab, "Back to the fan")
+  tab.tap("Back to the fan")
+  expect is_in_sight(tab, canvas)
+}
+
+test "on a phone, one tap shows a picked winter's chart, and one more returns to its fan" {
+  set_time_limit(120s)
+  visit_a_winter(face_the_board_at(390), 1)
+}
