@@ -221,3 +221,28 @@ test "on a phone, one tap shows a picked winter's chart, and one more returns to
   set_time_limit(120s)
   visit_a_winter(face_the_board_at(390), 1)
 }
+
+test "wherever the chart has the page's width to itself, it's a tap from each fan, and readable" {
+  set_time_limit(120s)
+  tab = face_the_board_at(1280)
+  for width in [320, 390, 700, 959] {
+    tab.resize(width, 800)
+    for option in 1..=3 { visit_a_winter(tab, option) }
+    expect not tab.overflows_horizontally(css("main"))
+  }
+}
+
+test "a finger slides a phone's chart along to Vesper" {
+  set_time_limit(120s)
+  tab = face_the_board_at(390)
+  tab.tap("See winter 1’s chart and log")
+  for _ in 0..3 {
+    tab.finger_down(css(".exhibit"), 340.0, 200.0)
+    tab.finger_move(css(".exhibit"), 20.0, 200.0)
+    tab.finger_up()
+  }
+
+  wait(1s)
+  chart = tab.bounding_box(css(".exhibit .scene"))
+  expect chart.x < 0.0 and chart.x + chart.width <= 390.0
+}
