@@ -17,7 +17,8 @@ It's a web page written in Stet, whose pages are experimental. It has only been 
    odds, and what that would cost. Get in before the harbour freezes. "How you're judged" has the scale.
 2. **Read the papers.** They know only the result.
 3. **Face the Board.** Each option gets a fan of a hundred voyages. Point at a rib, or move the
-   slider, to see that winter under every option, with its chart and its log.
+   slider, to see that winter under every option, with its chart and its log. On a narrow screen, a
+   button takes you to them and another back, and the chart slides sideways.
 4. **Hear the verdict,** which is one of four titles.
 
 A convoy's number fixes its winter, so "Copy a challenge" gives a friend the same one. Opening or
@@ -150,6 +151,7 @@ game.stet holds the state, most of it in one Session, and inquiry.stet what's be
 hearing. rules/history.stet is only for the proofs, and proofs/ keeps those that took a long search.
 
 It uses Stet's look, tabs, dialog, toasts, data_table and zoomable. The bridge's chart isn't a
-zoomable, because on a phone it follows the icebreaker by itself. A card's odds and the Board's scale
+zoomable, because on a phone it follows the icebreaker by itself. Nor is a hearing's on a narrow screen,
+where a zoomable would start with the whole chart, too small to read. A card's odds and the Board's scale
 are short lists in a fixed order, and not data_tables. There are no shortcuts, since an order can't be
 taken back and shouldn't be one stray key away, and no tooltips, which a finger can't reach.

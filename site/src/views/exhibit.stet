@@ -11,15 +11,27 @@ pub view ExhibitView(hearing: Hearing, heard: Voyage) {
   live number = inquiry.exhibit.winter + 1
   live voyage = hearing.trials[inquiry.exhibit.trial].voyages[inquiry.exhibit.winter]
 
-  <section class="exhibit" aria-label="One of the hundred">
-    <Zoomable label="Chart" most={3.0}>
-      <Chart
-        label="The chart of winter {@number}"
-        voyage={@voyage}
-        is_still={true}
-        revealed={hearing.winters[inquiry.exhibit.winter]}
-      />
-    </Zoomable>
+  var is_narrow = has_one_column()
+
+  task watch_width {
+    loop {
+      await Window.wait_for(["resize"])
+      @is_narrow = has_one_column()
+    }
+  }
+
+  <section id="exhibit" class="exhibit" aria-label="One of the hundred" tabindex="-1">
+    <Jump to="trial-{inquiry.exhibit.trial}">"Back to the fan"</Jump>
+    if @is_narrow {
+      <div class="slide" role="group" aria-label="Chart" tabindex="0">
+        <WinterChart hearing={hearing} voyage={@voyage}/>
+      </div>
+      <small>"Slide the chart sideways to follow the voyage."</small>
+    } else {
+      <Zoomable label="Chart" most={3.0}>
+        <WinterChart hearing={hearing} voyage={@voyage}/>
+      </Zoomable>
+    }
     <div class="testimony">
       <label>
         "Winter"
@@ -40,4 +52,30 @@ pub view ExhibitView(hearing: Hearing, heard: Voyage) {
       </small>
     </div>
   </section>
+}
+
+// This matches the style sheets.
+fn has_one_column() -> Bool { Window.matches_media("(width < 960px)") }
+
+view WinterChart(hearing: Hearing, voyage: Voyage) {
+  <Chart
+    label="The chart of winter {inquiry.exhibit.winter + 1}"
+    voyage={voyage}
+    is_still={true}
+    revealed={hearing.winters[inquiry.exhibit.winter]}
+  />
+}
+
+// On a narrow screen the chart is far below the fans, and this goes from one to the other.
+pub view Jump(to: Str, children: view()) {
+  <div class="jump">
+    <button
+      on.click={
+        Window.focus(to)
+        Window.scroll_to(to)
+      }
+    >
+      children()
+    </button>
+  </div>
 }

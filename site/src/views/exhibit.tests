@@ -213,6 +213,8 @@ fn visit_a_winter(tab: BrowserTab, option: Int) {
   expect is_in_sight(tab, css(".exhibit .scene")) and is_in_sight(tab, css(".exhibit h2"))
   expect title(tab) == "Winter {number} of 100" and smallest_type(tab) >= 12.0
   expect is_in_sight(tab, "Back to the fan")
+  tab.hover(css(".testimony small"))
+  expect is_in_sight(tab, "Back to the fan")
   tab.tap("Back to the fan")
   expect is_in_sight(tab, canvas)
 }

@@ -8,7 +8,7 @@ import ../rules/verdict { Ruling }
 import ../words/findings
 import ../words/log
 import ../words/orders
-import ./exhibit { ExhibitView }
+import ./exhibit { ExhibitView, Jump }
 import ./trial { TrialCard }
 
 pub view Inquiry() {
@@ -49,6 +49,7 @@ view Hearing(decision: Decision, ruling: Ruling) {
     <Evidence decision={decision}/>
     <div class="trials" key={inquiry.current}>
       for i in 0..ruling.hearing.trials.size { <TrialCard ruling={ruling} index={i} span={@span}/> }
+      <Jump to="exhibit">"See winter {inquiry.exhibit.winter + 1}’s chart and log"</Jump>
     </div>
     <p class="legend">
       "Every fan sails the same hundred winters, and each winter agrees with all the reports that you had. "

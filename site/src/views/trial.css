@@ -7,6 +7,8 @@
   padding: 0.6rem 0.7rem;
   border: 1px solid var(--border);
   border-radius: var(--radius);
+  outline: none;
+  scroll-margin-top: 0.5rem;
   background: linear-gradient(#0a1b2d, var(--card));
 }
 

@@ -15,7 +15,7 @@ pub view TrialCard(ruling: Ruling, index: Int, span: Span) {
   live trial = ruling.hearing.trials[index]
   live ending = @trial.voyages[inquiry.exhibit.winter].convoy
 
-  <article class="trial" class.given={index == ruling.given}>
+  <article id="trial-{index}" tabindex="-1" class="trial" class.given={index == ruling.given}>
     <header>
       <h2>{orders.command(@trial.order)}</h2>
       if index == ruling.given { <span class="tag yours">"Your order"</span> }
