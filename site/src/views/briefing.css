@@ -8,6 +8,11 @@
   mask-composite: intersect;
 }
 
+/* It also makes room for the first row of waiting voyages. */
+.has-list > :global(.chart) {
+  max-width: clamp(780px, 230dvh - 820px, 1800px);
+}
+
 .letter {
   position: relative;
   display: flex;

@@ -11,7 +11,7 @@ pub view Briefing() {
   live in_harbor = Command(@number else 1).voyage
   live waiting = game.record.waiting()
 
-  <main class="briefing">
+  <main class="briefing" class.has-list={not @waiting.is_empty()}>
     <Chart label="A chart of the gulf, with a convoy waiting" voyage={@in_harbor}/>
     <div class="letter">
       if game.has_lost_some {

@@ -69,3 +69,11 @@ test "coming back from play offers a number that's neither waiting nor titled, w
   tab.click("The Board of Hindsight")
   expect tab.is_enabled("Take command")
 }
+
+test "a waiting voyage is in sight as the page opens on a laptop" {
+  tab = open_page()
+  store_career(tab, [Logged { number: 7, orders: [:follow(:skerry_lead)] }], [])
+  tab.visit("/?convoy=7")
+  button = tab.bounding_box("Return to convoy 7")
+  expect button.y + button.height <= 800.0
+}
