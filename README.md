@@ -45,9 +45,10 @@ A voyage is *waiting* from its first order until its verdict is heard.
 
 **The limits.** Clearing the browser's data forgets everything, and a killed browser may lose its last
 saves. If its storage is full, the page says so and plays on unsaved. A browser has no lock on the save,
-so of two orders given in different tabs within a few milliseconds, one may be lost. A tab that's still
-running an older page saves only its own voyage and the titles. Damage that leaves a valid save, such
-as one convoy's number turned into another's, can't be told from the truth.
+so of two orders given in different tabs within a few milliseconds, one may be lost. A tab that has been
+open since before voyages waited drops all but its own when it saves, though it keeps the titles. Damage
+that leaves a valid entry, such as one convoy's number turned into another's, can't be told from the
+truth, and of two titles or voyages on one convoy, the first is kept.
 
 ## The rules that it keeps
 
@@ -131,8 +132,8 @@ site/src/rules.
   the browser.
 - That damage to one title or voyage loses no other, and is told of. It's tried with a slip at every
   character of a save, and a cut at every length.
-- That a tab catches up with another, the order of the first screen's list, and what a verdict says of
-  practice. Three tabs are played at random against a model of these rules.
+- That a tab catches up with another, what the first screen lists and offers, and what a verdict says
+  of practice. Three tabs are played at random against a model of these rules.
 - That no wreck's name overlaps another name, at any stop of any route. The names' widths are estimated.
 - What the page draws from what it holds: the cards, the log, the chart, the fans, the counts, the
   averages, the papers, and the Board's words.
@@ -141,8 +142,8 @@ site/src/rules.
 has only that voyage's reports, looks one stage ahead and never calls the aeroplane, so she's competent
 and not perfect. A hundred winters are also only a sample, which is why a sound order is allowed a
 margin. Even so, a close finding can differ from what more winters would give: along the best routes of
-400 convoys, 9% of options got a different one from 3000 winters. The
-real winter isn't put among the hundred, and isn't kept out if it's drawn by chance.
+400 convoys, 3000 winters changed the finding on 9% of options. The real winter isn't put among the
+hundred, and isn't kept out if it's drawn by chance.
 
 ## The code
 
@@ -152,6 +153,7 @@ hearing. rules/history.stet is only for the proofs, and proofs/ keeps those that
 
 It uses Stet's look, tabs, dialog, toasts, data_table and zoomable. The bridge's chart isn't a
 zoomable, because on a phone it follows the icebreaker by itself. Nor is a hearing's on a narrow screen,
-where a zoomable would start with the whole chart, too small to read. A card's odds and the Board's scale
-are short lists in a fixed order, and not data_tables. There are no shortcuts, since an order can't be
+where it only has to slide sideways at a size that can be read. A card's odds, the Board's scale and the
+waiting voyages are lists in a fixed order, and not data_tables.
+There are no shortcuts, since an order can't be
 taken back and shouldn't be one stray key away, and no tooltips, which a finger can't reach.

@@ -43,7 +43,7 @@ fn follow_record(number: Number) {
   if @record.voyage_on(number) is some(kept) and @session.follow(kept) { end_passage() }
 }
 
-// The slot takes what was salvaged for the whole save, so the old text has to be kept from here.
+// The slot only keeps an old text that it can read nothing of, so this keeps any that's damaged.
 fn look_for_damage() {
   text = Storage.get(:local, "career") else return
   if text == json.encode(@record) or not career.is_damaged(text) { return }

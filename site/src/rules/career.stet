@@ -20,6 +20,8 @@ pub fn Logged.is_waiting(self) -> Bool { not @orders.is_empty() and not @is_hear
 
 // Whether it's the same voyage at the same point, heard or not.
 pub fn Logged.matches(self, other: Logged) -> Bool {
+  claim result == (Logged { ..self, is_heard: other.is_heard } == other)
+
   @number == other.number and @orders == other.orders and @is_practice == other.is_practice
 }
 

@@ -1,8 +1,8 @@
 import test_tabs { BrowserTab, css }
 import ../rules/command { Command }
 import ../steps {
-  choose_convoy, give, heading, hear_the_verdict, offers, reckless_orders, sail_into_the_anvil, sail_recklessly,
-  take_command, titles,
+  choose_convoy, give, heading, hear_the_verdict, offers, reckless_orders, sail_into_the_anvil,
+  sail_recklessly, take_command, titles,
 }
 import ../rules/board
 import ../rules/helpers { play }
