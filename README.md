@@ -18,12 +18,39 @@ It's a web page written in Stet, whose pages are experimental. It has only been 
 2. **Read the papers.** They know only the result.
 3. **Face the Board.** Each option gets a fan of a hundred voyages. Point at a rib, or move the
    slider, to see that winter under every option, with its chart and its log. On a narrow screen, a
-   button takes you to them and another back, and the chart slides sideways.
-4. **Hear the verdict,** which is one of four titles.
+   button takes you to them and another back, and the chart slides sideways. The Board's working is
+   under the chart.
+4. **Hear the verdict,** which is one of four titles, with an account of your judgment and your luck.
 
 A convoy's number fixes its winter, so "Copy a challenge" gives a friend the same one. Opening or
 reloading a link always offers its convoy. The first screen says if the number in the box is waiting or
-has a title. After play, it offers one that's neither, while there is one.
+has a title. After play, it offers one that's neither, while there is one. After practice, a challenge
+quotes the title that stands, or none if that's lost.
+
+## The Board's working
+
+A hearing compares your order with a *rival*. At first that's the other option with the highest average,
+or the first on the page on a tie, and you can choose any other. Your *lead* is your average less the
+rival's. A difference has two decimals and a sign, which is plus in your favour. Zero has no sign.
+
+- **Where the points went** divides your lead under six heads, by what each costs against a sound
+  convoy: ships sunk (30), holed (5) and gone home (20), lives (5), days (1) and being frozen out (50).
+  Each is divided between this stage, as the convoy stands when that leg or incident is over, and later.
+  A holed ship that sinks stops counting as holed, and the aeroplane's stage includes the passage after
+  it. A sentence names the figure that most favours the better order. Ties go to the earlier head, and
+  then to this stage. With no lead, it says that they come out level.
+- **What it turned on** takes each item of "What you knew" that was in doubt, and lists the levels that
+  the reports allowed, mildest first. Each has its winters, your wins and losses in them, and its share
+  of your lead. The real level is marked, and nothing else in the working depends on the real winter.
+- **Picking a level** dims the other winters' ribs in every fan, and puts its first winter on the chart,
+  under your order. A dimmed winter can still be picked, but a level with no winters can't. Picking it
+  again clears it, and leaves the chart as it is. Counts and averages stay those of all hundred.
+  Changing the rival keeps the level. Opening another hearing resets both, and so does coming back from
+  the verdict.
+- **The account,** at the verdict, opens at the first hearing's best average. For each order, *judgment*
+  takes off its points behind. Its *luck* is the next hearing's best average, or your real points after
+  the last order, less that order's average. So luck includes the chance of which hundred were drawn,
+  and any difference between the officer's orders and the best.
 
 ## What the browser keeps
 
