@@ -1,8 +1,8 @@
 // What the page makes of a damaged save.
 import test_tabs { BrowserTab, css }
 import ./steps {
-  choose_convoy, give, hear_the_verdict, offers, open_page, place, reckless_orders, sail_recklessly,
-  titles,
+  choose_convoy, copy_challenge, give, hear_the_verdict, offers, open_page, place, reckless_orders,
+  sail_recklessly, titles,
 }
 
 with test_tabs
@@ -109,4 +109,7 @@ test "a practice voyage earns nothing, even if the title before it was lost" {
   tab.store(:local, "career", tab.stored(:local, "career")?.replace("lucky_fool", "lucky_foal"))
   hear_the_verdict(tab)
   expect tab.has_text(css(".practice"), "no longer on record") and titles(tab).is_empty()
+  challenge = copy_challenge(tab)
+  expect challenge.starts_with("I have faced the Board of Hindsight. Try the same winter: ")
+  expect challenge.ends_with("/?convoy=11")
 }

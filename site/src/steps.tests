@@ -59,6 +59,12 @@ pub fn hear_the_verdict(tab: BrowserTab) {
   for step in ["Read the papers", "Face the Board", "Skip to the verdict"] { tab.click(step) }
 }
 
+pub fn copy_challenge(tab: BrowserTab) -> Text {
+  tab.click("Copy a challenge")
+  wait(1s)
+  tab.copied() else panic("nothing was copied")
+}
+
 // The heading and the day on the bridge.
 pub fn place(tab: BrowserTab) -> Text { tab.texts(css("h1, .calendar strong")).join(", ") }
 

@@ -1,7 +1,7 @@
 // What the page holds: the command, the screen that's up, and the Board's rulings. They're one
 // value so that no handler can leave the rulings of one voyage beside the command of another.
 import ./board
-import ./career { Honor, Logged }
+import ./career { Career, Honor, Logged }
 import ./command { Command }
 import ./verdict { Finding, Ruling, Title }
 import ./voyage { Order }
@@ -111,6 +111,15 @@ pub fn Session.honor(self) -> Honor? {
 
   if @screen != :judgment { return none }
   Honor { number: @command.number, title: @title() }
+}
+
+// The title that a challenge may quote. It's none after practice on a convoy whose title was lost.
+pub fn Session.standing_title(self, record: Career) -> Title? {
+  spec recorded = record.title_on(@command.number)
+  claim if @is_practice or recorded is not none { result == recorded } else { result == @title() }
+
+  if record.title_on(@command.number) is some(title) { return title }
+  if @is_practice { none } else { @title() }
 }
 
 // The real winter and the real plan have no say in what the page holds. Two commanders who had been

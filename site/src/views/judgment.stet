@@ -58,8 +58,12 @@ view Practice() {
 
 fn share() {
   link = "{window.location.origin}{window.location.pathname}?convoy={game.command.number}"
-  text = "The Board of Hindsight calls me {inquiry.title.label.lower_ascii()}. Try the same winter: {link}"
-  if await Clipboard.write(text) {
+  boast = match game.session.standing_title(game.record) {
+    some(title) => "The Board of Hindsight calls me {title.label.lower_ascii()}."
+    none => "I have faced the Board of Hindsight."
+  }
+
+  if await Clipboard.write("{boast} Try the same winter: {link}") {
     toasts.show("Copied. Whoever opens the link gets your winter.", kind: :success)
   } else {
     toasts.show("This browser wouldn’t copy it. Tell them to take convoy {game.command.number}.")

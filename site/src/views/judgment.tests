@@ -1,8 +1,8 @@
 import test_tabs { BrowserTab, css }
 import ../rules/command { Command }
 import ../steps {
-  choose_convoy, give, heading, hear_the_verdict, offers, reckless_orders, sail_into_the_anvil,
-  sail_recklessly, take_command, titles,
+  choose_convoy, copy_challenge, give, heading, hear_the_verdict, offers, reckless_orders,
+  sail_into_the_anvil, sail_recklessly, take_command, titles,
 }
 import ../rules/board
 import ../rules/helpers { play }
@@ -145,6 +145,7 @@ test "a second sailing is practice, which waits like any other and leaves the ti
   expect tab.texts(css(".practice"))
     == ["This was practice. Your title on convoy 11 stands: A Lucky Fool."]
   expect titles(tab) == ["A Lucky Fool on 1 convoy so far"]
+  expect copy_challenge(tab).starts_with("The Board of Hindsight calls me a lucky fool. Try")
 
   tab.click("Take another convoy")
   choose_convoy(tab, 12)
