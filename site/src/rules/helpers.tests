@@ -1,7 +1,7 @@
 import ./command { Command, Number }
 import ./courses { Course, Stage }
 import ./plan { Plan, Stop }
-import ./voyage { Voyage }
+import ./voyage { Order, Voyage }
 import ./winter { Fact, Level, Winter }
 
 // A winter in which every fact has one level, but for the exceptions.
@@ -40,4 +40,32 @@ pub fn play(number: Number, picks: [u8]) -> Command {
   }
 
   command
+}
+
+pub fn command_after(number: Number, orders: [Order]) -> Command {
+  var command = Command(number)
+  for order in orders { expect command.give(order) }
+  command
+}
+
+pub fn anvil_voyage() -> Command {
+  courses: List<Course> = [
+    :outer_bank, :full_ahead, :needle, :cut_out, :anvil, :keep_station, :hunger_strait,
+  ]
+  command_after(7231, courses.map(course => Order.follow(course)))
+}
+
+pub fn reckless_voyage(in_the_gale: Course = :run_before) -> Command {
+  courses: List<Course> = [
+    :skerry_lead, :work_free, :needle, in_the_gale, :anvil, :keep_station, :hunger_strait,
+  ]
+  command_after(11, courses.map(course => Order.follow(course)))
+}
+
+// This begins with the aeroplane, and ends on −70 points.
+pub fn ruinous_voyage() -> Command {
+  courses: List<Course> = [
+    :skerry_lead, :let_go, :widows_sound, :sail_on, :gannet_reach, :run_before, :hunger_strait,
+  ]
+  command_after(7, [Order.scout].list() + courses.map(course => Order.follow(course)))
 }
