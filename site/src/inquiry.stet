@@ -1,5 +1,6 @@
 // The state of the inquiry.
 import ./game
+import ./rules/working
 
 // One of a hearing's voyages, by the positions of its trial and its winter.
 pub data Exhibit { trial: Int, winter: Int }
@@ -7,6 +8,9 @@ pub data Exhibit { trial: Int, winter: Int }
 // There's a ruling for each decision, in the same order.
 pub live rulings = game.session.rulings
 pub var current = 0
+
+// The position of the trial that the given order is compared with.
+pub var rival = 0
 
 var picked = Exhibit { trial: 0, winter: 0 }
 var pointed_at: Exhibit? = none
@@ -26,6 +30,7 @@ pub fn reopen(decision: Int) {
 
 pub fn open(decision: Int) {
   @current = decision
+  @rival = working.first_rival(@rulings[decision])
   pick(Exhibit { trial: @rulings[decision].given, winter: 0 })
 }
 
@@ -40,3 +45,5 @@ pub fn pick(choice: Exhibit) {
 }
 
 pub fn point_at(choice: Exhibit?) { @pointed_at = choice }
+
+pub fn compare_with(trial: Int) { @rival = trial }

@@ -5,6 +5,7 @@ import ./career { Career, Honor, Logged }
 import ./command { Command }
 import ./verdict { Finding, Ruling, Title }
 import ./voyage { Order }
+import ./working { Working }
 
 pub table Screen | is_ashore: Bool | shows_rulings: Bool {
   briefing       | false           | false
@@ -90,6 +91,13 @@ pub fn Session.findings(self) -> List<Finding> {
   @rulings.map(ruling => ruling.finding)
 }
 
+// The Board's working on one order, against the option at position `rival`.
+pub fn Session.working(self, turn: Int, rival: Int) -> Working {
+  claim result == working.of(@command.decisions[turn].voyage, @rulings[turn], rival)
+
+  working.of(@command.decisions[turn].voyage, @rulings[turn], rival)
+}
+
 // The papers judge this voyage's result, and the Board its orders.
 pub fn Session.title(self) -> Title {
   spec is_censured = @rulings.any(ruling => ruling.finding == :blunder)
@@ -123,13 +131,20 @@ pub fn Session.standing_title(self, record: Career) -> Title? {
 }
 
 // The real winter and the real plan have no say in what the page holds. Two commanders who had been
-// told the same get the same hearing, and if they gave the same order, the same finding.
+// told the same get the same hearing, and if they gave the same order, the same finding and
+// the same working.
 pub proof fn luck_has_no_say(one: Session, other: Session, turn: Int) {
   require turn < min(one.rulings.size, other.rulings.size)
   require command.are_told_the_same(one.command, other.command, turn)
   claim one.rulings[turn].hearing == other.rulings[turn].hearing
   claim if one.command.decisions[turn].order == other.command.decisions[turn].order {
     one.rulings[turn] == other.rulings[turn]
+  }
+
+  claim if one.command.decisions[turn].order == other.command.decisions[turn].order {
+    every rival in 0..one.rulings[turn].hearing.trials.size {
+      one.working(turn, rival) == other.working(turn, rival)
+    }
   }
 
   command.stand_alike(one.command, other.command, turn)

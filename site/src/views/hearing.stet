@@ -10,6 +10,7 @@ import ../words/log
 import ../words/orders
 import ./exhibit { ExhibitView, Jump }
 import ./trial { TrialCard }
+import ./working { WorkingView }
 
 pub view Inquiry() {
   <main class="inquiry">
@@ -60,6 +61,7 @@ view Hearing(decision: Decision, ruling: Ruling) {
       {findings.hindsight(ruling, game.command.voyage, inquiry.current)}
     </p>
     <ExhibitView hearing={ruling.hearing} heard={decision.voyage}/>
+    <WorkingView ruling={ruling} key={inquiry.current}/>
   </div>
 }
 

@@ -1,8 +1,10 @@
 // What the board says.
 import ../rules/board { Trial }
 import ../rules/convoy { Convoy }
+import ../rules/heads { Head, Period }
 import ../rules/verdict { Finding, Ruling, Title }
-import ../rules/voyage { Voyage }
+import ../rules/voyage { Order, Voyage }
+import ../rules/working { Working }
 import ./log
 import ./orders
 
@@ -10,6 +12,9 @@ import ./orders
 pub fn average(total: Int) -> Text {
   "{sign(total)}{total.abs() / 100}.{(total.abs() % 100).zero_pad(2)}"
 }
+
+// The same for a difference, which has a sign unless it's zero.
+pub fn difference(total: Int) -> Text { "{if total > 0 { "+" } else { "" }}{average(total)}" }
 
 pub fn reasons(ruling: Ruling) -> Text {
   if ruling.shortfall == 0 {
@@ -22,6 +27,29 @@ pub fn reasons(ruling: Ruling) -> Text {
   (wins, losses) = (best.wins_over(given), given.wins_over(best))
   record = "It beats your order in {winters(wins)}, and loses in {losses}"
   if wins > losses { "{gap}. {record}." } else { "{gap}. {record}, but by less." }
+}
+
+pub fn deciding(working: Working, rival: Order) -> Text {
+  name = "“{orders.command(rival)}”"
+  at = heads.deciding(working.figures) else return "Your order and {name} come out level."
+  figure = working.figures[at]
+  better = if working.lead > 0 { "Your order" } else { name }
+  cause = "{head_words(figure.head)}, {period_words(figure.period)}"
+  "{better} comes out ahead. Its biggest saving is on {cause}: {difference(figure.gain)}."
+}
+
+table head_words(head: Head) -> Str {
+  :sunk       => "ships sunk"
+  :holed      => "ships holed"
+  :gone_home  => "ships gone home"
+  :lives      => "lives lost"
+  :days       => "days at sea"
+  :frozen_out => "being frozen out"
+}
+
+table period_words(period: Period) -> Str {
+  :this_stage => "at this stage"
+  :later      => "later"
 }
 
 pub fn hindsight(ruling: Ruling, real: Voyage, decision: Int) -> Text {

@@ -1,7 +1,8 @@
-import ../rules/command { Number }
-import ../rules/helpers { play }
+import ../rules/command { Command, Number }
+import ../rules/helpers { anvil_voyage, command_after, play, reckless_voyage }
 
 expect [9767, 305, 0, -7, -9100].map(average) == ["97.67", "3.05", "0.00", "−0.07", "−91.00"]
+expect [586, 1, 0, -1, -1400].map(difference) == ["+5.86", "+0.01", "0.00", "−0.01", "−14.00"]
 
 // The Board's words on one order, in a voyage that always takes the first option.
 fn remarks(number: Number, turn: Int) -> (Text, Text) {
@@ -35,4 +36,26 @@ test "an ending counts one point in the singular" {
     "lives lost, day 21, −1 point",
     "lives lost, day 22, −2 points",
   ]
+}
+
+fn deciding_in(command: Command, turn: Int) -> Text {
+  ruling = verdict.rule_on(command.decisions[turn])
+  rival = working.first_rival(ruling)
+  shown = working.of(command.decisions[turn].voyage, ruling, rival)
+  deciding(shown, ruling.hearing.trials[rival].order)
+}
+
+test "a sentence names the figure that most favours the better order" {
+  expect deciding_in(anvil_voyage(), 3)
+    == "“Let her work herself free” comes out ahead. Its biggest saving is on being frozen out, later: −14.00."
+  expect deciding_in(anvil_voyage(), 6)
+    == "Your order comes out ahead. Its biggest saving is on being frozen out, at this stage: +29.00."
+  expect deciding_in(reckless_voyage(), 3)
+    == "“Shelter behind the point” comes out ahead. Its biggest saving is on ships sunk, at this stage: −7.20."
+}
+
+test "with no lead, the two orders come out level" {
+  slowed = command_after(7231, [:follow(:outer_bank), :follow(:dead_slow)]).decisions[1]
+  expect deciding(working.of(slowed.voyage, verdict.rule_on(slowed), 2), :follow(:anchor))
+    == "Your order and “Anchor until it lifts” come out level."
 }

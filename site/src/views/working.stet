@@ -1,0 +1,43 @@
+// The Board's working: how the order that was given compares with a rival.
+import ../game
+import ../inquiry
+import ../rules/verdict { Ruling }
+import ../words/findings
+import ../words/orders
+import ./heads { Heads }
+
+pub view WorkingView(ruling: Ruling) {
+  live working = game.session.working(inquiry.current, inquiry.rival)
+
+  <section id="working" class="working" aria-label="The Board’s working" tabindex="-1">
+    <header>
+      <h2>"The Board’s working"</h2>
+      <div class="rivals" role="radiogroup" aria-label="Rival">
+        <span class="muted">"Your order against"</span>
+        for i, trial in ruling.hearing.trials key i {
+          if i == ruling.given { continue }
+          <label>
+            <input
+              type="radio"
+              name="rival"
+              checked={i == inquiry.rival}
+              on.change={inquiry.compare_with(i)}
+            />
+            {orders.command(trial.order)}
+          </label>
+        }
+      </div>
+      <p class="lead">"Your lead " <b>{findings.difference(@working.lead)}</b></p>
+    </header>
+    <section aria-label="Where the points went">
+      <h3>"Where the points went"</h3>
+      <p class="deciding">
+        {findings.deciding(@working, ruling.hearing.trials[@working.rival].order)}
+      </p>
+      <Heads figures={@working.figures}/>
+      <small>
+        "Plus is in your favour. “This stage” runs until this leg or incident is over, and “Later” from there to the end."
+      </small>
+    </section>
+  </section>
+}

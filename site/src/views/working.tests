@@ -1,0 +1,78 @@
+import test_tabs { BrowserTab, css }
+import ../steps { sail_into_the_anvil }
+
+with test_tabs
+
+fn face_the_board() -> BrowserTab {
+  tab = sail_into_the_anvil()
+  tab.click("Face the Board")
+  tab
+}
+
+// The rival, the lead, and the six figures of this stage and of later.
+fn comparison(tab: BrowserTab) -> List<Text> {
+  parts = [".rivals label:has(:checked)", ".lead b", ".this_stage b", ".later b"]
+  parts.map(part => tab.texts(css(part)).join(" "))
+}
+
+const against_skerry_lead: List<Text> = [
+  "Take Skerry Lead",
+  "−5.49",
+  "0.00 +1.50 0.00 0.00 −1.58 0.00",
+  "+2.70 −1.55 −0.20 −0.35 −0.01 −6.00",
+]
+
+fn sentence(tab: BrowserTab) -> Text { tab.texts(css(".deciding")).join("") }
+
+test "a hearing says where the points went, against any rival" {
+  set_time_limit(120s)
+  tab = face_the_board()
+  expect tab.texts(css(".rivals label")) == ["Take Skerry Lead", "Wait for the aeroplane"]
+  expect tab.texts(css(".head"))
+    == ["Ships sunk", "Ships holed", "Ships gone home", "Lives", "Days", "Frozen out"]
+  expect comparison(tab) == against_skerry_lead
+  expect sentence(tab)
+    == "“Take Skerry Lead” comes out ahead. Its biggest saving is on being frozen out, later: −6.00."
+
+  tab.click("Wait for the aeroplane")
+  expect comparison(tab) == [
+    "Wait for the aeroplane",
+    "−1.69",
+    "0.00 0.00 0.00 0.00 −0.43 0.00",
+    "+0.90 −0.15 −0.20 +0.25 −0.06 −2.00",
+  ]
+
+  tab.click("2. Fog")
+  expect comparison(tab) == [
+    "Go dead slow",
+    "+5.86",
+    "0.00 0.00 0.00 0.00 +1.00 0.00",
+    "+0.60 +0.05 0.00 +0.75 −0.04 +3.50",
+  ]
+  expect sentence(tab)
+    == "Your order comes out ahead. Its biggest saving is on being frozen out, later: +3.50."
+
+  tab.click("1. Skerries")
+  expect comparison(tab) == against_skerry_lead
+}
+
+test "the twelve bars share a scale, and each runs from zero in its figure's direction" {
+  set_time_limit(120s)
+  tab = face_the_board()
+  tab.click("4. Beset")
+  gains = [1230, -270, -205, 230, 0, -100, 0, 30, -176, -37, 0, -1400]
+  for width in [1280, 390] {
+    tab.resize(width, 800)
+    for i, gain in gains {
+      figure = ".heads > :nth-child({i + 1} of .figure)"
+      track = tab.bounding_box(css(figure))
+      expect tab.count(css("{figure} .bar")) == if gain == 0 { 0 } else { 1 }
+      if gain == 0 { continue }
+      bar = tab.bounding_box(css("{figure} .bar"))
+      (zero, length) = (track.x + track.width / 2.0, F64(gain) / 1400.0 * track.width / 2.0)
+      expect (bar.x - min(zero, zero + length)).abs() < 1.0
+      expect (bar.width - length.abs()).abs() < 1.0
+      expect not bar.overlaps(tab.bounding_box(css("{figure} b")))
+    }
+  }
+}
