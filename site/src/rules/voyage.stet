@@ -53,6 +53,9 @@ pub spec fn Voyage.orders(self) -> [Order] { @log.map(entry => entry.order) }
 // The facts that the choice at hand hinges on.
 pub fn Voyage.facts_at_hand(self) -> List<Fact> { facts_at(@stage() else return []) }
 
+// The facts that a hearing lists under "What you knew".
+pub fn Voyage.evidence(self) -> List<Fact> { @facts_at_hand() + [:freeze_up] }
+
 // The orders that can be given now. The aeroplane only flies if there's something to find out.
 pub fn Voyage.options(self) -> List<Order> {
   // Every course of the stage at hand is open, no other is, and none is listed twice.

@@ -1,5 +1,6 @@
 // The Board's working in one hearing, which compares the order that was given with a rival. Like
 // the hearing, it's never given the real winter.
+import ./doubts { Doubt }
 import ./heads { Figure }
 import ./verdict { Ruling }
 import ./voyage { Voyage }
@@ -9,21 +10,29 @@ pub type Working {
   pub readonly rival: Int,
   pub readonly lead: Int,
   pub readonly figures: List<Figure>,
+  pub readonly doubts: List<Doubt>,
 }
   claim @figures.size == 12 and @figures.sum(figure => figure.gain) == @lead
+  claim every doubt in @doubts {
+    doubt.shares.sum(share => share.gain) == @lead
+      and doubt.shares.sum(share => share.winters) == 100
+  }
 
 pub fn of(heard: Voyage, ruling: Ruling, rival: Int) -> Working {
   spec trials = ruling.hearing.trials
+  proved require doubts.is_hearing_of(ruling.hearing, heard)
   require 0 <= rival < ruling.hearing.trials.size
   claim result.rival == rival
   claim result.lead == trials[ruling.given].total_score() - trials[rival].total_score()
   claim result.figures == heads.figures(trials[ruling.given], trials[rival], heard.stop)
+  claim result.doubts == doubts.of(heard, ruling.hearing, trials[ruling.given], trials[rival])
 
   (mine, other) = (ruling.given_trial(), ruling.hearing.trials[rival])
   Working {
     rival,
     lead: mine.total_points() - other.total_points(),
     figures: heads.figures(mine, other, heard.stop),
+    doubts: doubts.of(heard, ruling.hearing, mine, other),
   }
 }
 

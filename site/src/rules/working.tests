@@ -1,8 +1,9 @@
 import ./command { Command, Number }
 import ./convoy { Convoy }
 import ./heads { Period }
-import ./helpers { anvil_voyage, play, reckless_voyage, ruinous_voyage }
+import ./helpers { anvil_voyage, command_after, play, reckless_voyage, ruinous_voyage }
 import ./voyage { Order }
+import ./winter { Fact }
 
 // The working that a hearing opens with, and its rival's order.
 fn opening(command: Command, turn: Int) -> (Order, Working) {
@@ -56,6 +57,69 @@ test "the aeroplane's stage includes the passage after it" {
   expect rival == :follow(:outer_bank) and working.lead == -332
   expect gains(working, :this_stage) == [0, 60, 0, 0, -44, 0]
   expect gains(working, :later) == [240, -10, -40, -15, -23, -500]
+}
+
+// Each level in doubt, with its winters, wins, losses and share.
+fn levels(working: Working) -> List<Text> {
+  working.doubts.flat_map(doubt => doubt.shares.map(share => {
+    "{doubt.fact.name} {share.level}: {share.winters} {share.wins} {share.losses} {share.gain}"
+  }))
+}
+
+test "each fact in doubt divides the lead among its levels, and one that was known is left out" {
+  expect levels(opening(anvil_voyage(), 0).1) == [
+    "skerry_lead 0: 15 1 14 -243",
+    "skerry_lead 1: 23 3 17 -282",
+    "skerry_lead 2: 32 5 24 -144",
+    "skerry_lead 3: 30 17 6 120",
+    "outer_bank 2: 50 12 27 -174",
+    "outer_bank 3: 50 14 34 -375",
+  ]
+  expect levels(opening(reckless_voyage(), 3).1) == [
+    "wind 2: 41 41 0 82",
+    "wind 3: 35 0 34 -154",
+    "wind 4: 24 0 24 -1152",
+    "freeze_up 0: 47 17 29 -623",
+    "freeze_up 1: 53 24 29 -601",
+  ]
+}
+
+test "nothing is in doubt once the reports are exact" {
+  expect opening(anvil_voyage(), 1).1.doubts.is_empty()
+  expect opening(ruinous_voyage(), 1).1.doubts.is_empty()
+}
+
+test "two convoys that open alike get the same working" {
+  expect opening(command_after(9953, [:follow(:outer_bank)]), 0) == opening(anvil_voyage(), 0)
+}
+
+test "any hearing's levels are those of a plain count" (number: Number, picks: List<u8>, at: u8) {
+  decisions = play(number, picks).decisions
+  decision = decisions[Int(at) % decisions.size]
+  ruling = verdict.rule_on(decision)
+  for rival, trial in ruling.hearing.trials {
+    var expected = List<Text>()
+    for fact in decision.voyage.facts_at_hand() + [Fact.freeze_up] {
+      band = decision.voyage.dossier.band(fact)
+      if band.low == band.high { continue }
+      for level in band.low..=band.high {
+        var winters = 0, wins = 0, losses = 0, share = 0
+        for i, drawn in ruling.hearing.winters {
+          if drawn.level(fact) != level { continue }
+          gain = costs(trial.voyages[i].convoy).sum()
+            - costs(ruling.given_trial().voyages[i].convoy).sum()
+          winters += 1
+          share += gain
+          if gain > 0 { wins += 1 }
+          if gain < 0 { losses += 1 }
+        }
+
+        expected.push("{fact.name} {level}: {winters} {wins} {losses} {share}")
+      }
+    }
+
+    expect levels(of(decision.voyage, ruling, rival)) == expected
+  }
 }
 
 // The six costs of a convoy, from the ticket's words.

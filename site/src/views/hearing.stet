@@ -84,7 +84,7 @@ view Next() {
 // What the reports said of the facts that the choice turned on.
 view Evidence(decision: Decision) {
   <ul class="evidence" aria-label="What you knew">
-    for fact in decision.voyage.facts_at_hand() + [:freeze_up] {
+    for fact in decision.voyage.evidence() {
       <li>{log.known(fact, decision.voyage.dossier.band(fact))}</li>
     }
   </ul>

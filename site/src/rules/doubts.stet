@@ -1,0 +1,75 @@
+// What it turned on: one order's lead over another, divided among the levels of each fact in doubt.
+import ./board { Hearing, Trial, winter_count }
+import ./reports { Band }
+import ./voyage { Voyage }
+import ./winter { Fact, Level }
+
+// How an order fares against its rival in the winters that have one level. The gain is in
+// hundredths of a point.
+pub data Share { level: Level, winters: Int, wins: Int, losses: Int, gain: Int }
+
+pub data Doubt { fact: Fact, shares: List<Share> }
+
+// Whether the hearing has a hundred winters, which all agree with this voyage's reports.
+pub spec fn is_hearing_of(hearing: Hearing, heard: Voyage) -> Bool {
+  hearing.winters.size == 100 and every winter in hearing.winters { heard.dossier.fits(winter) }
+}
+
+pub fn of(heard: Voyage, hearing: Hearing, mine: Trial, rival: Trial) -> List<Doubt> {
+  proved require is_hearing_of(hearing, heard)
+
+  // It has the evidence that was still in doubt, each with the levels that the reports allowed.
+  claim result.map(doubt => doubt.fact)
+    == heard.evidence().filter(fact => not heard.dossier.band(fact).is_exact())
+  claim every doubt in result {
+    doubt.shares == shares(hearing, mine, rival, doubt.fact, heard.dossier.band(doubt.fact))
+  }
+
+  // No winter and no point is left out, or counted twice.
+  claim every doubt in result {
+    doubt.shares.sum(share => share.winters) == 100
+      and doubt.shares.sum(share => share.gain) == mine.total_score() - rival.total_score()
+  }
+
+  facts = heard.evidence().filter(fact => not heard.dossier.band(fact).is_exact())
+  facts.map(fact => {
+    Doubt { fact, shares: shares(hearing, mine, rival, fact, heard.dossier.band(fact)) }
+  })
+}
+
+// There's one for each level of the band, mildest first, even if no winter has it.
+fn shares(hearing: Hearing, mine: Trial, rival: Trial, fact: Fact, band: Band) -> List<Share> {
+  proved require hearing.winters.size == 100
+  claim result.size == band.high - band.low + 1
+  claim every i, share in result { share == share_of(hearing, mine, rival, fact, band.low + i) }
+
+  List.filled_by(band.high - band.low + 1, i => share_of(hearing, mine, rival, fact, band.low + i))
+}
+
+fn share_of(hearing: Hearing, mine: Trial, rival: Trial, fact: Fact, level: Level) -> Share {
+  proved require hearing.winters.size == 100
+
+  spec among = range_list(0, 100).filter(i => hearing.winters[i].levels[Int(fact)] == level)
+  claim result.level == level and result.winters == among.size
+  claim result.wins == among.count(i => mine.score_in(i) > rival.score_in(i))
+  claim result.losses == among.count(i => mine.score_in(i) < rival.score_in(i))
+  claim result.gain == among.sum(i => mine.score_in(i) - rival.score_in(i))
+
+  gains = winters_with(hearing, fact, level).map(
+    i => mine.voyages[i].convoy.points() - rival.voyages[i].convoy.points()
+  )
+  Share {
+    level,
+    winters: gains.size,
+    wins: gains.count(gain => gain > 0),
+    losses: gains.count(gain => gain < 0),
+    gain: gains.sum(),
+  }
+}
+
+// The positions of the hearing's winters in which this fact has this level, in order.
+pub fn winters_with(hearing: Hearing, fact: Fact, level: Level) -> List<Int> {
+  claim result == range_list(0, 100).filter(i => hearing.winters[i].levels[Int(fact)] == level)
+
+  List.filled_by(winter_count, i => i).filter(i => hearing.winters[i].level(fact) == level)
+}
