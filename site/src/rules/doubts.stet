@@ -1,4 +1,5 @@
 // What it turned on: one order's lead over another, divided among the levels of each fact in doubt.
+import fields
 import ./board { Hearing, Trial, winter_count }
 import ./reports { Band }
 import ./voyage { Voyage }
@@ -7,6 +8,7 @@ import ./winter { Fact, Level }
 // How an order fares against its rival in the winters that have one level. The gain is in
 // hundredths of a point.
 pub data Share { level: Level, winters: Int, wins: Int, losses: Int, gain: Int }
+pub Share is fields.Fields
 
 pub data Doubt { fact: Fact, shares: List<Share> }
 

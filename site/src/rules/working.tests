@@ -4,6 +4,7 @@ import ./heads { Period }
 import ./helpers { anvil_voyage, command_after, play, reckless_voyage, ruinous_voyage }
 import ./voyage { Order }
 import ./winter { Fact }
+import ./board
 
 // The working that a hearing opens with, and its rival's order.
 fn opening(command: Command, turn: Int) -> (Order, Working) {
@@ -87,6 +88,16 @@ test "each fact in doubt divides the lead among its levels, and one that was kno
 test "nothing is in doubt once the reports are exact" {
   expect opening(anvil_voyage(), 1).1.doubts.is_empty()
   expect opening(ruinous_voyage(), 1).1.doubts.is_empty()
+}
+
+// No level is under 6% likely, so the Board's own winters hardly ever miss one.
+test "a level that the reports allowed is listed even if no winter has it" {
+  decision = anvil_voyage().decisions[0]
+  var hearing = board.hear(decision.voyage)
+  for edit drawn in hearing.winters { drawn.levels[Int(Fact.outer_bank)] = 3 }
+  found = doubts.of(decision.voyage, hearing, hearing.trials[1], hearing.trials[0])
+  expect found[1].shares.map(share => (share.level, share.winters, share.gain))
+    == [(2, 0, 0), (3, 100, -549)]
 }
 
 test "two convoys that open alike get the same working" {

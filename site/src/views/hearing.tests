@@ -47,8 +47,9 @@ test "a hearing shows only what was known at the time" {
   ]
 }
 
-// The first hearing's figures, and the logs of its first few winters under each option.
-fn first_hearing(number: Int) -> List<Text> {
+// The first hearing's figures, its working without the marks on the real levels, and the logs of
+// its first few winters under each option.
+fn first_hearing(number: Int, real_levels: List<Text>) -> List<Text> {
   tab = take_command(number)
   give(tab, ["Take the Outer Bank"])
   while not tab.is_visible("Read the papers") { give(tab, [tab.texts(css(".cards button"))[0]]) }
@@ -56,6 +57,8 @@ fn first_hearing(number: Int) -> List<Text> {
   tab.click("Read the papers")
   tab.click("Face the Board")
   var shown = tab.texts(css(".reasons, .stamp, .trial h2, .trial .tag, .trial dd, .average"))
+  shown.append(tab.texts(css(".working")).map(text => text.replace(" real", "")))
+  expect tab.texts(css(".doubt td:has(.real)")) == real_levels
   for winter in 1..=5 {
     tab.type("Winter", "{winter}")
     for option in 1..=3 {
@@ -71,8 +74,8 @@ fn first_hearing(number: Int) -> List<Text> {
 
 test "two convoys that open alike show the same first hearing" {
   set_time_limit(120s)
-  shown = first_hearing(7231)
-  expect shown == first_hearing(9953)
+  shown = first_hearing(7231, ["close pack real", "floes real"])
+  expect shown == first_hearing(9953, ["floes real", "close pack real"])
   for incident in ["Voss", "was caught", "sealer"] {
     expect shown.any(text => text.contains(incident))
   }

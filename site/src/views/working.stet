@@ -4,6 +4,7 @@ import ../inquiry
 import ../rules/verdict { Ruling }
 import ../words/findings
 import ../words/orders
+import ./doubts { DoubtTable }
 import ./heads { Heads }
 
 pub view WorkingView(ruling: Ruling) {
@@ -38,6 +39,19 @@ pub view WorkingView(ruling: Ruling) {
       <small>
         "Plus is in your favour. “This stage” runs until this leg or incident is over, and “Later” from there to the end."
       </small>
+    </section>
+    <section class="doubts" aria-label="What it turned on">
+      <h3>"What it turned on"</h3>
+      if @working.doubts.is_empty() {
+        <p>
+          "Nothing was in doubt: the reports left just one level for each item of “What you knew”."
+        </p>
+      } else {
+        <p>
+          "Your order’s wins and losses at each level that the reports allowed, and that level’s share of your lead."
+        </p>
+        for doubt in @working.doubts key doubt.fact { <DoubtTable doubt={doubt}/> }
+      }
     </section>
   </section>
 }

@@ -1,5 +1,5 @@
 import test_tabs { BrowserTab, css }
-import ../steps { sail_into_the_anvil }
+import ../steps { sail_into_the_anvil, sail_recklessly }
 
 with test_tabs
 
@@ -75,4 +75,44 @@ test "the twelve bars share a scale, and each runs from zero in its figure's dir
       expect not bar.overlaps(tab.bounding_box(css("{figure} b")))
     }
   }
+}
+
+fn rows(tab: BrowserTab) -> List<Text> {
+  tab.texts(css(".doubt :is(th, td)")).chunks(5).map(row => row.join(" | "))
+}
+
+test "each item in doubt lists its levels, with the real one marked" {
+  set_time_limit(120s)
+  tab = face_the_board()
+  expect rows(tab) == [
+    "Ice in Skerry Lead | Winters | Wins | Losses | Share",
+    "open water | 15 | 1 | 14 | −2.43",
+    "brash | 23 | 3 | 17 | −2.82",
+    "floes | 32 | 5 | 24 | −1.44",
+    "close pack real | 30 | 17 | 6 | +1.20",
+    "Ice on the Outer Bank | Winters | Wins | Losses | Share",
+    "floes real | 50 | 12 | 27 | −1.74",
+    "close pack | 50 | 14 | 34 | −3.75",
+  ]
+  expect not tab.has_text(css(".doubts"), "Nothing was in doubt")
+  tab.click("Wait for the aeroplane")
+  expect rows(tab)[4] == "close pack real | 30 | 27 | 2 | +2.56"
+  tab.click("2. Fog")
+  expect rows(tab).is_empty() and tab.has_text(css(".doubts"), "Nothing was in doubt")
+}
+
+test "a level of the freeze-up gives its last day" {
+  set_time_limit(120s)
+  tab = sail_recklessly()
+  tab.click("Face the Board")
+  tab.click("4. Gale")
+  expect rows(tab) == [
+    "The wind | Winters | Wins | Losses | Share",
+    "a gale real | 41 | 41 | 0 | +0.82",
+    "a storm | 35 | 0 | 34 | −1.54",
+    "a hurricane | 24 | 0 | 24 | −11.52",
+    "Freeze-up at Vesper | Winters | Wins | Losses | Share",
+    "very late, last day 23 real | 47 | 17 | 29 | −6.23",
+    "late, last day 21 | 53 | 24 | 29 | −6.01",
+  ]
 }

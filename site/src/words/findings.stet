@@ -4,6 +4,7 @@ import ../rules/convoy { Convoy }
 import ../rules/heads { Head, Period }
 import ../rules/verdict { Finding, Ruling, Title }
 import ../rules/voyage { Order, Voyage }
+import ../rules/winter { Fact, Level, last_open_day }
 import ../rules/working { Working }
 import ./log
 import ./orders
@@ -50,6 +51,11 @@ table head_words(head: Head) -> Str {
 table period_words(period: Period) -> Str {
   :this_stage => "at this stage"
   :later      => "later"
+}
+
+pub fn level_name(fact: Fact, level: Level) -> Text {
+  word = fact.word(level)
+  if fact == :freeze_up { "{word}, last day {last_open_day(level)}" } else { word }
 }
 
 pub fn hindsight(ruling: Ruling, real: Voyage, decision: Int) -> Text {

@@ -1,0 +1,43 @@
+/* The numbers' columns have fixed widths, so that they line up from one table to the next. */
+.doubt :global(table) {
+  width: 100%;
+  table-layout: fixed;
+  font-size: 0.95rem;
+}
+
+.doubt :global(tr) {
+  --row-background: var(--card);
+}
+
+.doubt :global(:is(th, td)) {
+  width: clamp(3.2rem, 6vw, 5rem);
+  padding-inline: 0 0.25rem;
+}
+
+.doubt :global(:is(th, td):first-child) {
+  width: auto;
+  padding-left: 0.25rem;
+  white-space: normal;
+}
+
+.doubt :global(:is(th, td):last-child) {
+  width: clamp(3.8rem, 6vw, 5rem);
+}
+
+.doubt :global(th) {
+  font-size: 0.8rem;
+}
+
+.doubt :global(th:first-child) {
+  color: var(--foreground);
+  font-size: inherit;
+  font-weight: bold;
+}
+
+.real {
+  padding: 0 0.45rem;
+  border: 1px dashed;
+  border-radius: 1rem;
+  color: var(--ice);
+  font-size: 0.8rem;
+}

@@ -1,0 +1,32 @@
+// One fact that was in doubt, with a row for each of its levels.
+import extra/data_table
+import ../game
+import ../rules/doubts { Doubt }
+import ../words/findings
+
+pub view DoubtTable(doubt: Doubt) {
+  live real = game.command.hindsight()?.level(doubt.fact)
+  live columns = [
+    data_table.column("level", doubt.fact.subject, sortable: false, cell_class: "wrap", has_data: false),
+    data_table.column("winters", "Winters", sortable: false),
+    data_table.column("wins", "Wins", sortable: false),
+    data_table.column("losses", "Losses", sortable: false),
+    data_table.column("gain", "Share", sortable: false),
+  ]
+  live table = data_table.table(doubt.shares, share => "{share.level}", @columns)
+
+  <div class="doubt">
+    <data_table.Table table={@table} label={doubt.fact.subject} cards={false}>
+      view cell(share, field) {
+        match field {
+          "level" => {
+            {findings.level_name(doubt.fact, share.level)}
+            if share.level == @real { " " <span class="real">"real"</span> }
+          }
+          "gain" => <b>{findings.difference(share.gain)}</b>
+          else => "{@table.cell_text(share, field)}"
+        }
+      }
+    </data_table.Table>
+  </div>
+}
