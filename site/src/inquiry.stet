@@ -1,9 +1,14 @@
 // The state of the inquiry.
 import ./game
+import ./rules/doubts
+import ./rules/winter { Fact, Level }
 import ./rules/working
 
 // One of a hearing's voyages, by the positions of its trial and its winter.
 pub data Exhibit { trial: Int, winter: Int }
+
+// A level that has been picked, with the positions of its winters. The fans dim all the others.
+pub data Spotlight { fact: Fact, level: Level, winters: List<Int> }
 
 // There's a ruling for each decision, in the same order.
 pub live rulings = game.session.rulings
@@ -11,6 +16,7 @@ pub var current = 0
 
 // The position of the trial that the given order is compared with.
 pub var rival = 0
+pub var spotlight: Spotlight? = none
 
 var picked = Exhibit { trial: 0, winter: 0 }
 var pointed_at: Exhibit? = none
@@ -31,6 +37,7 @@ pub fn reopen(decision: Int) {
 pub fn open(decision: Int) {
   @current = decision
   @rival = working.first_rival(@rulings[decision])
+  @spotlight = none
   pick(Exhibit { trial: @rulings[decision].given, winter: 0 })
 }
 
@@ -47,3 +54,19 @@ pub fn pick(choice: Exhibit) {
 pub fn point_at(choice: Exhibit?) { @pointed_at = choice }
 
 pub fn compare_with(trial: Int) { @rival = trial }
+
+pub fn is_lit(fact: Fact, level: Level) -> Bool {
+  @spotlight is some(lit) and lit.fact == fact and lit.level == level
+}
+
+pub fn toggle_level(fact: Fact, level: Level) {
+  if is_lit(fact, level) {
+    @spotlight = none
+    return
+  }
+
+  winters = doubts.winters_with(@rulings[@current].hearing, fact, level)
+  first = winters.first() else return
+  @spotlight = Spotlight { fact, level, winters }
+  pick(Exhibit { trial: @rulings[@current].given, winter: first })
+}

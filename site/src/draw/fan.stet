@@ -24,6 +24,9 @@ const sailing_seconds = 1.5
 const sorting_seconds = 0.8
 pub const opening_seconds = sailing_seconds + sorting_seconds
 
+// How much shows of a rib that's dimmed.
+const dimmed = 0.14
+
 // These match the colors of the same names in style.css.
 pub table color(outcome: Outcome) -> Str {
   :all_through => "#6fdcb4"
@@ -66,7 +69,8 @@ pub fn slot_at(point: Point) -> Int? {
   (share * F64(winter_count)).floor().to_int_clamped(0, winter_count - 1)
 }
 
-pub fn paint(pen: Pen, trial: Trial, span: Span, seconds: F64, chosen: Int) {
+// If some winters are `lit`, the others are dimmed.
+pub fn paint(pen: Pen, trial: Trial, span: Span, seconds: F64, chosen: Int, lit: List<Int>?) {
   pen.clear_rect(0, 0, width, height)
   paint_rings(pen, span)
   today =
@@ -76,10 +80,12 @@ pub fn paint(pen: Pen, trial: Trial, span: Span, seconds: F64, chosen: Int) {
   for slot, winter in winters {
     angle = angle_of(F64(winter) + F64(slot - winter) * sorting)
     voyage = trial.voyages[winter]
+    pen.global_alpha = if lit?.has(winter) == false { dimmed } else { 1.0 }
     paint_rib(pen, voyage, span, angle, today)
     if F64(voyage.convoy.day) <= today { paint_rim(pen, angle, color(voyage.convoy.outcome())) }
   }
 
+  pen.global_alpha = 1
   if sorting == 1.0 and winters.find(chosen) is some(slot) {
     paint_chosen(pen, trial.voyages[chosen], span, angle_of(F64(slot)))
   }
@@ -118,9 +124,10 @@ fn paint_rim(pen: Pen, angle: F64, ink: Str) {
 fn paint_rib(pen: Pen, voyage: Voyage, span: Span, angle: F64, today: F64) {
   ink = if F64(voyage.convoy.day) <= today { color(voyage.convoy.outcome()) } else { "#b5d8ec" }
   track = track_of(voyage, span, angle, today)
-  pen.global_alpha = 0.55
+  strength = pen.global_alpha
+  pen.global_alpha = 0.55 * strength
   line(pen, track, ink, 0.8)
-  pen.global_alpha = 1
+  pen.global_alpha = strength
   paint_losses(pen, voyage, span, angle, today)
   paint_boat(pen, track[track.size - 1], angle, 1.0, ink)
 }

@@ -9,6 +9,26 @@
   --row-background: var(--card);
 }
 
+.doubt :global(tr:has([aria-pressed="true"])) {
+  --row-background: var(--accent);
+}
+
+.doubt button {
+  color: var(--lamp);
+  text-align: start;
+  text-decoration: underline;
+  white-space: normal;
+}
+
+.doubt button[aria-pressed="true"] {
+  font-weight: bold;
+}
+
+.doubt button:disabled {
+  color: var(--muted-foreground);
+  text-decoration: none;
+}
+
 .doubt :global(:is(th, td)) {
   width: clamp(3.2rem, 6vw, 5rem);
   padding-inline: 0 0.25rem;

@@ -1,6 +1,7 @@
 // One fact that was in doubt, with a row for each of its levels.
 import extra/data_table
 import ../game
+import ../inquiry
 import ../rules/doubts { Doubt }
 import ../words/findings
 
@@ -20,7 +21,16 @@ pub view DoubtTable(doubt: Doubt) {
       view cell(share, field) {
         match field {
           "level" => {
-            {findings.level_name(doubt.fact, share.level)}
+            name = findings.level_name(doubt.fact, share.level)
+            <button
+              class="link row-link"
+              aria-label="{doubt.fact.subject}: {name}"
+              aria-pressed={inquiry.is_lit(doubt.fact, share.level)}
+              disabled={share.winters == 0}
+              on.click={inquiry.toggle_level(doubt.fact, share.level)}
+            >
+              {name}
+            </button>
             if share.level == @real { " " <span class="real">"real"</span> }
           }
           "gain" => <b>{findings.difference(share.gain)}</b>

@@ -57,10 +57,10 @@ view Fan(trial: Trial, index: Int, span: Span) {
   }
 
   task paint {
-    restart on @seconds, inquiry.exhibit.winter, @canvas_pen is none
+    restart on @seconds, inquiry.exhibit.winter, inquiry.spotlight, @canvas_pen is none
 
     if @canvas_pen is some(pen) {
-      fan.paint(pen, trial, span, @seconds, inquiry.exhibit.winter)
+      fan.paint(pen, trial, span, @seconds, inquiry.exhibit.winter, inquiry.spotlight?.winters)
     }
   }
 

@@ -48,7 +48,8 @@ pub view WorkingView(ruling: Ruling) {
         </p>
       } else {
         <p>
-          "Your order’s wins and losses at each level that the reports allowed, and that level’s share of your lead."
+          "Your order’s wins and losses at each level that the reports allowed, and that level’s share of your lead. "
+          "Pick a level to see its winters in the fans."
         </p>
         for doubt in @working.doubts key doubt.fact { <DoubtTable doubt={doubt}/> }
       }

@@ -1,4 +1,8 @@
 import test_tabs { BrowserTab, css }
+import ../draw/fan
+import ../rules/board
+import ../rules/command { Command }
+import ../rules/winter { Fact }
 import ../steps { sail_into_the_anvil, sail_recklessly }
 
 with test_tabs
@@ -115,4 +119,91 @@ test "a level of the freeze-up gives its last day" {
     "very late, last day 23 real | 47 | 17 | 29 | −6.23",
     "late, last day 21 | 53 | 24 | 29 | −6.01",
   ]
+}
+
+const close_pack = "Ice in Skerry Lead: close pack"
+
+// The winters whose piece of the rim is at full strength, in each fan of 7231's first hearing.
+fn undimmed(tab: BrowserTab) -> List<List<Int>> {
+  var fans = List<List<Int>>()
+  for i, trial in board.hear(Command(7231).voyage).trials {
+    canvas = css("#trial-{i} canvas")
+    scale = tab.bounding_box(canvas).width / fan.width
+    var winters = List<Int>()
+    for slot, winter in fan.ranking(trial) {
+      point = fan.pivot.step(fan.angle_of(F64(slot)), fan.rim_radius)
+      strength = tab.color_at(canvas, point.x * scale, point.y * scale).a
+      expect strength == 255 or 0 < strength < 64
+      if strength == 255 { winters.push(winter) }
+    }
+
+    fans.push(winters.sorted())
+  }
+
+  fans
+}
+
+fn winters_where(fact: Fact, level: Int) -> List<Int> {
+  winters = board.hear(Command(7231).voyage).winters
+  List.filled_by(100, i => i).filter(i => winters[i].level(fact) == level)
+}
+
+fn on_the_chart(tab: BrowserTab) -> List<Text> {
+  tab.texts(css(".trial:has(.ending[aria-pressed=true]) h2, .exhibit h2"))
+}
+
+test "a level dims the other winters in every fan, until another hearing is opened" {
+  set_time_limit(120s)
+  tab = face_the_board()
+  averages = tab.texts(css(".average"))
+  tab.click(css("#trial-2 .ending"))
+  tab.click(close_pack)
+  lit = winters_where(:skerry_lead, 3)
+  expect lit.size == 30 and undimmed(tab) == List.filled(3, lit)
+  expect on_the_chart(tab) == ["Take the Outer Bank", "Winter 8 of 100"]
+  expect tab.texts(css(".given dd")) == ["12", "34", "19", "35"]
+  expect tab.texts(css(".average")) == averages and comparison(tab) == against_skerry_lead
+
+  tab.click("Wait for the aeroplane")
+  expect undimmed(tab) == List.filled(3, lit)
+    and tab.attribute(close_pack, "aria-pressed") == "true"
+
+  tab.click("2. Fog")
+  tab.click("1. Skerries")
+  expect undimmed(tab).map(winters => winters.size) == [100, 100, 100]
+  expect comparison(tab) == against_skerry_lead
+}
+
+test "the keyboard picks a level, replaces it with another and clears it" {
+  set_time_limit(120s)
+  tab = face_the_board()
+  tab.press_in(close_pack, "enter")
+  expect tab.value("Winter") == "8"
+
+  // This is the same level of another fact.
+  other = "Ice on the Outer Bank: close pack"
+  tab.press_in(other, "space")
+  lit = winters_where(:outer_bank, 3)
+  expect undimmed(tab) == List.filled(3, lit) and tab.value("Winter") == "{lit[0] + 1}"
+  expect tab.count(css(".doubt [aria-pressed=true]")) == 1 and tab.is_focused(other)
+
+  tab.press("enter")
+  expect undimmed(tab).map(winters => winters.size) == [100, 100, 100]
+  expect tab.count(css(".doubt [aria-pressed=true]")) == 0
+}
+
+test "a dimmed winter can still be picked, and the level stays" {
+  set_time_limit(120s)
+  tab = face_the_board()
+  tab.click(close_pack)
+  expect not winters_where(:skerry_lead, 3).has(4)
+  slot = fan.ranking(board.hear(Command(7231).voyage).trials[0]).find(4) else panic("it has a rib")
+  scale = tab.bounding_box(css("#trial-0 canvas")).width / fan.width
+  point = fan.pivot.step(fan.angle_of(F64(slot)), 170.0)
+  tab.point_at(css("#trial-0 canvas"), point.x * scale, point.y * scale)
+  tab.pointer_down()
+  tab.pointer_up()
+  tab.hover(css("h1"))
+  expect on_the_chart(tab) == ["Take Skerry Lead", "Winter 5 of 100"]
+  expect tab.attribute(close_pack, "aria-pressed") == "true"
 }
