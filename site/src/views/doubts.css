@@ -61,3 +61,11 @@
   color: var(--ice);
   font-size: 0.8rem;
 }
+
+/* It keeps its height while it's empty, so that picking a level doesn't move the rows below. */
+.to-fans {
+  display: flex;
+  align-items: center;
+  justify-content: end;
+  height: 2rem;
+}

@@ -4,8 +4,9 @@ import ../game
 import ../inquiry
 import ../rules/doubts { Doubt }
 import ../words/findings
+import ./exhibit { go_to }
 
-pub view DoubtTable(doubt: Doubt) {
+pub view DoubtTable(doubt: Doubt, given: Int) {
   live real = game.command.hindsight()?.level(doubt.fact)
   live columns = [
     data_table.column("level", doubt.fact.subject, sortable: false, cell_class: "wrap", has_data: false),
@@ -38,5 +39,12 @@ pub view DoubtTable(doubt: Doubt) {
         }
       }
     </data_table.Table>
+    <p class="to-fans">
+      if inquiry.spotlight is some(lit) and lit.fact == doubt.fact {
+        <button class="link" on.click={go_to("trial-{given}")}>
+          "See its {lit.winters.size.with_noun("winter", "winters")} in the fans"
+        </button>
+      }
+    </p>
   </div>
 }

@@ -69,13 +69,11 @@ view WinterChart(hearing: Hearing, voyage: Voyage) {
 // On a narrow screen the chart is far below the fans, and this goes from one to the other.
 pub view Jump(to: Str, children: view()) {
   <div class="jump">
-    <button
-      on.click={
-        Window.focus(to)
-        Window.scroll_to(to)
-      }
-    >
-      children()
-    </button>
+    <button on.click={go_to(to)}>children()</button>
   </div>
+}
+
+pub fn go_to(id: Str) {
+  Window.focus(id)
+  Window.scroll_to(id)
 }

@@ -96,6 +96,10 @@ hgroup .reasons {
   gap: 0.75rem;
 }
 
+.signpost {
+  text-align: center;
+}
+
 .legend {
   color: var(--muted-foreground);
   font-size: 0.9rem;

@@ -8,7 +8,7 @@ import ../rules/verdict { Ruling }
 import ../words/findings
 import ../words/log
 import ../words/orders
-import ./exhibit { ExhibitView, Jump }
+import ./exhibit { ExhibitView, Jump, go_to }
 import ./trial { TrialCard }
 import ./working { WorkingView }
 
@@ -52,6 +52,7 @@ view Hearing(decision: Decision, ruling: Ruling) {
       for i in 0..ruling.hearing.trials.size { <TrialCard ruling={ruling} index={i} span={@span}/> }
       <Jump to="exhibit">"See winter {inquiry.exhibit.winter + 1}’s chart and log"</Jump>
     </div>
+    <Signpost/>
     <p class="legend">
       "Every fan sails the same hundred winters, and each winter agrees with all the reports that you had. "
       "A rib is one voyage, as long as the days it took, with × where a ship sank. Pick one to see it."
@@ -63,6 +64,19 @@ view Hearing(decision: Decision, ruling: Ruling) {
     <ExhibitView hearing={ruling.hearing} heard={decision.voyage}/>
     <WorkingView ruling={ruling} key={inquiry.current}/>
   </div>
+}
+
+// The way from the fans to the working. While they're dimmed, it says why.
+view Signpost() {
+  <p class="signpost">
+    if inquiry.spotlight is some(lit) {
+      "{lit.fact.subject}: {findings.level_name(lit.fact, lit.level)}. The other winters are dimmed. "
+      <button class="link" on.click={go_to("doubts")}>"Back to the levels"</button>
+    } else {
+      "Where did the points go? "
+      <button class="link" on.click={go_to("working")}>"See the Board’s working"</button>
+    }
+  </p>
 }
 
 view Next() {

@@ -36,6 +36,8 @@ h3 {
   display: grid;
   grid-template-columns: minmax(0, 1fr);
   gap: 0.5rem;
+  outline: none;
+  scroll-margin-top: 0.5rem;
 }
 
 .rivals {

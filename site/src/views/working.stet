@@ -40,7 +40,7 @@ pub view WorkingView(ruling: Ruling) {
         "Plus is in your favour. “This stage” runs until this leg or incident is over, and “Later” from there to the end."
       </small>
     </section>
-    <section class="doubts" aria-label="What it turned on">
+    <section id="doubts" class="doubts" aria-label="What it turned on" tabindex="-1">
       <h3>"What it turned on"</h3>
       if @working.doubts.is_empty() {
         <p>
@@ -51,7 +51,9 @@ pub view WorkingView(ruling: Ruling) {
           "Your order’s wins and losses at each level that the reports allowed, and that level’s share of your lead. "
           "Pick a level to see its winters in the fans."
         </p>
-        for doubt in @working.doubts key doubt.fact { <DoubtTable doubt={doubt}/> }
+        for doubt in @working.doubts key doubt.fact {
+          <DoubtTable doubt={doubt} given={ruling.given}/>
+        }
       }
     </section>
   </section>

@@ -207,3 +207,50 @@ test "a dimmed winter can still be picked, and the level stays" {
   expect on_the_chart(tab) == ["Take Skerry Lead", "Winter 5 of 100"]
   expect tab.attribute(close_pack, "aria-pressed") == "true"
 }
+
+fn is_in_sight(tab: BrowserTab, target: Str) -> Bool {
+  box = tab.bounding_box(target)
+  box.y >= 0.0 and box.y + box.height <= 800.0
+}
+
+test "the fans come first, and a button leads from them to the working, and from a level to them" {
+  set_time_limit(120s)
+  tab = face_the_board()
+  for width in [1280, 390] {
+    tab.resize(width, 800)
+    tab.hover(css("h1"))
+    expect is_in_sight(tab, css("#trial-0 canvas")) and not is_in_sight(tab, css(".lead"))
+    tab.click("See the Board’s working")
+    expect is_in_sight(tab, css(".lead")) and is_in_sight(tab, css(".heads"))
+
+    // The log above it changes length, but the level stays under the pointer.
+    tab.hover(css(".doubt:last-child"))
+    tab.hover(close_pack)
+    before = tab.bounding_box(close_pack).y
+    tab.click(close_pack)
+    expect (tab.bounding_box(close_pack).y - before).abs() < 2.0
+    expect is_in_sight(tab, "See its 30 winters in the fans")
+    tab.click("See its 30 winters in the fans")
+    expect is_in_sight(tab, css(".given canvas"))
+    expect tab.has_text(css(".signpost"), "{close_pack}. The other winters are dimmed.")
+    tab.click("Back to the levels")
+    expect is_in_sight(tab, close_pack)
+    tab.click(close_pack)
+  }
+}
+
+test "no hearing's working is cut off on a phone, or makes it scroll sideways" {
+  set_time_limit(120s)
+  tab = sail_recklessly()
+  tab.resize(390, 800)
+  tab.click("Face the Board")
+  for hearing in 0..7 {
+    if hearing > 0 { tab.click("Next hearing") }
+    expect not tab.overflows_horizontally(css("html"))
+    panel = tab.bounding_box(css(".working"))
+    expect panel.x >= 0.0 and panel.x + panel.width <= 390.0
+    for box in tab.bounding_boxes(css(".working :is(b, label, table, button, .real)")) {
+      expect box.x >= panel.x and box.x + box.width <= panel.x + panel.width
+    }
+  }
+}
