@@ -1,5 +1,6 @@
 // What the page holds: the command, the screen that's up, and the Board's rulings. They're one
 // value so that no handler can leave the rulings of one voyage beside the command of another.
+import ./account { Account }
 import ./board
 import ./career { Career, Honor, Logged }
 import ./command { Command }
@@ -96,6 +97,13 @@ pub fn Session.working(self, turn: Int, rival: Int) -> Working {
   claim result == working.of(@command.decisions[turn].voyage, @rulings[turn], rival)
 
   working.of(@command.decisions[turn].voyage, @rulings[turn], rival)
+}
+
+pub fn Session.account(self) -> Account {
+  claim result == account.of(@rulings, @command.voyage.convoy)
+  claim result.closing == 100 * @command.voyage.convoy.score()
+
+  account.of(@rulings, @command.voyage.convoy)
 }
 
 // The papers judge this voyage's result, and the Board its orders.
