@@ -5,12 +5,16 @@ import extra/data_table
 import widgets/toasts
 import ../game
 import ../inquiry
+import ../rules/account { Account }
 import ../rules/verdict { Title }
 import ../words/findings
 import ../words/orders
 import ../words/press
+import ./ledger { Ledger }
 
 pub view Judgment() {
+  live account = game.session.account()
+
   <main class="judgment">
     <div class="summing-up">
       <hgroup>
@@ -35,7 +39,8 @@ pub view Judgment() {
       </div>
     </div>
     <Quarters/>
-    <Record/>
+    <Ledger account={@account}/>
+    <Record account={@account}/>
   </main>
 }
 
@@ -95,10 +100,10 @@ view Quarter(title: Title) {
   </div>
 }
 
-data Row { index: Int, day: Int, order: Text, best: Text, shortfall: Int, finding: Text }
+data Row { index: Int, day: Int, order: Text, best: Text, shortfall: Int, luck: Int, finding: Text }
 Row is fields.Fields
 
-fn rows() -> List<Row> {
+fn rows(account: Account) -> List<Row> {
   List.filled_by(inquiry.rulings.size, index => {
     ruling = inquiry.rulings[index]
     Row {
@@ -111,20 +116,22 @@ fn rows() -> List<Row> {
         orders.command(ruling.best_trial().order)
       },
       shortfall: ruling.shortfall,
+      luck: account.steps[index].luck,
       finding: ruling.finding.label,
     }
   })
 }
 
-view Record() {
+view Record(account: Account) {
   live columns = [
     data_table.column("order", "Your order", sortable: false),
     data_table.column("day", "Day"),
     data_table.column("best", "The best order", sortable: false),
     data_table.column("shortfall", "Points behind", numeric: true),
+    data_table.column("luck", "Luck", numeric: true),
     data_table.column("finding", "Finding"),
   ]
-  live table = data_table.table(rows(), row => "{row.index}", @columns)
+  live table = data_table.table(rows(account), row => "{row.index}", @columns)
 
   <div class="record">
     <data_table.Table table={@table} label="The Board’s findings">
@@ -132,6 +139,7 @@ view Record() {
         match field {
           "order" => <button class="link" on.click={inquiry.reopen(row.index)}>{row.order}</button>
           "shortfall" => "{findings.average(row.shortfall)}"
+          "luck" => "{findings.difference(row.luck)}"
           "finding" => <b class="finding {inquiry.findings[row.index].name}">{row.finding}</b>
           else => "{@table.cell_text(row, field)}"
         }

@@ -21,8 +21,11 @@ test "gambles that all come off make a lucky fool" {
   expect heading(tab) == "A Lucky Fool" and tab.texts(css(".earned b")) == ["A Lucky Fool"]
   expect tab.texts(css(".finding"))
     == ["Sound", "Sound", "Sound", "A blunder", "Sound", "Sound", "Sound"]
-  expect tab.texts(css("dd"))
+  expect tab.texts(css(".summing-up dd"))
     == ["“Every Ship Safe at Vesper!”", "Censured. 6 of 7 orders sound, and 3 black marks."]
+  expect tab.texts(css(".account dd")) == ["90.64", "−17.67", "+39.03", "112"]
+  expect tab.texts(css("tbody td:nth-child(5)"))
+    == ["+8.68", "+2.06", "+3.27", "+16.31", "+7.12", "−0.06", "+1.65"]
 }
 
 test "two doubtful orders aren't enough for a censure" {
@@ -32,7 +35,7 @@ test "two doubtful orders aren't enough for a censure" {
   expect heading(tab) == "A Proper Hero"
   expect tab.texts(css(".finding"))
     == ["Doubtful", "Sound", "Sound", "Doubtful", "Sound", "Sound", "Sound"]
-  expect tab.texts(css("dd"))[1] == "Upheld. 5 of 7 orders sound, and 2 black marks."
+  expect tab.texts(css(".summing-up dd"))[1] == "Upheld. 5 of 7 orders sound, and 2 black marks."
 }
 
 test "a row of the findings agrees with the hearing that it opens" {
@@ -40,7 +43,7 @@ test "a row of the findings agrees with the hearing that it opens" {
   tab = sail_recklessly()
   skip_to_the_verdict(tab)
   expect tab.texts(css("tbody tr:nth-child(4) td"))
-    == ["Run before it", "4", "Shelter behind the point", "12.24", "A blunder"]
+    == ["Run before it", "4", "Shelter behind the point", "12.24", "+16.31", "A blunder"]
   tab.click("Run before it")
   expect heading(tab) == "“Run before it”" and tab.texts(css(".stamp")) == ["A blunder"]
   [ran, sheltered] =
@@ -71,14 +74,18 @@ test "the best order every time, in a cruel winter, makes a blameless scapegoat"
 
 // The table of findings that the rules give for these orders, one cell after another.
 fn findings_for(command: Command) -> List<Text> {
-  command.decisions.flat_map(decision => {
-    ruling = verdict.rule_on(decision)
+  rulings = command.decisions.map(verdict.rule_on)
+  List.filled_by(rulings.size, turn => turn).flat_map(turn => {
+    (decision, ruling) = (command.decisions[turn], rulings[turn])
+    next =
+      rulings.get(turn + 1)?.best_trial().total_points() else (100 * command.voyage.convoy.points())
     is_best = ruling.best_trial().order == decision.order
     [
       orders.command(decision.order),
       "{decision.voyage.convoy.day}",
       if is_best { "The same" } else { orders.command(ruling.best_trial().order) },
       (F64(ruling.shortfall) / 100.0).to_fixed(2),
+      findings.difference(next - ruling.given_trial().total_points()),
       "{ruling.finding.label}",
     ].list()
   })
@@ -142,6 +149,7 @@ test "a second sailing is practice, which waits like any other and leaves the ti
   hear_the_verdict(tab)
   expect heading(tab) == "A Proper Hero"
   expect tab.is_visible("Upheld. 7 of 7 orders sound, and 0 black marks.")
+  expect tab.texts(css(".account dd")) == ["90.64", "−5.43", "+24.79", "110"]
   expect tab.texts(css(".practice"))
     == ["This was practice. Your title on convoy 11 stands: A Lucky Fool."]
   expect titles(tab) == ["A Lucky Fool on 1 convoy so far"]
