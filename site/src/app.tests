@@ -84,6 +84,23 @@ test "the regulations give the scale that the Board uses" {
   expect tab.count(css(".regulations")) == 0
 }
 
+test "the regulations explain the account, and own up to what its luck includes" {
+  tab = take_command(7)
+  tab.resize(390, 800)
+  tab.click("How you’re judged")
+  for words in [
+    "judgment takes off its points behind",
+    "the chance of which hundred winters were drawn",
+    "any difference between the officer’s orders and the best",
+  ] {
+    expect tab.has_text(css(".accounting"), words)
+  }
+
+  expect not tab.overflows_horizontally(css("dialog"))
+  tab.click("Understood")
+  expect tab.count(css(".regulations")) == 0
+}
+
 test "every screen fits a phone" {
   set_time_limit(120s)
   tab = sail_recklessly()

@@ -57,9 +57,8 @@ fn share_of(hearing: Hearing, mine: Trial, rival: Trial, fact: Fact, level: Leve
   claim result.losses == among.count(i => mine.score_in(i) < rival.score_in(i))
   claim result.gain == among.sum(i => mine.score_in(i) - rival.score_in(i))
 
-  gains = winters_with(hearing, fact, level).map(
-    i => mine.voyages[i].convoy.points() - rival.voyages[i].convoy.points()
-  )
+  gains = winters_with(hearing, fact, level)
+    .map(i => mine.voyages[i].convoy.points() - rival.voyages[i].convoy.points())
   Share {
     level,
     winters: gains.size,

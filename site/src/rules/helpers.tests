@@ -57,7 +57,13 @@ pub fn anvil_voyage() -> Command {
 
 pub fn reckless_voyage(in_the_gale: Course = :run_before) -> Command {
   courses: List<Course> = [
-    :skerry_lead, :work_free, :needle, in_the_gale, :anvil, :keep_station, :hunger_strait,
+    :skerry_lead,
+    :work_free,
+    :needle,
+    in_the_gale,
+    :anvil,
+    :keep_station,
+    :hunger_strait,
   ]
   command_after(11, courses.map(course => Order.follow(course)))
 }

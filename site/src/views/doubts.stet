@@ -9,7 +9,13 @@ import ./exhibit { go_to }
 pub view DoubtTable(doubt: Doubt, given: Int) {
   live real = game.command.hindsight()?.level(doubt.fact)
   live columns = [
-    data_table.column("level", doubt.fact.subject, sortable: false, cell_class: "wrap", has_data: false),
+    data_table.column(
+      "level",
+      doubt.fact.subject,
+      sortable: false,
+      cell_class: "wrap",
+      has_data: false,
+    ),
     data_table.column("winters", "Winters", sortable: false),
     data_table.column("wins", "Wins", sortable: false),
     data_table.column("losses", "Losses", sortable: false),

@@ -8,7 +8,9 @@ pub view Heads(figures: [Figure]) {
 
   <div class="heads">
     <span></span>
-    for period in Period.all { <span class="period" aria-hidden="true">{period.label}</span> }
+    for period in Period.all {
+      <span class="period" aria-hidden="true">{period.label}</span>
+    }
     for head in Head.all {
       <span class="head">{head.label}</span>
       for figure in figures.filter(figure => figure.head == head) key figure.period {

@@ -30,6 +30,14 @@ pub view Regulations() {
           "doubtful, and gets {Finding.doubtful.black_marks} black mark. Anything worse is a blunder, and "
           "gets {Finding.blunder.black_marks}. With {marks_for_censure} marks, you’re censured."
         </p>
+        <p class="accounting">
+          "The verdict’s account opens at the first hearing’s best average, and ends at your real points. "
+          "For each order, " <em>"judgment"</em> " takes off its points behind the best. Its "
+          <em>"luck"</em>
+          " is the next hearing’s best average, or your real points after the last order, "
+          "less that order’s average. So luck includes the chance of which hundred winters were drawn, "
+          "and any difference between the officer’s orders and the best."
+        </p>
         <p>
           "The newspapers are simpler. They cheer if you reach Vesper in time, with nobody dead and at "
           "most one ship short."
