@@ -36,6 +36,11 @@ pub fn of(rulings: [Ruling], real: Convoy) -> Account {
   closing = winter_count * real.points()
   var steps = List<Step>()
   for i, ruling in rulings {
+    invariant rulings[0].best_trial().total_score()
+        + steps.sum(step => step.judgment)
+        + steps.sum(step => step.luck)
+      == if i < rulings.size { rulings[i].best_trial().total_score() } else { closing }
+
     next = if i + 1 < rulings.size { rulings[i + 1].best_trial().total_points() } else { closing }
     steps.push(Step {
       judgment: -ruling.shortfall,
@@ -47,13 +52,13 @@ pub fn of(rulings: [Ruling], real: Convoy) -> Account {
 }
 
 pub fn Account.judgment(self) -> Int {
-  claim result == @steps.sum(step => step.judgment)
+  claim result <= 0 and @opening + result + @steps.sum(step => step.luck) == @closing
 
   @steps.sum(step => step.judgment)
 }
 
 pub fn Account.luck(self) -> Int {
-  claim result == @steps.sum(step => step.luck)
+  claim @opening + @steps.sum(step => step.judgment) + result == @closing
 
   @steps.sum(step => step.luck)
 }

@@ -42,10 +42,66 @@ pub fn of(heard: Voyage, hearing: Hearing, mine: Trial, rival: Trial) -> List<Do
 // There's one for each level of the band, mildest first, even if no winter has it.
 fn shares(hearing: Hearing, mine: Trial, rival: Trial, fact: Fact, band: Band) -> List<Share> {
   proved require hearing.winters.size == 100
+  proved require every winter in hearing.winters { band.has(winter.levels[Int(fact)]) }
+  claim result.sum(share => share.winters) == 100
+  claim result.sum(share => share.gain) == mine.total_score() - rival.total_score()
   claim result.size == band.high - band.low + 1
   claim every i, share in result { share == share_of(hearing, mine, rival, fact, band.low + i) }
 
-  List.filled_by(band.high - band.low + 1, i => share_of(hearing, mine, rival, fact, band.low + i))
+  var found = List<Share>()
+  for level in band.low..=band.high {
+    invariant found.sum(share => share.winters) == winters_below(hearing, fact, level, 100)
+    invariant found.sum(share => share.gain) == gain_below(hearing, mine, rival, fact, level, 100)
+
+    proof one_level_more(hearing, mine, rival, fact, level, 100)
+    found.push(share_of(hearing, mine, rival, fact, level))
+  }
+
+  found
+}
+
+// These two cover those of the first `count` winters in which the fact is milder than `level`.
+spec fn winters_below(hearing: Hearing, fact: Fact, level: Int, count: Int) -> Int {
+  require 0 <= count <= 100 and hearing.winters.size == 100
+
+  range_list(0, count).count(i => hearing.winters[i].levels[Int(fact)] < level)
+}
+
+spec fn gain_below(
+  hearing: Hearing,
+  mine: Trial,
+  rival: Trial,
+  fact: Fact,
+  level: Int,
+  count: Int,
+) -> Int {
+  require 0 <= count <= 100 and hearing.winters.size == 100
+
+  range_list(0, count).sum(i => if hearing.winters[i].levels[Int(fact)] < level {
+    mine.score_in(i) - rival.score_in(i)
+  } else {
+    0
+  })
+}
+
+proof fn one_level_more(
+  hearing: Hearing,
+  mine: Trial,
+  rival: Trial,
+  fact: Fact,
+  level: Int,
+  count: Int,
+) {
+  require 0 <= count <= 100 and hearing.winters.size == 100
+
+  spec among = range_list(0, count).filter(i => hearing.winters[i].levels[Int(fact)] == level)
+  claim winters_below(hearing, fact, level + 1, count)
+    == winters_below(hearing, fact, level, count) + among.size
+  claim gain_below(hearing, mine, rival, fact, level + 1, count)
+    == gain_below(hearing, mine, rival, fact, level, count)
+      + among.sum(i => mine.score_in(i) - rival.score_in(i))
+
+  if count > 0 { one_level_more(hearing, mine, rival, fact, level, count - 1) }
 }
 
 fn share_of(hearing: Hearing, mine: Trial, rival: Trial, fact: Fact, level: Level) -> Share {

@@ -20,14 +20,7 @@ pub table Period | label: Str {
 
 // What a convoy has lost under one head.
 fn Head.charge(self, convoy: Convoy) -> Int {
-  claim result == match self {
-    :sunk => 30 * convoy.states.count(state => state == :sunk)
-    :holed => 5 * convoy.states.count(state => state == :holed)
-    :gone_home => 20 * convoy.states.count(state => state == :gone_home)
-    :lives => 5 * convoy.lives_lost
-    :days => convoy.day
-    :frozen_out => if convoy.is_frozen_out { 50 } else { 0 }
-  }
+  claim result == @toll(convoy)
 
   @price * match self {
     :sunk => convoy.count(:sunk)
@@ -36,6 +29,41 @@ fn Head.charge(self, convoy: Convoy) -> Int {
     :lives => convoy.amount(:life)
     :days => convoy.amount(:day)
     :frozen_out => convoy.amount(:frozen_out)
+  }
+}
+
+// The prices are written out again so that a slip in Head is caught.
+spec fn Head.toll(self, convoy: Convoy) -> Int {
+  match self {
+    :sunk => 30 * convoy.states.count(state => state == :sunk)
+    :holed => 5 * convoy.states.count(state => state == :holed)
+    :gone_home => 20 * convoy.states.count(state => state == :gone_home)
+    :lives => 5 * convoy.lives_lost
+    :days => convoy.day
+    :frozen_out => if convoy.is_frozen_out { 50 } else { 0 }
+  }
+}
+
+// The six heads account for all that a convoy falls short of a sound one's 120 points.
+proof fn heads_cover_a_convoy(convoy: Convoy) {
+  claim Head.all.sum(head => head.toll(convoy)) == 120 - convoy.score()
+}
+
+// What the first `count` voyages of a trial have lost under one head.
+spec fn toll_of(trial: Trial, head: Head, count: Int) -> Int {
+  require 0 <= count <= 100
+
+  trial.voyages[..count].sum(voyage => head.toll(voyage.convoy))
+}
+
+proof fn heads_cover_a_trial(trial: Trial, count: Int) {
+  require 0 <= count <= 100
+  claim Head.all.sum(head => toll_of(trial, head, count))
+    == 120 * count - range_list(0, count).sum(winter => trial.score_in(winter))
+
+  if count > 0 {
+    heads_cover_a_trial(trial, count - 1)
+    heads_cover_a_convoy(trial.voyages[count - 1].convoy)
   }
 }
 
@@ -69,7 +97,7 @@ pub fn figures(mine: Trial, rival: Trial, stop: Int) -> List<Figure> {
       and now.gain + later.gain == charged_in_all(rival, head) - charged_in_all(mine, head)
   }
 
-  Head.all.flat_map(head => {
+  found = Head.all.flat_map(head => {
     now = charged_after(rival, head, stop) - charged_after(mine, head, stop)
     in_all = charged_in_all(rival, head) - charged_in_all(mine, head)
     [
@@ -77,16 +105,41 @@ pub fn figures(mine: Trial, rival: Trial, stop: Int) -> List<Figure> {
       Figure { head, period: :later, gain: in_all - now },
     ].list()
   })
+
+  proof pairs_add_up(found, mine, rival, 6)
+  proof heads_cover_a_trial(mine, 100)
+  proof heads_cover_a_trial(rival, 100)
+  found
+}
+
+// The figures of the first few heads add up to what the two orders differ by under those heads.
+proof fn pairs_add_up(parts: [Figure], mine: Trial, rival: Trial, count: Int) {
+  require parts.size == 12 and 0 <= count <= 6
+  require every head: Head {
+    parts[2 * Int(head)].gain + parts[2 * Int(head) + 1].gain
+      == toll_of(rival, head, 100) - toll_of(mine, head, 100)
+  }
+
+  claim parts[..2 * count].sum(figure => figure.gain)
+    == Head.all[..count].sum(head => toll_of(rival, head, 100))
+      - Head.all[..count].sum(head => toll_of(mine, head, 100))
+
+  if count > 0 {
+    pairs_add_up(parts, mine, rival, count - 1)
+    prove parts[..2 * count - 1].sum(figure => figure.gain)
+      == parts[..2 * count - 2].sum(figure => figure.gain) + parts[2 * count - 2].gain
+    prove Int(Head.all[count - 1]) == count - 1
+  }
 }
 
 fn charged_after(trial: Trial, head: Head, stop: Int) -> Int {
-  claim result == trial.voyages.sum(voyage => head.charge(convoy_after(voyage, stop)))
+  claim result == trial.voyages.sum(voyage => head.toll(convoy_after(voyage, stop)))
 
   trial.voyages.sum(voyage => head.charge(convoy_after(voyage, stop)))
 }
 
 fn charged_in_all(trial: Trial, head: Head) -> Int {
-  claim result == trial.voyages.sum(voyage => head.charge(voyage.convoy))
+  claim result == toll_of(trial, head, 100)
 
   trial.voyages.sum(voyage => head.charge(voyage.convoy))
 }

@@ -4,6 +4,7 @@ import ./account { Account }
 import ./board
 import ./career { Career, Honor, Logged }
 import ./command { Command }
+import ./doubts
 import ./verdict { Finding, Ruling, Title }
 import ./voyage { Order }
 import ./working { Working }
@@ -32,6 +33,9 @@ pub type Session {
   // Each ruling is on this command's decision of the same number.
   claim every i, ruling in @rulings { ruling == verdict.rule_on(@command.decisions[i]) }
   claim every i, ruling in @rulings { ruling.hearing == board.hear(@command.decisions[i].voyage) }
+  claim every i, ruling in @rulings {
+    doubts.is_hearing_of(ruling.hearing, @command.decisions[i].voyage)
+  }
 
 pub fn Session.new(take command: Command) -> Session {
   claim result.command == old command and result.screen == :briefing
@@ -94,13 +98,16 @@ pub fn Session.findings(self) -> List<Finding> {
 
 // The Board's working on one order, against the option at position `rival`.
 pub fn Session.working(self, turn: Int, rival: Int) -> Working {
-  claim result == working.of(@command.decisions[turn].voyage, @rulings[turn], rival)
+  spec ruling = @rulings[turn]
+  claim result.lead
+    == ruling.given_trial().total_score() - ruling.hearing.trials[rival].total_score()
 
   working.of(@command.decisions[turn].voyage, @rulings[turn], rival)
 }
 
 pub fn Session.account(self) -> Account {
-  claim result == account.of(@rulings, @command.voyage.convoy)
+  claim result.steps.size == @rulings.size
+  claim every i, step in result.steps { step.judgment == -@rulings[i].shortfall }
   claim result.closing == 100 * @command.voyage.convoy.score()
 
   account.of(@rulings, @command.voyage.convoy)
@@ -151,7 +158,9 @@ pub proof fn luck_has_no_say(one: Session, other: Session, turn: Int) {
 
   claim if one.command.decisions[turn].order == other.command.decisions[turn].order {
     every rival in 0..one.rulings[turn].hearing.trials.size {
-      one.working(turn, rival) == other.working(turn, rival)
+      if one.working(turn, rival) returns ours {
+        if other.working(turn, rival) returns theirs { ours == theirs }
+      }
     }
   }
 

@@ -39,11 +39,16 @@ pub fn of(heard: Voyage, ruling: Ruling, rival: Int) -> Working {
 // The other option with the highest average, and the first of them on a tie.
 pub fn first_rival(ruling: Ruling) -> Int {
   spec trials = ruling.hearing.trials
+  require ruling.hearing.trials.size >= 2
   claim 0 <= result < trials.size and result != ruling.given
   claim every i, trial in trials {
     margin = trials[result].total_score() - trial.total_score()
     i == ruling.given or margin > 0 or (margin == 0 and result <= i)
   }
+
+  // So the working that a hearing opens with never disagrees with its finding.
+  claim ruling.shortfall
+    == max(trials[result].total_score() - trials[ruling.given].total_score(), 0)
 
   var rival = if ruling.given == 0 { 1 } else { 0 }
   for i, trial in ruling.hearing.trials {
