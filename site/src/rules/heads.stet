@@ -124,12 +124,7 @@ proof fn pairs_add_up(parts: [Figure], mine: Trial, rival: Trial, count: Int) {
     == Head.all[..count].sum(head => toll_of(rival, head, 100))
       - Head.all[..count].sum(head => toll_of(mine, head, 100))
 
-  if count > 0 {
-    pairs_add_up(parts, mine, rival, count - 1)
-    prove parts[..2 * count - 1].sum(figure => figure.gain)
-      == parts[..2 * count - 2].sum(figure => figure.gain) + parts[2 * count - 2].gain
-    prove Int(Head.all[count - 1]) == count - 1
-  }
+  if count > 0 { pairs_add_up(parts, mine, rival, count - 1) }
 }
 
 fn charged_after(trial: Trial, head: Head, stop: Int) -> Int {
