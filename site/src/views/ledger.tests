@@ -1,6 +1,6 @@
 import test_tabs { BrowserTab, css, wait }
 import ../rules/command { Command }
-import ../rules/helpers { anvil_voyage, ruinous_voyage }
+import ../rules/helpers { anvil_voyage, play, ruinous_voyage }
 import ../steps { give, heading, hear_the_verdict, take_command }
 
 with test_tabs
@@ -54,6 +54,15 @@ fn check_steps(tab: BrowserTab) {
   expect (x - middle(tab, ".account li:last-child .mark")).abs() < 1.0
 }
 
+fn check_labels(tab: BrowserTab, width: Int) {
+  expect not tab.overflows_horizontally(css("html"))
+  labels = tab.bounding_boxes(css(".account :is(dt, dd, .name, .kind, b, small, .step)"))
+  for i, label in labels {
+    expect label.x >= 0.0 and label.x + label.width <= F64(width)
+    expect not labels[..i].any(other => other.overlaps(label))
+  }
+}
+
 test "every step is drawn, below zero too, and no label overlaps another" {
   set_time_limit(120s)
   tab = verdict_on(ruinous_voyage())
@@ -63,14 +72,17 @@ test "every step is drawn, below zero too, and no label overlaps another" {
   expect tab.count(css(".step.by-luck")) > 0 and tab.count(css(".step.by-judgment")) > 0
   for width in [1280, 390] {
     tab.resize(width, 800)
-    expect not tab.overflows_horizontally(css("html"))
     check_steps(tab)
-    labels = tab.bounding_boxes(css(".account :is(dt, dd, .name, .kind, b, small, .step)"))
-    for i, label in labels {
-      expect label.x >= 0.0 and label.x + label.width <= F64(width)
-      expect not labels[..i].any(other => other.overlaps(label))
-    }
+    check_labels(tab, width)
   }
+}
+
+test "the longest account, with the aeroplane on every leg, fits a phone" {
+  set_time_limit(120s)
+  tab = verdict_on(play(407, [2; 11]))
+  expect tab.count(css(".account li")) == 11 + 2
+  tab.resize(390, 800)
+  check_labels(tab, 390)
 }
 
 test "a tab that's reading the Board can be sent back to the bridge by another tab's save" {
