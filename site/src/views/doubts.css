@@ -11,6 +11,8 @@
 
 .doubt :global(tr:has([aria-pressed="true"])) {
   --row-background: var(--accent);
+  outline: 1px solid var(--lamp);
+  outline-offset: -1px;
 }
 
 .doubt button {
@@ -18,10 +20,6 @@
   text-align: start;
   text-decoration: underline;
   white-space: normal;
-}
-
-.doubt button[aria-pressed="true"] {
-  font-weight: bold;
 }
 
 .doubt button:disabled {

@@ -50,6 +50,7 @@ b {
   left: calc(50% + 0.25rem);
 }
 
+small,
 .nil b {
   color: var(--muted-foreground);
   font-weight: normal;

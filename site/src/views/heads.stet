@@ -28,4 +28,10 @@ pub view Heads(figures: [Figure]) {
       }
     }
   </div>
+  <small>
+    "Plus is in your favour. “This stage” runs until this leg or incident is over, and “Later” from there to the end. "
+    "Against a sound convoy, a ship costs {Head.sunk.price} sunk, {Head.holed.price} holed or "
+    "{Head.gone_home.price} gone home, a life {Head.lives.price}, a day {Head.days.price}, and being "
+    "frozen out {Head.frozen_out.price}."
+  </small>
 }

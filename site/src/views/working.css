@@ -61,16 +61,13 @@ label {
   font-size: 1.35rem;
 }
 
-small {
-  color: var(--muted-foreground);
-}
-
 @media (width < 960px) {
   .working {
     grid-template-columns: minmax(0, 1fr);
   }
 
-  header {
+  header,
+  .rivals {
     flex-direction: column;
     align-items: start;
   }

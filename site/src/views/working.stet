@@ -36,9 +36,6 @@ pub view WorkingView(ruling: Ruling) {
         {findings.deciding(@working, ruling.hearing.trials[@working.rival].order)}
       </p>
       <Heads figures={@working.figures}/>
-      <small>
-        "Plus is in your favour. “This stage” runs until this leg or incident is over, and “Later” from there to the end."
-      </small>
     </section>
     <section id="doubts" class="doubts" aria-label="What it turned on" tabindex="-1">
       <h3>"What it turned on"</h3>

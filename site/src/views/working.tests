@@ -34,6 +34,10 @@ test "a hearing says where the points went, against any rival" {
   expect tab.texts(css(".rivals label")) == ["Take Skerry Lead", "Wait for the aeroplane"]
   expect tab.texts(css(".head"))
     == ["Ships sunk", "Ships holed", "Ships gone home", "Lives", "Days", "Frozen out"]
+  expect tab.has_text(
+    css(".working"),
+    "30 sunk, 5 holed or 20 gone home, a life 5, a day 1, and being frozen out 50.",
+  )
   expect comparison(tab) == against_skerry_lead
   expect sentence(tab)
     == "“Take Skerry Lead” comes out ahead. Its biggest saving is on being frozen out, later: −6.00."
