@@ -19,7 +19,7 @@ It's a web page written in Stet, whose pages are experimental. It has only been 
 3. **Face the Board.** Each option gets a fan of a hundred voyages. Point at a rib, or move the
    slider, to see that winter under every option, with its chart and its log. On a narrow screen, a
    button takes you to them and another back, and the chart slides sideways. The Board's working is
-   under the chart.
+   under the chart, and a link by the fans leads to it.
 4. **Hear the verdict,** which is one of four titles, with an account of your judgment and your luck.
 
 A convoy's number fixes its winter, so "Copy a challenge" gives a friend the same one. Opening or
@@ -129,6 +129,20 @@ site/src/rules.
   are those of its own command, whatever a handler does. The papers and the Board only come up once
   that voyage is over.
 
+*The working*
+
+- The first rival is the other option with the highest average, and the first of them on a tie.
+- Each of the twelve figures is what the two orders differ by under its head, at the prices above, when
+  the stage is over or from there on. They add up to your lead. The one that's named is the first of
+  those that most favour the better order, and none is named just when there's no lead.
+- An item is listed just when it was in doubt, with each level that the reports allowed, mildest first.
+  A level's winters, wins, losses and share are those of the winters that have it. Each item's winters
+  add up to a hundred, and its shares to your lead.
+- Two commanders who were told the same and ordered the same get the same figures and the same levels,
+  against any rival.
+- The account opens at the first hearing's best average, and each order's judgment and luck are as
+  above. They bring it exactly to your real points, and judgment never adds any.
+
 *Saving*
 
 - A voyage that's saved as its number and its orders comes back as the same command, finished or not.
@@ -162,8 +176,12 @@ site/src/rules.
 - That a tab catches up with another, what the first screen lists and offers, and what a verdict says
   of practice. Three tabs are played at random against a model of these rules.
 - That no wreck's name overlaps another name, at any stop of any route. The names' widths are estimated.
+- Which facts "What you knew" has, the mark on the real level, and what picking a level or a rival does.
+  No hearing has been found with a level that has no winters, so that's only tried on a made-up one, and
+  not on the page.
 - What the page draws from what it holds: the cards, the log, the chart, the fans, the counts, the
-  averages, the papers, and the Board's words.
+  averages, the working's bars and tables, the account's steps, the papers, the Board's words and a
+  challenge's.
 
 **What a finding means.** After the order on trial, the Board's own officer finishes each voyage. She
 has only that voyage's reports, looks one stage ahead and never calls the aeroplane, so she's competent
@@ -181,6 +199,7 @@ hearing. rules/history.stet is only for the proofs, and proofs/ keeps those that
 It uses Stet's look, tabs, dialog, toasts, data_table and zoomable. The bridge's chart isn't a
 zoomable, because on a phone it follows the icebreaker by itself. Nor is a hearing's on a narrow screen,
 where it only has to slide sideways at a size that can be read. A card's odds, the Board's scale and the
-waiting voyages are lists in a fixed order, and not data_tables.
-There are no shortcuts, since an order can't be
-taken back and shouldn't be one stray key away, and no tooltips, which a finger can't reach.
+waiting voyages are lists in a fixed order, and not data_tables. Nor are the working's bars and the
+account's steps, which are pictures on a common scale. They're markup and not canvas, so that their
+numbers keep their size on a phone. There are no shortcuts, since an order can't be taken back and
+shouldn't be one stray key away, and no tooltips, which a finger can't reach.
