@@ -21,6 +21,7 @@ It's a web page written in Stet, whose pages are experimental. It has only been 
    button takes you to them and another back, and the chart slides sideways. The Board's working is
    under the chart, and a link by the fans leads to it.
 4. **Hear the verdict,** which is one of four titles, with an account of your judgment and your luck.
+5. **Try another order.** Open a hearing from the verdict's findings, and "Sail again from here".
 
 A convoy's number fixes its winter, so "Copy a challenge" gives a friend the same one. Opening or
 reloading a link always offers its convoy. The first screen says if the number in the box is waiting or
@@ -37,8 +38,8 @@ rival's. A difference has two decimals and a sign, which is plus in your favour.
   convoy: ships sunk (30), holed (5) and gone home (20), lives (5), days (1) and being frozen out (50).
   Each is divided between this stage, as the convoy stands when that leg or incident is over, and later.
   A holed ship that sinks stops counting as holed, and the aeroplane's stage includes the passage after
-  it. A sentence names the figure that most favours the better order. Ties go to the earlier head, and
-  then to this stage. With no lead, it says that they come out level.
+  it. A sentence names the figure that most favours the better order, as a saving with no sign. Ties go
+  to the earlier head, and then to this stage. With no lead, it says that they come out level.
 - **What it turned on** takes each item of "What you knew" that was in doubt, and lists the levels that
   the reports allowed, mildest first. Each has its winters, your wins and losses in them, and its share
   of your lead. The real level is marked, and nothing else in the working depends on the real winter.
@@ -52,12 +53,27 @@ rival's. A difference has two decimals and a sign, which is plus in your favour.
   the last order, less that order's average. So luck includes the chance of which hundred were drawn,
   and any difference between the officer's orders and the best.
 
+## Sailing again
+
+"Sail again from here" puts you on the bridge of the same convoy, in the real winter, just before the
+order on trial. The earlier orders are already given, and any that was open can be given now. The rival,
+level or winter that you had picked makes no difference.
+
+- The bridge has exactly the day, ships, reports and odds that it had then, and nothing learned later.
+- The new voyage is practice, even if the convoy's title was lost. It's saved at once, and waits like
+  any other. From the first hearing it has no orders, so it waits once you give one.
+- The Board hears all of its orders. It gets the same papers, hearings and account as a voyage sailed
+  from harbour with those orders.
+- **It never takes the place of a waiting voyage,** since a convoy has only one and nothing drops it.
+  So the button is disabled, and says why, until this voyage's verdict has been heard, and while another
+  tab's voyage waits on the convoy. If that one stands at the very same point, the button goes to it.
+
 ## What the browser keeps
 
 A voyage is *waiting* from its first order until its verdict is heard.
 
 - Every waiting voyage is saved, one for each convoy, and nothing drops it. The first screen lists
-  them, with the one most recently given an order first. "Take command" on one returns to it.
+  them, with the one most recently begun or given an order first. "Take command" on one returns to it.
 - Your latest voyage is also offered when it isn't waiting. That's the last that you began, gave an
   order to, or first heard the verdict on.
 - A convoy's title is the one that your first sailing earned. After that verdict, you can sail it
