@@ -40,7 +40,7 @@ test "a hearing says where the points went, against any rival" {
   )
   expect comparison(tab) == against_skerry_lead
   expect sentence(tab)
-    == "“Take Skerry Lead” comes out ahead. Its biggest saving is on being frozen out, later: −6.00."
+    == "“Take Skerry Lead” comes out ahead. Its biggest saving is on being frozen out, later: 6.00."
 
   tab.click("Wait for the aeroplane")
   expect comparison(tab) == [
@@ -58,7 +58,7 @@ test "a hearing says where the points went, against any rival" {
     "+0.60 +0.05 0.00 +0.75 −0.04 +3.50",
   ]
   expect sentence(tab)
-    == "Your order comes out ahead. Its biggest saving is on being frozen out, later: +3.50."
+    == "Your order comes out ahead. Its biggest saving is on being frozen out, later: 3.50."
 
   tab.click("1. Skerries")
   expect comparison(tab) == against_skerry_lead

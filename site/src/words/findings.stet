@@ -36,7 +36,7 @@ pub fn deciding(working: Working, rival: Order) -> Text {
   figure = working.figures[at]
   better = if working.lead > 0 { "Your order" } else { name }
   cause = "{head_words(figure.head)}, {period_words(figure.period)}"
-  "{better} comes out ahead. Its biggest saving is on {cause}: {difference(figure.gain)}."
+  "{better} comes out ahead. Its biggest saving is on {cause}: {average(figure.gain.abs())}."
 }
 
 table head_words(head: Head) -> Str {

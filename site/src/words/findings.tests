@@ -47,11 +47,11 @@ fn deciding_in(command: Command, turn: Int) -> Text {
 
 test "a sentence names the figure that most favours the better order" {
   expect deciding_in(anvil_voyage(), 3)
-    == "“Let her work herself free” comes out ahead. Its biggest saving is on being frozen out, later: −14.00."
+    == "“Let her work herself free” comes out ahead. Its biggest saving is on being frozen out, later: 14.00."
   expect deciding_in(anvil_voyage(), 6)
-    == "Your order comes out ahead. Its biggest saving is on being frozen out, at this stage: +29.00."
+    == "Your order comes out ahead. Its biggest saving is on being frozen out, at this stage: 29.00."
   expect deciding_in(reckless_voyage(), 3)
-    == "“Shelter behind the point” comes out ahead. Its biggest saving is on ships sunk, at this stage: −7.20."
+    == "“Shelter behind the point” comes out ahead. Its biggest saving is on ships sunk, at this stage: 7.20."
 }
 
 test "with no lead, the two orders come out level" {
