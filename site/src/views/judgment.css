@@ -106,6 +106,17 @@ dd {
   grid-column: 1 / -1;
 }
 
+/* Left alone, the rows have the palette's gray, and not the page's navy. */
+.record :global(tr) {
+  --row-background: var(--background);
+}
+
+@media (hover: hover) {
+  .record :global(tbody tr:hover) {
+    --row-background: var(--muted);
+  }
+}
+
 .finding {
   color: var(--tone);
 }
