@@ -25,6 +25,15 @@ pub fn Logged.matches(self, other: Logged) -> Bool {
   @number == other.number and @orders == other.orders and @is_practice == other.is_practice
 }
 
+// The practice voyage that stands just before one of this voyage's orders.
+pub fn Logged.before(self, turn: Int) -> Logged {
+  require 0 <= turn < @orders.size
+  claim result.number == @number and result.orders == @orders[..turn]
+  claim result.is_practice and not result.is_heard
+
+  Logged { number: @number, orders: @orders[..turn].list(), is_practice: true }
+}
+
 pub fn logged(command: Command) -> Logged {
   claim result.number == command.number and result.orders == command.voyage.orders()
 
@@ -204,6 +213,35 @@ pub fn Career.begin(edit self, number: Number) {
   if @is_waiting(number) { return }
   fresh = Logged { number, orders: [], is_practice: @title_on(number) is not none }
   put(edit @latest, edit @earlier, fresh)
+}
+
+// A waiting voyage is never replaced, so it's in the way unless it stands at that very point.
+pub fn Career.can_sail_again(self, held: Logged, turn: Int) -> Bool {
+  not @is_waiting(held.number) or @voyage_on(held.number) == held.before(turn)
+}
+
+// Starts practice from just before one of `held`'s orders. Returns false, and does nothing, if
+// another voyage is waiting on that convoy, as `held` itself is until its verdict.
+pub fn Career.sail_again(edit self, held: Logged, turn: Int) -> Bool {
+  require 0 <= turn < held.orders.size
+  claim result == match (old self).voyage_on(held.number) {
+    some(was) if was.is_waiting() => was.is_practice and was.orders == held.orders[..turn]
+    else => true
+  }
+
+  claim if result {
+    @voyage_on(held.number) == held.before(turn) and @is_waiting(held.number) == (turn > 0)
+  } else {
+    identical(self, old self)
+  }
+
+  claim every other: Number {
+    other == held.number or @voyage_on(other) == (old self).voyage_on(other)
+  }
+
+  if not @can_sail_again(held, turn) { return false }
+  put(edit @latest, edit @earlier, held.before(turn))
+  true
 }
 
 // `held` is the voyage as a tab has it. Where the record disagrees, the record stands.

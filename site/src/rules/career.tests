@@ -52,6 +52,47 @@ test "the first sailing's verdict, heard again, leaves a practice voyage waiting
   expect practice.is_practice and career.waiting() == [7]
 }
 
+test "sailing again comes back to the voyage as it stood, and the save keeps it" (
+  number: Number,
+  picks: [u8; 11],
+) {
+  var judged = Career {}
+  held = record_voyage(edit judged, number, picks)
+  judged.hear(held, :hero)
+  for turn, decision in play(number, picks).decisions {
+    var career = copy judged
+    expect career.sail_again(held, turn)
+    again = career.latest else panic("it has begun")
+    expect again.is_practice and again.replay().voyage == decision.voyage
+    expect career.is_waiting(number) == (turn > 0) and career.honors == judged.honors
+    expect Career.read(json.encode(career)) == career
+  }
+}
+
+test "sailing again takes the place of no waiting voyage" {
+  var career = Career {}
+  held = record_voyage(edit career, 7, [])
+  unheard = copy career
+  for turn in 0..held.orders.size { expect not career.sail_again(held, turn) }
+  expect career == unheard
+
+  // The first hearing's practice has no orders, so it's in nobody's way.
+  career.hear(held, :scapegoat)
+  expect career.sail_again(held, 0) and career.sail_again(held, 3)
+  practising = copy career
+  for turn in 0..held.orders.size { expect career.sail_again(held, turn) == (turn == 3) }
+  expect career == practising
+}
+
+test "sailing again earns no title, even if the first was lost" {
+  held = logged(play(7, []))
+  var career = Career { latest: Logged { ..held, is_heard: true } }
+  expect career.sail_again(held, 6)
+  career.add_order(held.before(6), held.orders[6])
+  career.hear(career.latest else panic("it has begun"), :hero)
+  expect career.honors.is_empty() and career.waiting().is_empty()
+}
+
 test "a career is read as browsers already hold it" {
   text = `{"latest":{"number":7,"orders":["scout",{"follow":"skerry_lead"}]},"honors":[{"number":11,"title":"lucky_fool"}]}`
   expect Career.read(text) == Career {
