@@ -65,6 +65,12 @@ pub fn start(number: Number) {
   resume(number)
 }
 
+// Goes back to the bridge as it stood before one of this voyage's orders.
+pub fn sail_again(turn: Int) {
+  held = @session.logged()
+  if @saved.change(it => it.sail_again(held, turn)) { resume(held.number) }
+}
+
 pub fn resume(number: Number) {
   @saved.read_again()
   if @record.voyage_on(number) is none { return }

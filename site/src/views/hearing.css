@@ -65,6 +65,42 @@ hgroup .reasons {
   font-size: 0.85rem;
 }
 
+.again {
+  display: grid;
+  gap: 0.2rem;
+  width: min-content;
+}
+
+.again button {
+  min-height: 2.75rem;
+  white-space: nowrap;
+}
+
+/* The line is kept while it's empty, so that the button stays level with "Next hearing". */
+.again small {
+  min-height: 1lh;
+  color: var(--muted-foreground);
+  font-size: 0.85rem;
+  text-align: center;
+}
+
+@media (width < 1100px) {
+  .again {
+    display: flex;
+    align-items: center;
+    gap: 0.75rem;
+    width: 100%;
+  }
+
+  .again button {
+    flex: none;
+  }
+
+  .again small {
+    text-align: start;
+  }
+}
+
 .evidence {
   display: flex;
   flex-wrap: wrap;

@@ -46,6 +46,7 @@ view Hearing(decision: Decision, ruling: Ruling) {
       </hgroup>
       <p class="stamp {ruling.finding.name}" key={inquiry.current}>{ruling.finding.label}</p>
       <Next/>
+      <SailAgain turn={inquiry.current}/>
     </header>
     <Evidence decision={decision}/>
     <div class="trials" key={inquiry.current}>
@@ -92,6 +93,25 @@ view Next() {
     if not @is_last {
       <button class="link" on.click={inquiry.conclude()}>"Skip to the verdict"</button>
     }
+  </div>
+}
+
+view SailAgain(turn: Int) {
+  live held = game.session.logged()
+  live is_open = game.record.can_sail_again(@held, turn)
+
+  <div class="again">
+    <button disabled={not @is_open} aria-describedby="in-the-way" on.click={game.sail_again(turn)}>
+      "Sail again from here"
+    </button>
+    <small id="in-the-way" role="status">
+      if @is_open { return }
+      if game.record.voyage_on(@held.number) == @held {
+        "Hear the verdict first."
+      } else {
+        "Finish the voyage that’s waiting on this convoy first."
+      }
+    </small>
   </div>
 }
 

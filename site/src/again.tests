@@ -1,0 +1,151 @@
+// Sailing again from the order on trial.
+import test_tabs { BrowserTab, css }
+import ./rules/command { Command }
+import ./rules/helpers { anvil_voyage, reckless_voyage, ruinous_voyage }
+import ./steps { copy_challenge, give, heading, hear_the_verdict, offers, open_page, place, titles }
+import ./words/orders
+
+with test_tabs
+
+const button = "Sail again from here"
+
+fn sail(tab: BrowserTab, command: Command) {
+  steps.choose_convoy(tab, command.number)
+  for decision in command.decisions { give(tab, [orders.command(decision.order)]) }
+}
+
+fn verdict_on(command: Command, width: Int = 1280) -> BrowserTab {
+  tab = open_page()
+  tab.resize(width, 800)
+  sail(tab, command)
+  hear_the_verdict(tab)
+  tab
+}
+
+// Goes from the verdict's findings to the bridge.
+fn sail_again_from(tab: BrowserTab, order: Str) {
+  tab.click(order)
+  tab.click(button)
+}
+
+fn account(tab: BrowserTab) -> List<Text> { tab.texts(css(".account dd")) }
+
+fn log_lines(tab: BrowserTab) -> List<Text> { tab.texts(css(".logbook .words")) }
+
+fn odds(tab: BrowserTab) -> Text {
+  tab.texts(css("article li:not(.ruled-out) :is(.level, .percent)")).join(" ")
+}
+
+test "a lucky fool goes back to shelter, and then back again from that practice" {
+  set_time_limit(240s)
+  tab = verdict_on(reckless_voyage())
+  expect heading(tab) == "A Lucky Fool"
+  tab.click("Run before it")
+  tab.click("The wind: a hurricane")
+  tab.click(button)
+  expect place(tab) == "The glass is falling, Day 4" and tab.count(css(".ships .sound")) == 6
+  expect tab.is_visible("Last day for Vesper: 21 to 23")
+  gale = "a gale 41% a storm 35% a hurricane 24%"
+  expect odds(tab) == "{gale} {gale}"
+  expect log_lines(tab).last() == "The wind: a gale to a hurricane."
+  expect not tab.has_text(css("main"), "Anvil")
+
+  give(tab, [
+    "Shelter behind the point",
+    "Take the Anvil",
+    "Order him to keep station",
+    "Take Hunger Strait",
+  ])
+  expect tab.has_text(css("main"), "Anvil")
+  hear_the_verdict(tab)
+  stands = "This was practice. Your title on convoy 11 stands: A Lucky Fool."
+  expect tab.texts(css(".finding")) == List.filled(7, "Sound")
+  expect heading(tab) == "A Proper Hero" and tab.texts(css(".practice")) == [stands]
+  expect account(tab) == ["90.64", "−5.43", "+24.79", "110"]
+  expect copy_challenge(tab).starts_with("The Board of Hindsight calls me a lucky fool.")
+
+  sail_again_from(tab, "Take Hunger Strait")
+  expect tab.texts(css(".calendar strong")) == ["Day 8"]
+  expect log_lines(tab).any(line => line.contains("Sheltered, and listened to it go over."))
+  give(tab, ["Take Lantern Road"])
+  hear_the_verdict(tab)
+  expect account(tab) == ["90.64", "−5.78", "+23.14", "108"]
+  expect tab.texts(css(".practice")) == [stands]
+  expect titles(tab) == ["A Lucky Fool on 1 convoy so far"]
+}
+
+test "a voyage that's sailed again is saved at once, and waits through a reload" {
+  set_time_limit(120s)
+  tab = verdict_on(anvil_voyage())
+  expect heading(tab) == "A Proper Hero"
+  tab.click("Go back and cut her out")
+  expect tab.has_text(css(".deciding"), "on being frozen out, later: 14.00.")
+  expect tab.texts(css(".later b")).last() == "−14.00"
+  tab.click(button)
+  tab.reload()
+  expect tab.texts(css("main section button")) == ["Return to convoy 7231"]
+  tab.click("Return to convoy 7231")
+  expect place(tab) == "A ship is caught, Day 7"
+  expect tab.texts(css(".ships .holed b")) == ["Dagmar"]
+
+  give(tab, [
+    "Let her work herself free",
+    "Take the Anvil",
+    "Order him to keep station",
+    "Take Hunger Strait",
+  ])
+  hear_the_verdict(tab)
+  expect heading(tab) == "A Blameless Scapegoat"
+  expect tab.has_text(css(".summing-up"), "6 of 7 orders sound")
+  expect tab.has_text(css(".practice"), "Your title on convoy 7231 stands: A Proper Hero.")
+  expect account(tab) == ["59.49", "−5.49", "−7.00", "47"]
+}
+
+test "what the aeroplane had found before the order is still known" {
+  set_time_limit(120s)
+  tab = verdict_on(ruinous_voyage())
+  expect heading(tab) == "A Plain Fool"
+  sail_again_from(tab, "Take Skerry Lead")
+  expect tab.texts(css(".calendar strong")) == ["Day 1"]
+  expect odds(tab) == "close pack 100% close pack 100%"
+  expect tab.texts(css("article button")) == ["Take Skerry Lead", "Take the Outer Bank"]
+}
+
+test "from the first hearing, by keyboard on a phone, nothing waits until an order is given" {
+  set_time_limit(120s)
+  tab = verdict_on(ruinous_voyage(), width: 390)
+  tab.click("Wait for the aeroplane")
+  expect tab.texts(css("main .primary")) == ["Next hearing"]
+  box = tab.bounding_box(button)
+  expect box.x >= 0.0 and box.x + box.width <= 390.0 and not tab.overflows_horizontally(css("html"))
+  tab.press_in("Skip to the verdict", "tab")
+  expect tab.is_focused(button)
+
+  // A second press mustn't give an order.
+  for _ in 0..2 { tab.press("enter") }
+  expect place(tab) == "Out of Kettle Harbour, Day 0"
+  expect not tab.overflows_horizontally(css("html")) and tab.is_enabled("Wait for the aeroplane")
+  expect log_lines(tab).has("Ice in Skerry Lead: floes to ridges.")
+  expect tab.count(css("article:nth-child(2) .percent")) == 5
+
+  other = open_page()
+  expect offers(other) == [7] and not other.is_visible("Still to be judged")
+  give(tab, ["Take the Outer Bank"])
+  expect offers(other) == [7] and other.is_visible("Still to be judged")
+}
+
+test "a voyage can't be sailed again until its verdict has been heard, even in practice" {
+  set_time_limit(120s)
+  tab = open_page()
+  sail(tab, reckless_voyage())
+  for _ in 0..2 {
+    for step in ["Read the papers", "Face the Board", "7. Last leg"] { tab.click(step) }
+    expect tab.is_disabled(button) and tab.texts(css(".again small")) == ["Hear the verdict first."]
+    tab.click("Hear the verdict")
+    expect titles(tab) == ["A Lucky Fool on 1 convoy so far"]
+    tab.click("Take Hunger Strait")
+    expect not tab.is_visible("Hear the verdict first.")
+    tab.click(button)
+    give(tab, ["Take Hunger Strait"])
+  }
+}
