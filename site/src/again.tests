@@ -1,8 +1,11 @@
 // Sailing again from the order on trial.
-import test_tabs { BrowserTab, css }
+import test_tabs { BrowserTab, TestColor, css }
+import ./draw/geography
 import ./rules/command { Command }
-import ./rules/helpers { anvil_voyage, reckless_voyage, ruinous_voyage }
-import ./steps { copy_challenge, give, heading, hear_the_verdict, offers, open_page, place, titles }
+import ./rules/helpers { anvil_voyage, play, reckless_voyage, ruinous_voyage }
+import ./steps {
+  copy_challenge, give, heading, hear_the_verdict, offers, open_page, place, take_command, titles,
+}
 import ./words/orders
 
 with test_tabs
@@ -148,4 +151,95 @@ test "a voyage can't be sailed again until its verdict has been heard, even in p
     tab.click(button)
     give(tab, ["Take Hunger Strait"])
   }
+}
+
+// All that the bridge says, and the colors along every passage of its chart.
+fn bridge(tab: BrowserTab) -> (List<Text>, List<TestColor>) {
+  scale = tab.bounding_box(css(".ice")).width / geography.width
+  colors = geography.Passage.all.flat_map(passage => List.filled_by(5, i => {
+    point = passage.point(0.3 + 0.1 * F64(i)).shifted(0.0, 6.0)
+    tab.color_at(css(".ice"), point.x * scale, point.y * scale)
+  }))
+
+  (tab.texts(css("main")), colors)
+}
+
+// The papers, every hearing, the account and the findings.
+fn judgments(tab: BrowserTab) -> List<Text> {
+  tab.click("Read the papers")
+  var shown = tab.texts(css("main"))
+  tab.click("Face the Board")
+  while tab.is_visible("Next hearing") {
+    shown.append(tab.texts(css("main")))
+    tab.click("Next hearing")
+  }
+
+  shown.append(tab.texts(css("main")))
+  tab.click("Hear the verdict")
+  shown + tab.texts(css("h1, .summing-up dl, .account, .record"))
+}
+
+test "the longest voyage comes back to the bridge that it had, and is judged as it was" {
+  set_time_limit(240s)
+  command = play(407, [2; 11])
+  given = command.decisions.map(decision => orders.command(decision.order))
+  tab = take_command(407)
+  var bridges = List<(List<Text>, List<TestColor>)>()
+  for order in given {
+    bridges.push(bridge(tab))
+    give(tab, [order])
+  }
+
+  expect given.size == 11 and bridges[0].1 != bridges[10].1
+  from_harbor = judgments(tab)
+  for turn in [10, 5, 0] {
+    tab.click(css("tbody tr:nth-child({turn + 1}) button"))
+    tab.click(css(".rivals label:last-of-type"))
+    tab.type("Winter", "57")
+    tab.click(button)
+    expect bridge(tab) == bridges[turn]
+    give(tab, given[turn..])
+    expect judgments(tab) == from_harbor
+  }
+}
+
+const in_the_way = "Finish the voyage that’s waiting on this convoy first."
+
+test "another tab's waiting voyage is never replaced, but can be joined where it stands" {
+  set_time_limit(120s)
+  (reader, other) = (verdict_on(reckless_voyage()), open_page())
+  reader.click("Take the Needle")
+  other.click("Return to convoy 11")
+  hear_the_verdict(other)
+  sail_again_from(other, "Run before it")
+  expect heading(reader) == "“Take the Needle”"
+  expect reader.is_disabled(button) and reader.is_visible(in_the_way)
+
+  reader.click("4. Gale")
+  reader.click(button)
+  give(reader, ["Shelter behind the point"])
+  expect place(reader) == place(other) and other.is_visible("Day 6")
+}
+
+test "a voyage that a tab hasn't heard of isn't replaced either" {
+  set_time_limit(120s)
+  tab = verdict_on(reckless_voyage())
+  tab.click("Run before it")
+  save = `{"latest":{"number":11,"orders":["scout"],"is_practice":true,"is_heard":false},"earlier":[],"honors":[{"number":11,"title":"lucky_fool"}]}`
+  tab.store(:local, "career", save, is_heard: false)
+  tab.click(button)
+  expect heading(tab) == "“Run before it”" and tab.is_visible(in_the_way)
+  expect tab.stored(:local, "career") == save
+}
+
+test "a voyage can be sailed again when nothing can be saved" {
+  set_time_limit(120s)
+  tab = open_page()
+  tab.set_storage_full(true)
+  sail(tab, reckless_voyage())
+  hear_the_verdict(tab)
+  sail_again_from(tab, "Take Hunger Strait")
+  give(tab, ["Take Lantern Road"])
+  hear_the_verdict(tab)
+  expect tab.has_text(css(".practice"), "Your title on convoy 11 stands: A Lucky Fool.")
 }

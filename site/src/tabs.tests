@@ -2,6 +2,7 @@
 import random
 import test_tabs { BrowserTab, css }
 import ./rules/command { Command, Number }
+import ./rules/helpers { command_after }
 import ./rules/verdict { Title }
 import ./steps { choose_convoy, give, heading, hear_the_verdict, offers, open_page, titles }
 import ./words/log
@@ -66,8 +67,29 @@ fn face_judgment(tab: BrowserTab, held: Sailing, edit model: Model) {
       .sorted()
 }
 
+// Goes from the verdict to one of its hearings, and sails again from there unless that's refused.
+fn sail_again(tab: BrowserTab, held: Sailing, pick: Int, edit model: Model) -> Sailing? {
+  (number, turn) = (held.command.number, pick % held.command.decisions.size)
+  earlier = held.command.decisions[..turn].map(decision => decision.order)
+  again = Sailing { command: command_after(number, earlier), is_practice: true }
+  is_refused = model.waiting.has(number) and model.sailings[number] != again
+  tab.click(css("tbody tr:nth-child({turn + 1}) button"))
+  expect tab.is_disabled("Sail again from here") == is_refused
+  if is_refused {
+    tab.click("The Board of Hindsight")
+    return none
+  }
+
+  tab.click("Sail again from here")
+  model.sailings[number] = again
+  model.waiting.retain(other => other != number)
+  if turn > 0 { model.waiting.insert(0, number) }
+  model.latest = number
+  again
+}
+
 test "whatever is done in three tabs, no order is lost and only a first sailing earns a title" {
-  set_time_limit(240s)
+  set_time_limit(960s)
   var rng = random.new(each(1, 2)), model = Model {}
   tabs = [open_page(), open_page(), open_page()]
 
@@ -84,8 +106,12 @@ test "whatever is done in three tabs, no order is lost and only a first sailing 
       }
       some(sailing) if sailing.command.voyage.is_over() => {
         face_judgment(tab, sailing, edit model)
-        tab.click("Take another convoy")
-        held[at] = none
+        if rng.chance(0.5) {
+          held[at] = sail_again(tab, sailing, rng.below(11), edit model)
+        } else {
+          tab.click("Take another convoy")
+          held[at] = none
+        }
       }
       some(sailing) => sail_on(tab, sailing.command.number, rng.below(6), edit model)
     }
