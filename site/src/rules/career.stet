@@ -62,6 +62,16 @@ pub proof fn a_save_comes_back(saved: Command) {
   claim if logged(saved).replay() returns restored { restored == saved }
 }
 
+// Sailing again comes back to the voyage just as it stood before that order, with the same orders
+// before it. A Voyage is all that the bridge is drawn from, so nothing that came later is there.
+pub proof fn comes_back_before(sailed: Command, held: Logged, turn: Int) {
+  require held.number == sailed.number and held.orders == sailed.voyage.orders()
+  require 0 <= turn < sailed.decisions.size
+  claim if held.before(turn).replay() returns again {
+    again.voyage == sailed.decisions[turn].voyage and again.decisions == sailed.decisions[..turn]
+  }
+}
+
 pub data Honor { number: Number, title: Title }
 pub Honor is Json
 

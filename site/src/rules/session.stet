@@ -166,3 +166,19 @@ pub proof fn luck_has_no_say(one: Session, other: Session, turn: Int) {
 
   command.stand_alike(one.command, other.command, turn)
 }
+
+// How a voyage was begun has no say either. Two with the same number and orders get the same
+// papers, hearings, account and title, whether they were sailed from harbour or again.
+pub proof fn are_judged_alike(one: Session, other: Session) {
+  require one.command.number == other.command.number
+  require one.command.voyage.orders() == other.command.voyage.orders()
+  require one.screen.shows_rulings and other.screen.shows_rulings
+  claim one.command == other.command and one.rulings == other.rulings
+  claim if one.account() returns ours {
+    if other.account() returns theirs { ours == theirs }
+  }
+
+  claim one.title() == other.title()
+
+  command.number_and_orders_are_all(one.command, other.command)
+}
