@@ -172,6 +172,16 @@ site/src/rules.
   changes or removes a title.
 - Code that saved a whole new career over yours could get round those two, and there's none today.
 
+*Sailing again*
+
+- The voyage that's put on record is practice, with just the orders before the one on trial, and waits
+  just when it has any. No title and no other convoy's voyage changes. It's refused just when a
+  different voyage is waiting on that convoy.
+- Sailed from that record, it stands exactly as yours did before that order, with the same day, ships,
+  reports and log, and the same earlier decisions.
+- Two voyages with the same number and orders are the same voyage, however each began. The Board gives
+  them the same hearings, findings and account, and calls them by the same title.
+
 **Only tested:**
 
 - That the winters, and what was still to come in each, are drawn at the right odds. They're compared
@@ -191,13 +201,16 @@ site/src/rules.
   character of a save, and a cut at every length.
 - That a tab catches up with another, what the first screen lists and offers, and what a verdict says
   of practice. Three tabs are played at random against a model of these rules.
+- That "Sail again from here" goes back to the hearing that's open, whatever was picked, and when it's
+  disabled. That the bridge, the papers and the Board's screens then read as they did from harbour is
+  tried at three turns of an eleven-order voyage, with the ice on the bridge's chart.
 - That no wreck's name overlaps another name, at any stop of any route. The names' widths are estimated.
 - Which facts "What you knew" has, the mark on the real level, and what picking a level or a rival does.
   No hearing has been found with a level that has no winters, so that's only tried on a made-up one, and
   not on the page.
 - What the page draws from what it holds: the cards, the log, the chart, the fans, the counts, the
   averages, the working's bars and tables, the account's steps, the papers, the Board's words and a
-  challenge's.
+  challenge's. The colours of the table of findings have only been looked at.
 
 **What a finding means.** After the order on trial, the Board's own officer finishes each voyage. She
 has only that voyage's reports, looks one stage ahead and never calls the aeroplane, so she's competent
