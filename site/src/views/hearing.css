@@ -66,38 +66,34 @@ hgroup .reasons {
 }
 
 .again {
-  display: grid;
-  gap: 0.2rem;
-  width: min-content;
+  display: flex;
+  align-items: center;
+  gap: 0.2rem 0.75rem;
+  width: 100%;
 }
 
 .again button {
+  flex: none;
   min-height: 2.75rem;
   white-space: nowrap;
 }
 
-/* The line is kept while it's empty, so that the button stays level with "Next hearing". */
 .again small {
-  min-height: 1lh;
   color: var(--muted-foreground);
   font-size: 0.85rem;
-  text-align: center;
 }
 
-@media (width < 1100px) {
+/* Where there's room, the two buttons are side by side, and level whatever is under each. */
+@media (width >= 1100px) {
+  .onward,
   .again {
-    display: flex;
-    align-items: center;
-    gap: 0.75rem;
-    width: 100%;
+    align-self: start;
   }
 
-  .again button {
-    flex: none;
-  }
-
-  .again small {
-    text-align: start;
+  .again {
+    flex-direction: column;
+    width: min-content;
+    text-align: center;
   }
 }
 
