@@ -99,10 +99,11 @@ A winter is sixteen hidden facts, each at one of five levels, and a report gives
 them. What you meet on a course is a report too, and the log tells every report. A voyage also has a
 hidden plan: which incidents come and in what order, which reports arrive, and how vague they are. In a
 hearing, what had happened before the order is the same in all hundred winters. What was still to come
-is drawn afresh for each, at the odds that a real convoy would have from there. The code is in
-site/src/rules.
+is drawn afresh for each, at the odds that a real convoy would have from there, and the Board's own
+*officer* gives the orders after the one on trial. The code is in site/src/rules.
 
-**Proved,** for every input on which the code returns. That it never panics isn't proved.
+**Proved,** for every convoy and any orders. The proofs are of the rules, so what the screens show of
+them is only tested. They also don't rule out the code stopping with an error.
 
 *The voyage*
 
@@ -120,12 +121,12 @@ site/src/rules.
 
 - Every alternative winter agrees with all the reports that you had at that moment, and with the legs
   and incidents that you had met.
-- You couldn't have told them apart. Sailed from the harbour with your orders, the whole voyage so far
-  is exactly the same in each of the hundred, on any plan that begins as the real one did.
+- You couldn't have told them apart. With your orders, and the real plan up to that moment, each of the
+  hundred would have given exactly the same voyage so far.
 - A hearing has a hundred winters, and tries every option that was open once in each of them. Within
   one winter, every option meets the same incidents in the same order.
-- After the order on trial, every order is the officer's choice from that voyage as it then stood. Two
-  reruns with the same log and stages so far get the same next order, whatever is in store for each.
+- The officer gives every order after the one on trial, and can't see ahead. Two of her voyages with the
+  same log and stages so far get the same next order, whatever is in store for each.
 - Neither the real winter nor the real plan gets extra weight. Two commanders who have had the same
   orders, stages and reports at each step get the same hearing, whichever order is on trial, and the
   same ruling if they gave the same one.
@@ -137,13 +138,12 @@ site/src/rules.
 - A voyage's points follow the published scale, and no blow or delay earns any. An option's total
   counts each of the hundred winters once. Its wins over another are the winters in which it earned more.
 - An order is sound just when no option averaged over 3 points more, and a blunder just when one
-  averaged over 8 more. One that did as well as any other in every winter is never faulted.
+  averaged over 8 more. One that no option outscored in any of the hundred is never faulted.
 - A commander is censured just when there was a blunder, or at least three doubtful orders. The papers
   cheer just when Vesper was reached in time, with nobody dead and at most one ship short. Only the
   Board can make you a fool, and only the papers lucky or a hero.
-- On the Board's screens, the page holds a ruling for every order, and its hearings, findings and title
-  are those of its own command, whatever a handler does. The papers and the Board only come up once
-  that voyage is over.
+- The papers and the Board only come up once a voyage is over. The Board then rules on every order, and
+  its hearings, findings and title always belong to that voyage.
 
 *The working*
 
@@ -156,29 +156,31 @@ site/src/rules.
   add up to a hundred, and its shares to your lead.
 - Two commanders who were told the same and ordered the same get the same figures and the same levels,
   against any rival.
-- The account opens at the first hearing's best average, and each order's judgment and luck are as
-  above. They bring it exactly to your real points, and judgment never adds any.
+- The account opens at the first hearing's best average. Each order's judgment and luck, as "The Board's
+  working" defines them, bring it exactly to your real points, and judgment never adds any.
 
 *Saving*
 
-- A voyage that's saved as its number and its orders comes back as the same command, finished or not.
-  An edited one is sailed up to its first order that wasn't open. A career reads back from its JSON,
-  though the checks that the page then makes of it are only tested.
-- Nothing that's done to a career loses or takes back an order of a waiting voyage, and only a verdict
-  on those very orders ends its wait. An order is added just when its tab agrees with the record, or
-  the record has no voyage on that convoy.
-- A title is only awarded at the verdict, and is the one that was earned. A voyage that's begun on a
-  titled convoy is practice, stays so while it waits, and earns none. Nothing that's done to a career
-  changes or removes a title.
-- Code that saved a whole new career over yours could get round those two, and there's none today.
+Your *record* is your saved voyages and titles. These rules are proved of each change that play makes to
+it. But the page also rebuilds the record whenever it reads the save, to mend any damage, and that this
+keeps every order, title and mark of practice is only tested.
+
+- A voyage's number and orders bring it back exactly, finished or not. An edited one is sailed up to its
+  first order that wasn't open. A record's saved text holds all of it.
+- No order of a waiting voyage is lost or taken back, and only a verdict on those very orders ends its
+  wait. An order is added just when its tab agrees with the record, or the record has no voyage on that
+  convoy.
+- A title is only awarded at the verdict, and is the one that was earned. It's never changed or removed,
+  and a convoy never gets a second.
+- A voyage that's begun on a titled convoy is practice. Practice earns no title, and stays practice while
+  it waits. That it stays so when its first order is given is only tested.
 
 *Sailing again*
 
-- The voyage that's put on record is practice, with just the orders before the one on trial, and waits
-  just when it has any. No title and no other convoy's voyage changes. It's refused just when a
-  different voyage is waiting on that convoy.
-- Sailed from that record, it stands exactly as yours did before that order, with the same day, ships,
-  reports and log, and the same earlier decisions.
+- The new voyage is practice, with just the orders before the one on trial, and waits if there are any.
+  No title and no other convoy's voyage changes. It's refused just when a different voyage is waiting
+  on that convoy.
+- It stands exactly as yours did before that order, with the same day, ships, reports and log.
 - Two voyages with the same number and orders are the same voyage, however each began. The Board gives
   them the same hearings, findings and account, and calls them by the same title.
 
