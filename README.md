@@ -28,6 +28,12 @@ reloading a link always offers its convoy. The first screen says if the number i
 has a title. After play, it offers one that's neither, while there is one. After practice, a challenge
 quotes the title that stands, or none if that's lost.
 
+## The last day
+
+On the last leg, each possible level of a course's card says "frozen out" if you'd arrive after the latest
+last day that the reports allow, and "may be frozen out" if only after the earliest. Earlier stages' cards
+and the aeroplane's give no such warning.
+
 ## The Board's working
 
 A hearing compares your order with a *rival*. At first that's the other option with the highest average,
@@ -114,6 +120,8 @@ them is only tested. They also don't rule out the code stopping with an error.
 - A course meets the level that its winter really has, and a convoy is frozen out just when it arrives
   after that winter's last day. A blow falls on one ship, a second hole sinks her, and every death is
   counted. The aeroplane costs a day, and leaves neither passage in doubt.
+- The last leg's warnings are just those under "The last day", and depend only on the voyage so far.
+  Nobody is frozen out by a level that had no warning, and nobody gets in by one that said "frozen out".
 - Each decision that the Board hears is the voyage as it stood after the orders before it, with the
   order that you then gave.
 

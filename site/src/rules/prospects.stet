@@ -23,11 +23,13 @@ pub fn of(voyage: Voyage, course: Course) -> List<Prospect> {
     arrival = voyage.convoy.day + prospect.cost.days
     allowed = voyage.dossier.band(:freeze_up)
     if course.stage == :approaches and voyage.dossier.band(course.hinges_on).has(level) {
-      (prospect.warning is not none)
-          == any frost: Level { allowed.has(frost) and arrival > last_open_day(frost) }
-        and (prospect.warning == :frozen_out) == every frost: Level {
-          if allowed.has(frost) { arrival > last_open_day(frost) }
-        }
+      may_miss = any frost: Level { allowed.has(frost) and arrival > last_open_day(frost) }
+      may_make = any frost: Level { allowed.has(frost) and arrival <= last_open_day(frost) }
+      match prospect.warning {
+        none => not may_miss
+        some(:may_be_frozen_out) => may_miss and may_make
+        some(:frozen_out) => not may_make
+      }
     } else {
       prospect.warning is none
     }
@@ -41,8 +43,17 @@ pub fn of(voyage: Voyage, course: Course) -> List<Prospect> {
     // Rounding the running total makes the percentages add up to a hundred.
     percent: percent(chances[..level + 1].sum()) - percent(chances[..level].sum()),
     cost: convoy.cost(voyage.convoy, course.result(voyage.convoy, level)),
-    warning: none,
+    warning: if band.has(level) { warning_of(voyage, course, level) } else { none },
   })
+}
+
+// Only the last leg has a known day of arrival. Of the freeze-up, this knows just the reports.
+fn warning_of(voyage: Voyage, course: Course, level: Level) -> Warning? {
+  if course.stage != :approaches { return none }
+  arrival = course.result(voyage.convoy, level).day
+  frost = voyage.dossier.band(:freeze_up)
+  if arrival > last_open_day(frost.low) { return :frozen_out }
+  if arrival > last_open_day(frost.high) { :may_be_frozen_out } else { none }
 }
 
 fn percent(chance: F64) -> Int { (chance * 100.0).round().to_int_clamped(0, 100) }

@@ -162,7 +162,7 @@ test "a card only says that it may be frozen out, though it would be too late" {
   expect card(tab, 2)[4] == "ridges: Dagmar holed, frozen out 6 days"
 }
 
-test "a card's longest harms fit in their rows, at any width" {
+test "a card's longest harms fit in their rows at any width, each on one line" {
   set_time_limit(120s)
   tab = reach_the_last_leg_with_a_holed_ship()
   for width in [320, 390, 600, 960, 1280] {
@@ -178,6 +178,7 @@ test "a card's longest harms fit in their rows, at any width" {
           tab.bounding_boxes(css("{row} > span")) else panic("a row has three parts")
         expect not name.overlaps(percent) and not percent.overlaps(cost)
         expect cost.y >= outer.y and cost.y + cost.height <= outer.y + outer.height
+        expect tab.bounding_boxes(css("{row} .cost span")).all(phrase => phrase.height < 20.0)
       }
     }
   }

@@ -118,6 +118,11 @@ li {
   text-align: right;
 }
 
+/* A row only wraps between its phrases, so that "may be" is never parted from "frozen out". */
+.cost span {
+  white-space: nowrap;
+}
+
 em {
   margin-right: 0.2rem;
   color: #ffa596;

@@ -78,8 +78,14 @@ view Prospects(voyage: Voyage, course: Course) {
           <span class="percent">"{prospect.percent}%"</span>
           " "
           <span class="cost">
-            <em>{orders.harm(prospect.cost)}</em>
-            " {orders.delay(prospect.cost)}"
+            <em>
+              for i, harm in orders.harms(prospect.cost, prospect.warning) key i {
+                if i > 0 { ", " }
+                <span>{harm}</span>
+              }
+            </em>
+            " "
+            <span>{orders.delay(prospect.cost)}</span>
           </span>
         } else {
           <span class="cost">"ruled out"</span>

@@ -1,6 +1,7 @@
 // How each choice is put to the commander.
 import ../rules/convoy { Convoy, Cost, Ship, State }
 import ../rules/courses { Course, Stage, sealers_crew }
+import ../rules/prospects { Warning }
 import ../rules/voyage { Order, Voyage }
 
 pub table heading(stage: Stage) -> Str {
@@ -82,12 +83,18 @@ pub fn delay(cost: Cost) -> Text {
   if cost.days == 0 { "no delay" } else { cost.days.with_noun("day", "days") }
 }
 
-// This is empty if no ship or life is lost.
-pub fn harm(cost: Cost) -> Text {
+// This is empty if no ship or life is lost, and there's no warning.
+pub fn harms(cost: Cost, warning: Warning?) -> List<Text> {
   var parts = List<Text>()
   if cost.casualty is some(hit) { parts.push("{hit.ship.title} {state_word(hit.state)}") }
   if cost.lives > 0 { parts.push("{cost.lives} dead") }
-  parts.join(", ")
+  if warning is some(risk) { parts.push(warning_words(risk)) }
+  parts
+}
+
+table warning_words(warning: Warning) -> Str {
+  :may_be_frozen_out => "may be frozen out"
+  :frozen_out        => "frozen out"
 }
 
 pub table state_word(state: State) -> Str {
