@@ -99,6 +99,10 @@ class Page:
             self.call("Input.dispatchMouseEvent", type=kind, x=x, y=y, button="left", clickCount=1)
         self.call("Input.dispatchMouseEvent", type="mouseMoved", x=0, y=0)
 
+    def resize(self, width):
+        self.call("Emulation.setDeviceMetricsOverride",
+                  width=width, height=800, deviceScaleFactor=1, mobile=False)
+
     def text(self, selector):
         return self.run(f"document.querySelector({json.dumps(selector)}).innerText")
 
@@ -119,7 +123,7 @@ class QuietHandler(http.server.SimpleHTTPRequestHandler):
 
 
 @contextlib.contextmanager
-def open_page(convoy, width=1280, is_animated=False):
+def open_page(convoy, is_animated=False):
     """Opens the first screen in a new career, with this convoy in the box."""
     handler = functools.partial(QuietHandler, directory=os.environ["SITE"])
     server = http.server.ThreadingHTTPServer(("127.0.0.1", 0), handler)
@@ -127,8 +131,7 @@ def open_page(convoy, width=1280, is_animated=False):
     with server, chromium() as page:
         page.call("Page.enable")
         page.call("Page.addScriptToEvaluateOnNewDocument", source=HELPERS + "window.isReady = true;")
-        page.call("Emulation.setDeviceMetricsOverride",
-                  width=width, height=800, deviceScaleFactor=1, mobile=False)
+        page.resize(1280)
         motion = "no-preference" if is_animated else "reduce"
         page.call("Emulation.setEmulatedMedia",
                   features=[{"name": "prefers-reduced-motion", "value": motion}])
