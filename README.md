@@ -9,7 +9,10 @@ It's a web page written in Stet, whose pages are experimental. It has only been 
     stet run --watch    # serves it at http://127.0.0.1:8080, and needs Node 22.15 or later
     stet prove          # proves the claims
     stet test           # runs the tests, most of the page's in Chromium
+    stet test --scripts # also runs those in test/, which need Python 3
     stet release        # writes the site to site/dist
+
+One test is too slow for those: `stet build && SITE=site/tmp/site slow/restart_anywhere.py`.
 
 ## How to play
 
@@ -27,6 +30,8 @@ A convoy's number fixes its winter, so "Copy a challenge" gives a friend the sam
 reloading a link always offers its convoy. The first screen says if the number in the box is waiting or
 has a title. After play, it offers one that's neither, while there is one. After practice, a challenge
 quotes the title that stands, or none if that's lost.
+
+If the browser restarts its graphics, every picture comes back by itself, with whatever you had picked.
 
 ## The last day
 
@@ -218,6 +223,8 @@ keeps every order, title and mark of practice is only tested.
 - Which facts "What you knew" has, the mark on the real level, and what picking a level or a rival does.
   No hearing has been found with a level that has no winters, so that's only tried on a made-up one, and
   not on the page.
+- That the pictures come back after a restart of the graphics. Scripts crash Chromium's GPU process,
+  and compare every pixel.
 - What the page draws from what it holds: the cards, the log, the chart, the fans, the counts, the
   averages, the working's bars and tables, the account's steps, the papers, the Board's words and a
   challenge's. The colours of the table of findings have only been looked at.
@@ -233,7 +240,8 @@ hundred, and isn't kept out if it's drawn by chance.
 
 In site/src, rules/ has the game, words/ its prose, draw/ the canvas pictures and views/ the screens.
 game.stet holds the state, most of it in one Session, and inquiry.stet what's being looked at in a
-hearing. rules/history.stet is only for the proofs, and proofs/ keeps those that took a long search.
+hearing. Every picture is on views/canvas.stet's Canvas, which paints it again after a restart of the
+graphics. rules/history.stet is only for the proofs, and proofs/ keeps those that took a long search.
 
 It uses Stet's look, tabs, dialog, toasts, data_table and zoomable. The bridge's chart isn't a
 zoomable, because on a phone it follows the icebreaker by itself. Nor is a hearing's on a narrow screen,

@@ -49,6 +49,10 @@ HELPERS = """
 """
 
 
+def check(what, found, expected):
+    assert found == expected and "blank" not in found, f"{what}: {found}, and not {expected}"
+
+
 class Page:
     def __init__(self, commands, replies):
         self.commands, self.replies = commands, replies

@@ -5,18 +5,7 @@ import ./point { Point }
 
 pub type Pen = CanvasRenderingContext2D
 
-// A canvas has this many pixels to each unit of its picture, so that it stays sharp when enlarged.
-pub const sharpness = 2.0
-
 pub const serif = "'Iowan Old Style', 'Palatino Linotype', Palatino, Georgia, serif"
-
-pub fn pen_for(canvas: HTMLCanvasElement) -> Pen? {
-  pen = try canvas.get_context("2d")
-  pen.set_transform(sharpness, 0, 0, sharpness, 0, 0)
-  pen.line_cap = :round
-  pen.line_join = :round
-  pen
-}
 
 pub fn trace_line(pen: Pen, points: [Point]) {
   pen.begin_path()

@@ -23,7 +23,9 @@
   --width: 100%;
 }
 
-canvas {
+.terrain,
+.ice,
+.scene {
   position: absolute;
   inset: 0;
   width: 100%;

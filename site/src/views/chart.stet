@@ -1,14 +1,13 @@
 // The chart is a stack of canvases, so that each is only painted when its own part changes.
-import browser
-import ../draw/geography { Passage }
+import ../draw/geography { Passage, height, width }
 import ../draw/ice
-import ../draw/pen { Pen, pen_for, sharpness }
 import ../draw/scene { Frame }
 import ../draw/terrain
 import ../game
 import ../rules/reports { Band }
 import ../rules/voyage { Order, Voyage }
 import ../rules/winter { Winter }
+import ./canvas { Canvas }
 
 // The chart shows the ice as the voyage's reports have it, unless it's given the whole winter.
 pub view Chart(
@@ -19,25 +18,11 @@ pub view Chart(
   under_way: Order? = none,
   is_still: Bool = false,
 ) {
-  var ice_pen: Pen? = none
-  var scene_pen: Pen? = none
   var seconds = 0.0
   var progress = 0.0
   live frame = Frame { seconds: @seconds, progress: @progress, pointed_at, under_way }
   live bands = Passage.all.map(passage => band_of(passage, voyage, revealed))
   live focus = (F64(scene.route_of(voyage.log).size) / 3.2).clamp(0.0, 1.0)
-
-  task paint_ice {
-    restart on @bands, @ice_pen is none
-
-    if @ice_pen is some(pen) { ice.paint(pen, @bands) }
-  }
-
-  task paint_scene {
-    restart on @frame, voyage, @scene_pen is none
-
-    if @scene_pen is some(pen) { scene.paint(pen, voyage, @frame) }
-  }
 
   task keep_time {
     restart on under_way
@@ -54,9 +39,27 @@ pub view Chart(
 
   <div class="chart" class.still={is_still} role="img" aria-label={label}>
     <div class="layers" style.--focus="{@focus}">
-      <Layer on.ready={terrain.paint(value)}/>
-      <Layer class="ice" on.ready={@ice_pen = value}/>
-      <Layer class="scene" on.ready={@scene_pen = value}/>
+      <Canvas
+        class="terrain"
+        width={width}
+        height={height}
+        shows={true}
+        on.paint={terrain.paint(value)}
+      />
+      <Canvas
+        class="ice"
+        width={width}
+        height={height}
+        shows={@bands}
+        on.paint={ice.paint(value, @bands)}
+      />
+      <Canvas
+        class="scene"
+        width={width}
+        height={height}
+        shows={(@frame, copy voyage)}
+        on.paint={scene.paint(value, voyage, @frame)}
+      />
     </div>
   </div>
 }
@@ -67,13 +70,4 @@ fn band_of(passage: Passage, voyage: Voyage, revealed: read Winter?) -> Band {
   fact = passage.course.hinges_on
   level = revealed?.level(fact) else return voyage.dossier.band(fact)
   Band { low: level, high: level }
-}
-
-view Layer(on.ready: Pen, ...canvas) {
-  <canvas
-    width={geography.width * sharpness}
-    height={geography.height * sharpness}
-    on.mount={if pen_for(element) is some(pen) { on.ready(pen) }}
-    ...
-  ></canvas>
 }

@@ -43,7 +43,7 @@ h2 {
   color: var(--all_through);
 }
 
-canvas {
+.fan {
   width: 100%;
   height: auto;
   cursor: crosshair;

@@ -1,7 +1,6 @@
 // One option's fan, with its counts.
-import browser
 import ../draw/fan { Span }
-import ../draw/pen { Pen, pen_for, sharpness }
+import ../draw/pen { Pen }
 import ../draw/point { at }
 import ../inquiry { Exhibit }
 import ../rules/board { Trial }
@@ -9,6 +8,7 @@ import ../rules/convoy { Outcome }
 import ../rules/verdict { Ruling }
 import ../words/findings
 import ../words/orders
+import ./canvas { Canvas }
 import ./chart { prefers_stillness }
 
 pub view TrialCard(ruling: Ruling, index: Int, span: Span) {
@@ -42,7 +42,6 @@ pub view TrialCard(ruling: Ruling, index: Int, span: Span) {
 }
 
 view Fan(trial: Trial, index: Int, span: Span) {
-  var canvas_pen: Pen? = none
   var seconds = 0.0
 
   task unfold {
@@ -56,12 +55,8 @@ view Fan(trial: Trial, index: Int, span: Span) {
     @seconds = fan.opening_seconds + 1.0
   }
 
-  task paint {
-    restart on @seconds, inquiry.exhibit.winter, inquiry.spotlight, @canvas_pen is none
-
-    if @canvas_pen is some(pen) {
-      fan.paint(pen, trial, span, @seconds, inquiry.exhibit.winter, inquiry.spotlight?.winters)
-    }
+  fn paint(pen: Pen) {
+    fan.paint(pen, trial, span, @seconds, inquiry.exhibit.winter, inquiry.spotlight?.winters)
   }
 
   fn exhibit_at(event: PointerEvent) -> Exhibit? {
@@ -70,14 +65,16 @@ view Fan(trial: Trial, index: Int, span: Span) {
     Exhibit { trial: index, winter: fan.ranking(trial)[slot] }
   }
 
-  <canvas
-    width={fan.width * sharpness}
-    height={fan.height * sharpness}
+  <Canvas
+    class="fan"
+    width={fan.width}
+    height={fan.height}
+    shows={(@seconds, inquiry.exhibit.winter, inquiry.spotlight)}
+    on.paint={paint(value)}
     role="img"
     aria-label="A fan of a hundred voyages"
     on.pointermove={inquiry.point_at(exhibit_at(event))}
     on.pointerleave={inquiry.point_at(none)}
     on.pointerup={if exhibit_at(event) is some(exhibit) { inquiry.pick(exhibit) }}
-    on.mount={@canvas_pen = pen_for(element)}
-  ></canvas>
+  />
 }

@@ -1,8 +1,13 @@
 #!/usr/bin/env -S python3 -B
 """Whatever is on the screen, a restart of the graphics changes nothing on it.
 
-This looks at every canvas that it finds, so it covers any that's added to these screens.
+This looks at every canvas that it finds, so it covers any that's added to these screens. It takes
+about two minutes, so the gate doesn't run it. README.md says how to.
 """
+import pathlib
+import sys
+
+sys.path.append(str(pathlib.Path(__file__).parent.parent / "test"))
 from support.chromium import open_page
 
 ORDERS = [
