@@ -42,6 +42,24 @@ test "pointing at a rib shows its winter under every fan, and a click keeps it" 
   expect title(tab) == "Winter {number} of 100"
 }
 
+test "a rib that's picked while the fan is still opening gives its own winter" {
+  set_time_limit(120s)
+  tab = sail_recklessly()
+  tab.set_reduced_motion(false)
+  tab.click("Face the Board")
+
+  // The voyages have all but ended, and still lie in the order of their winters.
+  wait(1500ms)
+  scale = tab.bounding_box(css(".given canvas")).width / fan.width
+  rim = fan.pivot.step(fan.angle_of(99.0), fan.rim_radius)
+  color = tab.color_at(css(".given canvas"), rim.x * scale, rim.y * scale)
+  expect "#{color.r.hex(2)}{color.g.hex(2)}{color.b.hex(2)}" == fan.color(:ships_short)
+  point_at_rib(tab, 99)
+  tab.pointer_down()
+  tab.pointer_up()
+  expect tab.texts(css(".given .ending")) == ["Winter 100: ships short, day 16, 54 points"]
+}
+
 test "the slider and the buttons reach any voyage without a pointer" {
   set_time_limit(120s)
   tab = open_hearing("3. Widow")
