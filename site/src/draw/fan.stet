@@ -62,11 +62,23 @@ pub fn ranking(trial: Trial) -> List<Int> {
 
 pub fn angle_of(slot: F64) -> F64 { first_angle + spread * (slot + 0.5) / F64(winter_count) }
 
-// The place from the left of the rib that's nearest to this point, if it's on the fan.
-pub fn slot_at(point: Point) -> Int? {
+data Rib { winter: Int, angle: F64 }
+
+// Where each winter's rib lies, this long after the fan began to open.
+fn ribs(trial: Trial, seconds: F64) -> List<Rib> {
+  sorting = ease((seconds - sailing_seconds) / sorting_seconds)
+  winters = ranking(trial)
+  List.filled_by(winters.size, slot => {
+    winter = winters[slot]
+    Rib { winter, angle: angle_of(F64(winter) + F64(slot - winter) * sorting) }
+  })
+}
+
+// The winter whose rib is nearest to this point, if it's on the fan.
+pub fn winter_at(trial: Trial, seconds: F64, point: Point) -> Int? {
   if point.y > pivot.y or pivot.distance(point) > rim_radius + 10.0 { return none }
   share = (-pivot.bearing(point).abs() - first_angle) / spread
-  (share * F64(winter_count)).floor().to_int_clamped(0, winter_count - 1)
+  ranking(trial)[(share * F64(winter_count)).floor().to_int_clamped(0, winter_count - 1)]
 }
 
 // If some winters are `lit`, the others are dimmed.
@@ -75,19 +87,17 @@ pub fn paint(pen: Pen, trial: Trial, span: Span, seconds: F64, chosen: Int, lit:
   paint_rings(pen, span)
   today =
     F64(span.first_day) + F64(span.last_day - span.first_day) * min(seconds / sailing_seconds, 1.0)
-  sorting = ease((seconds - sailing_seconds) / sorting_seconds)
-  winters = ranking(trial)
-  for slot, winter in winters {
-    angle = angle_of(F64(winter) + F64(slot - winter) * sorting)
-    voyage = trial.voyages[winter]
-    pen.global_alpha = if lit?.has(winter) == false { dimmed } else { 1.0 }
-    paint_rib(pen, voyage, span, angle, today)
-    if F64(voyage.convoy.day) <= today { paint_rim(pen, angle, color(voyage.convoy.outcome())) }
+  drawn = ribs(trial, seconds)
+  for rib in drawn {
+    voyage = trial.voyages[rib.winter]
+    pen.global_alpha = if lit?.has(rib.winter) == false { dimmed } else { 1.0 }
+    paint_rib(pen, voyage, span, rib.angle, today)
+    if F64(voyage.convoy.day) <= today { paint_rim(pen, rib.angle, color(voyage.convoy.outcome())) }
   }
 
   pen.global_alpha = 1
-  if sorting == 1.0 and winters.find(chosen) is some(slot) {
-    paint_chosen(pen, trial.voyages[chosen], span, angle_of(F64(slot)))
+  if seconds >= opening_seconds and drawn.first_where(it => it.winter == chosen) is some(rib) {
+    paint_chosen(pen, trial.voyages[chosen], span, rib.angle)
   }
 
   vessels.steamer(pen, pivot.shifted(0.0, -2.0), 1.1, 0.0, "#d9503c", 0.0)

@@ -61,8 +61,8 @@ view Fan(trial: Trial, index: Int, span: Span) {
 
   fn exhibit_at(event: PointerEvent) -> Exhibit? {
     scale = fan.width / event.width
-    slot = try fan.slot_at(at(event.x * scale, event.y * scale))
-    Exhibit { trial: index, winter: fan.ranking(trial)[slot] }
+    winter = try fan.winter_at(trial, @seconds, at(event.x * scale, event.y * scale))
+    Exhibit { trial: index, winter }
   }
 
   <Canvas
