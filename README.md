@@ -223,6 +223,8 @@ keeps every order, title and mark of practice is only tested.
 - Which facts "What you knew" has, the mark on the real level, and what picking a level or a rival does.
   No hearing has been found with a level that has no winters, so that's only tried on a made-up one, and
   not on the page.
+- That a point on a fan picks the winter whose rib is there, even while the fan is opening. It goes by
+  the line from the pivot to the rib's boat, and not by the small bends on the way.
 - That the pictures come back after a restart of the graphics. Scripts crash Chromium's GPU process,
   and compare every pixel.
 - What the page draws from what it holds: the cards, the log, the chart, the fans, the counts, the

@@ -77,8 +77,8 @@ fn ribs(trial: Trial, seconds: F64) -> List<Rib> {
 // The winter whose rib is nearest to this point, if it's on the fan.
 pub fn winter_at(trial: Trial, seconds: F64, point: Point) -> Int? {
   if point.y > pivot.y or pivot.distance(point) > rim_radius + 10.0 { return none }
-  share = (-pivot.bearing(point).abs() - first_angle) / spread
-  ranking(trial)[(share * F64(winter_count)).floor().to_int_clamped(0, winter_count - 1)]
+  angle = -pivot.bearing(point).abs()
+  ribs(trial, seconds).min_by(rib => (rib.angle - angle).abs())?.winter
 }
 
 // If some winters are `lit`, the others are dimmed.
