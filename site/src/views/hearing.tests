@@ -112,3 +112,46 @@ test "the rim of a fan has one piece for each voyage, in the color of its outcom
     == counts
   expect counts.count(count => count > 0) >= 3
 }
+
+const open_tab = "[role=tab][aria-selected=true]"
+
+// The name of the hearing that's marked as open, if all of it is in sight in the row.
+fn open_in_row(tab: BrowserTab) -> Text? {
+  (row, open) = (tab.bounding_box(css("[role=tablist]")), tab.bounding_box(css(open_tab)))
+  if open.x < row.x - 1.0 or open.x + open.width > row.x + row.width + 1.0 { return none }
+  tab.texts(css(open_tab)).first()
+}
+
+fn face_the_board_after(number: Int, given: [Str], width: Int) -> BrowserTab {
+  tab = take_command(number)
+  tab.resize(width, 800)
+  give(tab, given)
+  tab.click("Read the papers")
+  tab.click("Face the Board")
+  tab
+}
+
+test "on a phone, taps on one spot go through every hearing, and the open one is in sight" {
+  set_time_limit(120s)
+  given = [
+    "Wait for the aeroplane", "Take Skerry Lead", "Let him go home", "Take Widow’s Sound",
+    "Hold your course", "Take Gannet Reach", "Run before it", "Take Hunger Strait",
+  ]
+  tab = face_the_board_after(7, given, each(390, 320))
+  button = tab.bounding_box("Next hearing")
+  var headings = List<Text>(), in_row = List<Text?>()
+  for _ in 0..8 {
+    in_row.push(open_in_row(tab))
+    tab.finger_down(css("#top"), button.x + button.width / 2.0, button.y + button.height / 2.0)
+    tab.finger_up()
+    headings.push(heading(tab))
+  }
+
+  expect headings == given[1..].map(order => "“{order}”") + ["A Plain Fool"]
+  expect in_row == [
+    "1. Skerries", "2. Skerries again", "3. Voss", "4. Widow", "5. Sealer", "6. Gannets", "7. Gale",
+    "8. Last leg",
+  ]
+  tab.click("Run before it")
+  expect open_in_row(tab) == "7. Gale"
+}
