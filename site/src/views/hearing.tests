@@ -1,6 +1,7 @@
 import test_tabs { BrowserTab, css, wait }
 import ../steps { give, heading, sail_recklessly, take_command }
 import ../rules/convoy
+import ../rules/helpers { play }
 
 with test_tabs
 
@@ -154,4 +155,61 @@ test "on a phone, taps on one spot go through every hearing, and the open one is
   ]
   tab.click("Run before it")
   expect open_in_row(tab) == "7. Gale"
+}
+
+// This has eleven hearings, which is the most that there can be.
+fn face_the_board_for_longest() -> BrowserTab {
+  given = play(407, [2; 11]).decisions.map(decision => orders.command(decision.order))
+  face_the_board_after(407, given, 1280)
+}
+
+test "at any width, the button that goes on has one place and size in all of a voyage's hearings" {
+  set_time_limit(240s)
+  tab = face_the_board_for_longest()
+  for width in [320, 390, 600, 760, 960, 1099, 1100, 1280] {
+    tab.resize(width, 800)
+    tab.click("1. Skerries")
+    place = tab.bounding_box("Next hearing")
+    for _ in 1..11 {
+      tab.click("Next hearing")
+      expect (width, tab.bounding_box(css(".onward .primary"))) == (width, place)
+      expect not tab.overflows_horizontally(css(".hearing > header"))
+    }
+
+    expect tab.is_visible("Hear the verdict")
+  }
+}
+
+test "the open hearing is in sight in its row, however it came to be open" {
+  set_time_limit(240s)
+  tab = face_the_board_for_longest()
+  names = tab.texts(css("[role=tab]"))
+  tab.click(names[10])
+  tab.resize(320, 800)
+  expect open_in_row(tab) == names[10]
+  for (key, turn) in [("left", 9), ("home", 0), ("left", 10), ("right", 0), ("end", 10)] {
+    tab.press(key)
+    expect open_in_row(tab) == names[turn]
+  }
+
+  tab.click("Hear the verdict")
+  for turn in reverse 0..11 {
+    tab.click(css("tbody tr:nth-child({turn + 1}) button"))
+    expect open_in_row(tab) == names[turn]
+    tab.click(if turn == 10 { "Hear the verdict" } else { "Skip to the verdict" })
+  }
+}
+
+test "the row follows the hearings without moving a page that has been scrolled past it" {
+  set_time_limit(240s)
+  tab = face_the_board_for_longest()
+  tab.resize(390, 800)
+  tab.scroll_by(css("h1"), 0.0, 95.0)
+  wait(1s)
+  place = tab.bounding_box("Next hearing")
+  expect tab.bounding_box(css("[role=tablist]")).y < 0.0 and place.y > 0.0
+  for _ in 1..11 {
+    tab.click("Next hearing")
+    expect open_in_row(tab) is not none and tab.bounding_box(css(".onward .primary")) == place
+  }
 }
