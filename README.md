@@ -23,6 +23,7 @@ One test is too slow for those: `stet build && SITE=site/tmp/site slow/restart_a
    slider, to see that winter under every option, with its chart and its log. On a narrow screen, a
    button takes you to them and another back, and the chart slides sideways. The Board's working is
    under the chart, and a link by the fans leads to it.
+   "Next hearing" stays in one place throughout, and the open hearing stays in sight in the row.
 4. **Hear the verdict,** which is one of four titles, with an account of your judgment and your luck.
 5. **Try another order.** Open a hearing from the verdict's findings, and "Sail again from here".
 
@@ -225,6 +226,7 @@ keeps every order, title and mark of practice is only tested.
   not on the page.
 - That a point on a fan picks the winter whose rib is there, even while the fan is opening. It goes by
   the line from the pivot to the rib's boat, and not by the small bends on the way.
+- That "Next hearing" keeps its place, at eight widths, and that the row follows the open hearing.
 - That the pictures come back after a restart of the graphics. Scripts crash Chromium's GPU process,
   and compare every pixel.
 - What the page draws from what it holds: the cards, the log, the chart, the fans, the counts, the

@@ -42,7 +42,9 @@ hgroup .reasons {
   animation: appear 0.5s 2s backwards;
 }
 
+/* The margin is for its tilted corners. */
 .stamp {
+  margin-inline: 2px;
   animation: stamp 0.25s 2.3s ease-in backwards;
 }
 
@@ -53,11 +55,20 @@ hgroup .reasons {
   }
 }
 
+/* Nothing that differs between hearings is above this or to its right, so it stays in one place. */
 .onward {
-  display: grid;
-  justify-items: center;
+  order: -1;
+  display: flex;
+  flex-direction: row-reverse;
+  align-items: center;
+  justify-content: space-between;
   gap: 0.2rem;
-  min-width: 9rem;
+  width: 100%;
+}
+
+.onward .primary {
+  width: 10rem;
+  padding-inline: 0;
 }
 
 .onward .link {
@@ -83,15 +94,24 @@ hgroup .reasons {
   font-size: 0.85rem;
 }
 
-/* Where there's room, the two buttons are side by side, and level whatever is under each. */
-@media (width >= 1100px) {
-  .onward,
-  .again {
-    align-self: start;
+@media (width >= 960px) {
+  hgroup {
+    flex-basis: 0;
   }
 
+  .onward {
+    order: 0;
+    flex-direction: column;
+    align-self: start;
+    width: auto;
+  }
+}
+
+/* Where there's room, the two buttons are side by side, and level whatever is under each. */
+@media (width >= 1100px) {
   .again {
     flex-direction: column;
+    align-self: start;
     width: min-content;
     text-align: center;
   }

@@ -1,4 +1,5 @@
 // The inquiry: one hearing for each decision.
+import browser
 import widgets/tabs
 import ../draw/fan
 import ../game
@@ -13,6 +14,16 @@ import ./trial { TrialCard }
 import ./working { WorkingView }
 
 pub view Inquiry() {
+  task follow_open_hearing {
+    restart on inquiry.current
+
+    await next_draw()
+    loop {
+      slide_row_to_open_hearing()
+      await Window.wait_for(["resize"])
+    }
+  }
+
   <main class="inquiry">
     <tabs.Tabs
       id="hearings"
@@ -32,6 +43,14 @@ pub view Inquiry() {
       />
     </tabs.Panel>
   </main>
+}
+
+// Window.scroll_into_view could move the page too, and take "Next hearing" from under the finger.
+fn slide_row_to_open_hearing() {
+  row = document.query_selector("[role=tablist]") else return
+  open = row.query_selector("[aria-selected=true]") else return
+  (outer, inner) = (row.get_bounding_client_rect(), open.get_bounding_client_rect())
+  row.scroll_by(min(inner.left - outer.left, 0.0) + max(inner.right - outer.right, 0.0), 0)
 }
 
 view Hearing(decision: Decision, ruling: Ruling) {
