@@ -107,6 +107,11 @@ class Page:
         self.call("Emulation.setDeviceMetricsOverride",
                   width=width, height=800, deviceScaleFactor=1, mobile=False)
 
+    def set_animated(self, is_animated):
+        motion = "no-preference" if is_animated else "reduce"
+        self.call("Emulation.setEmulatedMedia",
+                  features=[{"name": "prefers-reduced-motion", "value": motion}])
+
     def text(self, selector):
         return self.run(f"document.querySelector({json.dumps(selector)}).innerText")
 
@@ -136,9 +141,7 @@ def open_page(convoy, is_animated=False):
         page.call("Page.enable")
         page.call("Page.addScriptToEvaluateOnNewDocument", source=HELPERS + "window.isReady = true;")
         page.resize(1280)
-        motion = "no-preference" if is_animated else "reduce"
-        page.call("Emulation.setEmulatedMedia",
-                  features=[{"name": "prefers-reduced-motion", "value": motion}])
+        page.set_animated(is_animated)
         page.call("Page.navigate", url=f"http://127.0.0.1:{server.server_port}/?convoy={convoy}")
         page.wait_for_button("Take command")
         yield page
