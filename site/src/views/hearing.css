@@ -42,9 +42,10 @@ hgroup .reasons {
   animation: appear 0.5s 2s backwards;
 }
 
-/* The margin is for its tilted corners. */
+/* The margin is for its tilted corners. Until it comes down, it hangs unseen over the buttons. */
 .stamp {
   margin-inline: 2px;
+  pointer-events: none;
   animation: stamp 0.25s 2.3s ease-in backwards;
 }
 
