@@ -153,6 +153,32 @@ test "a voyage can't be sailed again until its verdict has been heard, even in p
   }
 }
 
+const warning = "This voyage’s hearings won’t be kept."
+
+fn note(tab: BrowserTab) -> Text { tab.texts(css(".again small")).join("") }
+
+test "the button says what it gives up, once it can be pressed" {
+  set_time_limit(120s)
+  tab = steps.sail_recklessly()
+  tab.click("Face the Board")
+  expect tab.is_disabled(button) and note(tab) == "Hear the verdict first."
+  tab.click("Skip to the verdict")
+  tab.click("Let her work herself free")
+  expect tab.is_enabled(button) and note(tab) == warning
+  for width in [320, 390, 1100, 1280] {
+    tab.resize(width, 800)
+    (box, words) = (tab.bounding_box(button), tab.bounding_box(warning))
+    expect not box.overlaps(words) and words.x + words.width <= F64(width)
+    expect words.x < box.x + box.width + 16.0 and words.y < box.y + box.height + 16.0
+  }
+
+  tab.click(button)
+  expect place(tab) == "A ship is caught, Day 2"
+  give(tab, steps.reckless_orders[1..])
+  hear_the_verdict(tab)
+  expect tab.has_text(css(".practice"), "Your title on convoy 11 stands: A Lucky Fool.")
+}
+
 // All that the bridge says, and the colors along every passage of its chart.
 fn bridge(tab: BrowserTab) -> (List<Text>, List<TestColor>) {
   scale = tab.bounding_box(css(".ice")).width / geography.width
