@@ -75,6 +75,7 @@ fn sail_again(tab: BrowserTab, held: Sailing, pick: Int, edit model: Model) -> S
   is_refused = model.waiting.has(number) and model.sailings[number] != again
   tab.click(css("tbody tr:nth-child({turn + 1}) button"))
   expect tab.is_disabled("Sail again from here") == is_refused
+  expect tab.is_visible("This voyage’s hearings won’t be kept.") == not is_refused
   if is_refused {
     tab.click("The Board of Hindsight")
     return none
