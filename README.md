@@ -76,6 +76,8 @@ level or winter that you had picked makes no difference.
   any other. From the first hearing it has no orders, so it waits once you give one.
 - The Board hears all of its orders. It gets the same papers, hearings and account as a voyage sailed
   from harbour with those orders.
+- **The judged voyage is given up.** Its title stands, but there's no way back to its hearings or its
+  account. So whenever the button can be pressed, "This voyage’s hearings won’t be kept." is beside it.
 - **It never takes the place of a waiting voyage,** since a convoy has only one and nothing drops it.
   So the button is disabled, and says why, until this voyage's verdict has been heard, and while another
   tab's voyage waits on the convoy. If that one stands at the very same point, the button goes to it.
@@ -217,8 +219,8 @@ keeps every order, title and mark of practice is only tested.
   character of a save, and a cut at every length.
 - That a tab catches up with another, what the first screen lists and offers, and what a verdict says
   of practice. Three tabs are played at random against a model of these rules.
-- That "Sail again from here" goes back to the hearing that's open, whatever was picked, and when it's
-  disabled. That the bridge, the papers and the Board's screens then read as they did from harbour is
+- That "Sail again from here" goes back to the hearing that's open, whatever was picked, when it's
+  disabled, and what it says. That the bridge, the papers and the Board's screens then read as they did from harbour is
   tried at three turns of an eleven-order voyage, with the ice on the bridge's chart.
 - That no wreck's name overlaps another name, at any stop of any route. The names' widths are estimated.
 - Which facts "What you knew" has, the mark on the real level, and what picking a level or a rival does.

@@ -167,7 +167,7 @@ test "the button says what it gives up, once it can be pressed" {
   expect tab.is_enabled(button) and note(tab) == warning
   for width in [320, 390, 1100, 1280] {
     tab.resize(width, 800)
-    (box, words) = (tab.bounding_box(button), tab.bounding_box(warning))
+    (box, words) = (tab.bounding_box(button), tab.bounding_box(css(".again small")))
     expect not box.overlaps(words) and words.x + words.width <= F64(width)
     expect words.x < box.x + box.width + 16.0 and words.y < box.y + box.height + 16.0
   }

@@ -120,12 +120,13 @@ view SailAgain(turn: Int) {
   live is_open = game.record.can_sail_again(@held, turn)
 
   <div class="again">
-    <button disabled={not @is_open} aria-describedby="in-the-way" on.click={game.sail_again(turn)}>
+    <button disabled={not @is_open} aria-describedby="again-note" on.click={game.sail_again(turn)}>
       "Sail again from here"
     </button>
-    <small id="in-the-way" role="status">
-      if @is_open { return }
-      if game.record.voyage_on(@held.number) == @held {
+    <small id="again-note" role="status">
+      if @is_open {
+        "This voyage’s hearings won’t be kept."
+      } else if game.record.voyage_on(@held.number) == @held {
         "Hear the verdict first."
       } else {
         "Finish the voyage that’s waiting on this convoy first."
