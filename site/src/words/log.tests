@@ -1,6 +1,6 @@
 import random
 import ../rules/board
-import ../rules/helpers { blind_plan, sail_blind, winter_of }
+import ../rules/helpers { blind_plan, sail, sail_blind, winter_of }
 import ../rules/plan
 import ../rules/winter { Winter }
 
@@ -76,4 +76,26 @@ test "a leg's account names the ice that it met" {
       expect scene(course, level).lower_ascii().contains(course.hinges_on.word(level))
     }
   }
+}
+
+fn freeze_up_lines(voyage: Voyage) -> List<Text> {
+  told = lines(voyage).filter(line => line.text.starts_with("Freeze-up"))
+  told.map(line => "{line.day}: {line.text}")
+}
+
+test "a report on the freeze-up keeps its words, but gives no last day that was ruled out before" {
+  expect freeze_up_lines(sail(11, [:skerry_lead, :work_free, :needle, :shelter])) == [
+    "0: Freeze-up at Vesper: very late to late. Last day to enter: 21 to 23.",
+    "6: Freeze-up at Vesper: very late to early. Last day to enter: 21 to 23.",
+  ]
+  expect freeze_up_lines(sail(150, [:outer_bank, :sail_on, :needle, :run_before])).last()
+    == "9: Freeze-up at Vesper: late to very early. Last day to enter: 15."
+}
+
+test "a later report on the freeze-up leaves an earlier line as it was" {
+  voyage = sail(4657, [:outer_bank, :anchor, :widows_sound, :work_free, :anvil, :shore_up])
+  expect freeze_up_lines(voyage) == [
+    "0: Freeze-up at Vesper: on time to very early. Last day to enter: 15 to 19.",
+    "8: Freeze-up at Vesper: on time to early. Last day to enter: 17 to 19.",
+  ]
 }
