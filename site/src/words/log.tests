@@ -1,6 +1,7 @@
 import random
 import ../rules/board
-import ../rules/helpers { blind_plan, sail, sail_blind, winter_of }
+import ../rules/command { Number }
+import ../rules/helpers { blind_plan, play, sail, sail_blind, winter_of }
 import ../rules/plan
 import ../rules/winter { Winter }
 
@@ -98,4 +99,39 @@ test "a later report on the freeze-up leaves an earlier line as it was" {
     "0: Freeze-up at Vesper: on time to very early. Last day to enter: 15 to 19.",
     "8: Freeze-up at Vesper: on time to early. Last day to enter: 17 to 19.",
   ]
+}
+
+// The first and the last of the last days that none of these reports rules out.
+fn last_days(reports: [Report]) -> Text {
+  var days = List<Int>()
+  for level, day in [23, 21, 19, 17, 15] {
+    if reports.all(report => report.band.low <= level <= report.band.high) { days.insert(0, day) }
+  }
+
+  if days.size == 1 { "{days[0]}" } else { "{days[0]} to {days[days.size - 1]}" }
+}
+
+test "each last day in the log is what the reports up to it allow, and no line is ever rewritten" (
+  number: Number,
+  picks: [u8; 11],
+) {
+  command = play(number, picks)
+  whole = lines(command.voyage)
+  frosts = command.voyage.dossier.reports.filter(report => report.fact == :freeze_up)
+  told = whole.filter(line => line.text.contains("Last day")).map(line => line.text)
+  expect told == List.filled_by(3, i => {
+    words = Fact.freeze_up.describe(frosts[i].band.low, frosts[i].band.high)
+    "Freeze-up at Vesper: {words}. Last day to enter: {last_days(frosts[..i + 1])}."
+  })
+
+  for decision in command.decisions {
+    so_far = lines(decision.voyage)
+    expect whole.starts_with(so_far)
+
+    // The newest agrees with the calendar.
+    newest =
+      so_far.last_where(line => line.text.contains("Last day"))?.text else panic("day 0 has one")
+    calendar = known(:freeze_up, decision.voyage.dossier.band(:freeze_up))
+    expect newest.ends_with("{calendar.replace("for Vesper", "to enter")}.")
+  }
 }
