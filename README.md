@@ -40,6 +40,9 @@ On the last leg, each possible level of a course's card says "frozen out" if you
 last day that the reports allow, and "may be frozen out" if only after the earliest. Earlier stages' cards
 and the aeroplane's give no such warning.
 
+In the log, a report on the freeze-up keeps its own words for the range, but gives the last day that it
+and the earlier reports allow together. A later report never changes an earlier line.
+
 ## The Board's working
 
 A hearing compares your order with a *rival*. At first that's the other option with the highest average,
@@ -208,6 +211,7 @@ keeps every order, title and mark of practice is only tested.
 - That the log tells every report, so that "the reports that you had" in the proofs are ones that you
   could read. It's tried by changing each fact of a winter in turn, and by comparing any of the 9999
   convoys that read alike.
+- The last days that the log gives, and that its earlier lines stay as they were.
 - That each convoy's number keeps its winter, incidents and reports from one version to the next, and
   each course its costs, which saves and links rely on.
 - What a course costs at each level, which ship it strikes, the last day at each level of the

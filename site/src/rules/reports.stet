@@ -72,6 +72,13 @@ pub fn Dossier.consult(edit self, surveys: [Survey], winter: Winter) {
   @reports.append(surveys.map(survey => survey.answer(winter)))
 }
 
+// The dossier as it stood when only this many reports had come in.
+pub fn Dossier.up_to(self, count: Int) -> Dossier {
+  claim result.reports == @reports[..count]
+
+  Dossier { reports: @reports[..count].list() }
+}
+
 // The levels of a fact that no report has ruled out.
 pub fn Dossier.band(self, fact: Fact) -> Band {
   claim every level: Level {

@@ -1,7 +1,7 @@
 // The ship's log, written from a voyage's entries.
 import ../rules/convoy { Convoy, Cost }
 import ../rules/courses { Course, Stage }
-import ../rules/reports { Band, Report, any_level }
+import ../rules/reports { Band, Dossier, any_level }
 import ../rules/voyage { Entry, Voyage }
 import ../rules/winter { Fact, Level, last_open_day }
 
@@ -11,18 +11,20 @@ pub data Line { day: Int, kind: Kind, text: Text }
 
 // Oldest first.
 pub fn lines(voyage: Voyage) -> List<Line> {
-  reports = voyage.dossier.reports
-  before_sailing = reports[..reports.size - voyage.log.sum(entry => entry.news.size)]
+  dossier = voyage.dossier
+  var received = dossier.reports.size - voyage.log.sum(entry => entry.news.size)
   var written =
     [Line { day: 0, kind: :event, text: "Icebreaker Fortitude, for Vesper with six ships." }].list()
-  written.append(report_lines(before_sailing, 0))
+  written.append(report_lines(dossier, 0, received, 0))
   for entry in voyage.log {
     written.push(line_of(entry))
 
     // The Board goes by every report, so each has to be told. A leg's account names the ice that it
     // met, but an incident's may be the same at several levels.
     told = if entry.order is :follow(course) and course.stage.is_leg { 1 } else { 0 }
-    written.append(report_lines(entry.news[told..], entry.after.day))
+    first = received + told
+    received += entry.news.size
+    written.append(report_lines(dossier, first, received, entry.after.day))
   }
 
   if voyage.is_over() { written.push(arrival(voyage.convoy)) }
@@ -38,14 +40,17 @@ fn line_of(entry: Entry) -> Line {
   Line { day: entry.after.day, kind: kind_of(entry), text: account(entry) }
 }
 
-fn report_lines(reports: [Report], day: Int) -> List<Line> {
-  reports.map(report => Line { day, kind: :report, text: telegram(report) })
+// The reports at the positions `from..to`.
+fn report_lines(dossier: Dossier, from: Int, to: Int, day: Int) -> List<Line> {
+  List.filled_by(to - from, i => Line { day, kind: :report, text: telegram(dossier, from + i) })
 }
 
-fn telegram(report: Report) -> Text {
-  band = report.band
-  news = "{report.fact.subject}: {report.fact.describe(band.low, band.high)}."
-  if report.fact == :freeze_up { "{news} Last day to enter: {deadline(band)}." } else { news }
+// A report keeps its own words, but its last day also goes by the reports before it.
+fn telegram(dossier: Dossier, position: Int) -> Text {
+  report = dossier.reports[position]
+  news = "{report.fact.subject}: {report.fact.describe(report.band.low, report.band.high)}."
+  if report.fact != :freeze_up { return news }
+  "{news} Last day to enter: {deadline(dossier.up_to(position + 1).band(:freeze_up))}."
 }
 
 // All that's known of a fact, in a few words.

@@ -3,6 +3,7 @@ import ../rules/board
 import ../rules/command { Number }
 import ../rules/helpers { blind_plan, play, sail, sail_blind, winter_of }
 import ../rules/plan
+import ../rules/reports { Report }
 import ../rules/winter { Winter }
 
 test "the log tells each course, its losses and the arrival" {
