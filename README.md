@@ -22,8 +22,8 @@ One test is too slow for those: `stet build && SITE=site/tmp/site slow/restart_a
 3. **Face the Board.** Each option gets a fan of a hundred voyages. Point at a rib, or move the
    slider, to see that winter under every option, with its chart and its log. On a narrow screen, a
    button takes you to them and another back, and the chart slides sideways. The Board's working is
-   under the chart, and a link by the fans leads to it.
-   "Next hearing" stays in one place throughout, and the open hearing stays in sight in the row.
+   under the chart, and a link by the fans leads to it. "Next hearing" stays in one place throughout,
+   with "Hear the verdict" there in the last, and the open hearing stays in sight in the row.
 4. **Hear the verdict,** which is one of four titles, with an account of your judgment and your luck.
 5. **Try another order.** Open a hearing from the verdict's findings, and "Sail again from here".
 
@@ -224,8 +224,8 @@ keeps every order, title and mark of practice is only tested.
 - That a tab catches up with another, what the first screen lists and offers, and what a verdict says
   of practice. Three tabs are played at random against a model of these rules.
 - That "Sail again from here" goes back to the hearing that's open, whatever was picked, when it's
-  disabled, and what it says. That the bridge, the papers and the Board's screens then read as they did from harbour is
-  tried at three turns of an eleven-order voyage, with the ice on the bridge's chart.
+  disabled, and what it says. That the bridge, the papers and the Board's screens then read as they did
+  from harbour is tried at three turns of an eleven-order voyage, with the ice on the bridge's chart.
 - That no wreck's name overlaps another name, at any stop of any route. The names' widths are estimated.
 - Which facts "What you knew" has, the mark on the real level, and what picking a level or a rival does.
   No hearing has been found with a level that has no winters, so that's only tried on a made-up one, and
@@ -243,7 +243,9 @@ keeps every order, title and mark of practice is only tested.
 has only that voyage's reports, looks one stage ahead and never calls the aeroplane, so she's competent
 and not perfect. A hundred winters are also only a sample, which is why a sound order is allowed a
 margin. Even so, a close finding can differ from what more winters would give: along the best routes of
-400 convoys, 3000 winters changed the finding on 9% of options. The real winter isn't put among the
+400 convoys, 3000 winters changed the finding on 9% of options. One finding can tip the verdict, so the
+sample, or her imperfect orders, can decide a title as well as a finding. She, the hundred winters and the
+margins stay as they are, since shared challenges rely on them. The real winter isn't put among the
 hundred, and isn't kept out if it's drawn by chance.
 
 ## The code
@@ -258,5 +260,6 @@ zoomable, because on a phone it follows the icebreaker by itself. Nor is a heari
 where it only has to slide sideways at a size that can be read. A card's odds, the Board's scale and the
 waiting voyages are lists in a fixed order, and not data_tables. Nor are the working's bars and the
 account's steps, which are pictures on a common scale. They're markup and not canvas, so that their
-numbers keep their size on a phone. There are no shortcuts, since an order can't be taken back and
-shouldn't be one stray key away, and no tooltips, which a finger can't reach.
+numbers keep their size on a phone. In high contrast only those numbers show. There are no shortcuts, since
+an order can't be taken back and shouldn't be one stray key away, and no tooltips, which a finger can't
+reach.

@@ -1,5 +1,8 @@
 # Reviews
 
+The bug below has since been fixed, and the owner has answered all five questions. README.md says what
+holds today.
+
 ## 2027-01-09, at c3f5c41
 
 This looked where the review below didn't, mostly at the canvases, the device and the browser's history.
