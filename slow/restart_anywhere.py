@@ -9,11 +9,7 @@ import sys
 
 sys.path.append(str(pathlib.Path(__file__).parent.parent / "test"))
 from support.chromium import open_page
-
-ORDERS = [
-    "Take the Outer Bank", "Keep full speed", "Take the Needle", "Go back and cut her out",
-    "Take the Anvil", "Order him to keep station", "Take Hunger Strait",
-]
+from support.voyages import ANVIL_ORDERS
 
 # Where each picture is, which has the chart's zoom in it, and all that's been picked.
 STATE = """[
@@ -37,15 +33,15 @@ with open_page(7231) as page:
     restart(page, "the first screen", 3)
 
     # A restart in the middle of a passage, when the voyage changes while the canvases are away.
-    page.press("Take command", ORDERS[0])
+    page.press("Take command", ANVIL_ORDERS[0])
     page.restart_graphics()
-    page.wait_for_button(ORDERS[1])
+    page.wait_for_button(ANVIL_ORDERS[1])
     arrived = page.pictures()
     page.press("The Board of Hindsight", "Return to convoy 7231")
     if arrived != page.pictures():
         faults.append("a passage")
 
-    page.press(*ORDERS[1:])
+    page.press(*ANVIL_ORDERS[1:])
     page.wait_for_button("Read the papers")
     restart(page, "the bridge", 3)
     page.press("Read the papers")

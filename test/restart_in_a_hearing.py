@@ -2,6 +2,7 @@
 """A hearing's fans and chart come back after the browser restarts its graphics, with the pick."""
 import math
 from support.chromium import check, open_page
+from support.voyages import RECKLESS_ORDERS
 
 RED_END = "Winter 99: lives lost, day 20, 50 points"
 
@@ -16,11 +17,7 @@ def pick_rib(page, slot):
 
 
 with open_page(11) as page:
-    page.press(
-        "Take command", "Take Skerry Lead", "Let her work herself free", "Take the Needle",
-        "Run before it", "Take the Anvil", "Order him to keep station", "Take Hunger Strait",
-        "Read the papers", "Face the Board", "Next hearing",
-    )
+    page.press("Take command", *RECKLESS_ORDERS, "Read the papers", "Face the Board", "Next hearing")
     next_hearing = page.pictures()
     page.press("1. Skerries")
     check("the red end", pick_rib(page, 98), RED_END)

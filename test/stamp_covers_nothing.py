@@ -4,6 +4,7 @@
 A page test can't show this, since the style sheets' animations are over at once there.
 """
 from support.chromium import check, open_page
+from support.voyages import RECKLESS_ORDERS
 
 COVERED = """(() => {
   const [fall] = document.querySelector(".stamp").getAnimations();
@@ -17,11 +18,7 @@ COVERED = """(() => {
 })()"""
 
 with open_page(11) as page:
-    page.press(
-        "Take command", "Take Skerry Lead", "Let her work herself free", "Take the Needle",
-        "Run before it", "Take the Anvil", "Order him to keep station", "Take Hunger Strait",
-        "Read the papers", "Face the Board", "4. Gale",
-    )
+    page.press("Take command", *RECKLESS_ORDERS, "Read the papers", "Face the Board", "4. Gale")
     page.set_animated(True)
     for width in [320, 390, 760, 960, 1280]:
         page.resize(width)

@@ -2,28 +2,18 @@
 import test_tabs { BrowserTab, TestColor, css }
 import ./draw/geography
 import ./rules/command { Command }
-import ./rules/helpers { anvil_voyage, play, reckless_voyage, ruinous_voyage }
-import ./steps {
-  copy_challenge, give, heading, hear_the_verdict, offers, open_page, place, take_command, titles,
+import ./support/steps {
+  bridge_after, copy_challenge, give, heading, hear_the_verdict, hearings_on, offers, open_page,
+  place, sail_as, take_command, titles, verdict_on,
+}
+import ./support/voyages {
+  anvil_voyage, longest_voyage, orders_of, reckless_voyage, ruinous_voyage, sheltered_voyage,
 }
 import ./words/orders
 
 with test_tabs
 
 const button = "Sail again from here"
-
-fn sail(tab: BrowserTab, command: Command) {
-  steps.choose_convoy(tab, command.number)
-  for decision in command.decisions { give(tab, [orders.command(decision.order)]) }
-}
-
-fn verdict_on(command: Command, width: Int = 1280) -> BrowserTab {
-  tab = open_page()
-  tab.resize(width, 800)
-  sail(tab, command)
-  hear_the_verdict(tab)
-  tab
-}
 
 // Goes from the verdict's findings to the bridge.
 fn sail_again_from(tab: BrowserTab, order: Str) {
@@ -53,12 +43,7 @@ test "a lucky fool goes back to shelter, and then back again from that practice"
   expect log_lines(tab).last() == "The wind: a gale to a hurricane."
   expect not tab.has_text(css("main"), "Anvil")
 
-  give(tab, [
-    "Shelter behind the point",
-    "Take the Anvil",
-    "Order him to keep station",
-    "Take Hunger Strait",
-  ])
+  give(tab, orders_of(sheltered_voyage())[3..])
   expect tab.has_text(css("main"), "Anvil")
   hear_the_verdict(tab)
   stands = "This was practice. Your title on convoy 11 stands: A Lucky Fool."
@@ -139,8 +124,7 @@ test "from the first hearing, by keyboard on a phone, nothing waits until an ord
 
 test "a voyage can't be sailed again until its verdict has been heard, even in practice" {
   set_time_limit(120s)
-  tab = open_page()
-  sail(tab, reckless_voyage())
+  tab = bridge_after(reckless_voyage())
   for _ in 0..2 {
     for step in ["Read the papers", "Face the Board", "7. Last leg"] { tab.click(step) }
     expect tab.is_disabled(button) and tab.texts(css(".again small")) == ["Hear the verdict first."]
@@ -159,8 +143,7 @@ fn note(tab: BrowserTab) -> Text { tab.texts(css(".again small")).join("") }
 
 test "the button says what it gives up, once it can be pressed" {
   set_time_limit(120s)
-  tab = steps.sail_recklessly()
-  tab.click("Face the Board")
+  tab = hearings_on(reckless_voyage())
   expect tab.is_disabled(button) and note(tab) == "Hear the verdict first."
   tab.click("Skip to the verdict")
   tab.click("Let her work herself free")
@@ -174,7 +157,7 @@ test "the button says what it gives up, once it can be pressed" {
 
   tab.click(button)
   expect place(tab) == "A ship is caught, Day 2"
-  give(tab, steps.reckless_orders[1..])
+  give(tab, orders_of(reckless_voyage())[1..])
   hear_the_verdict(tab)
   expect tab.has_text(css(".practice"), "Your title on convoy 11 stands: A Lucky Fool.")
 }
@@ -207,9 +190,8 @@ fn judgments(tab: BrowserTab) -> List<Text> {
 
 test "the longest voyage comes back to the bridge that it had, and is judged as it was" {
   set_time_limit(240s)
-  command = play(407, [2; 11])
-  given = command.decisions.map(decision => orders.command(decision.order))
-  tab = take_command(407)
+  given = orders_of(longest_voyage())
+  tab = take_command(longest_voyage().number)
   var bridges = List<(List<Text>, List<TestColor>)>()
   for order in given {
     bridges.push(bridge(tab))
@@ -262,7 +244,7 @@ test "a voyage can be sailed again when nothing can be saved" {
   set_time_limit(120s)
   tab = open_page()
   tab.set_storage_full(true)
-  sail(tab, reckless_voyage())
+  sail_as(tab, reckless_voyage())
   hear_the_verdict(tab)
   sail_again_from(tab, "Take Hunger Strait")
   give(tab, ["Take Lantern Road"])

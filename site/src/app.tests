@@ -1,8 +1,9 @@
 import test_tabs { css, wait }
-import ./steps {
-  choose_convoy, give, heading, hear_the_verdict, offers, open_page, place, sail_recklessly,
-  take_command,
+import ./support/steps {
+  choose_convoy, give, heading, hear_the_verdict, hearings_on, offers, open_page, papers_on, place,
+  take_command, verdict_on,
 }
+import ./support/voyages { reckless_voyage }
 
 with test_tabs
 
@@ -29,7 +30,7 @@ test "taking command of a waiting convoy returns to its voyage, even after anoth
 
 test "a voyage that has arrived waits for its verdict, through a reload and another command" {
   set_time_limit(120s)
-  tab = sail_recklessly()
+  tab = papers_on(reckless_voyage())
   tab.reload()
   choose_convoy(tab, 12)
   tab.reload()
@@ -53,9 +54,7 @@ test "the game goes on when nothing can be saved" {
 
 test "a title counts once, and its challenge leads a friend to the same convoy" {
   set_time_limit(120s)
-  tab = sail_recklessly()
-  tab.click("Face the Board")
-  tab.click("Skip to the verdict")
+  tab = verdict_on(reckless_voyage())
   tab.click("Run before it")
   tab.click("Skip to the verdict")
   expect tab.texts(css(".quarter small")) == ["on 1 convoy so far"]
@@ -103,7 +102,7 @@ test "the regulations explain the account, and own up to what its luck includes"
 
 test "every screen fits a phone" {
   set_time_limit(120s)
-  tab = sail_recklessly()
+  tab = papers_on(reckless_voyage())
   tab.resize(360, 740)
   for step in ["Face the Board", "Skip to the verdict", "Take another convoy", "Take command"] {
     tab.click(step)
@@ -113,16 +112,14 @@ test "every screen fits a phone" {
 
 test "no run of clicks and reloads breaks the page" {
   set_time_limit(120s)
-  tab = sail_recklessly()
-  tab.click("Face the Board")
+  tab = hearings_on(reckless_voyage())
   tab.run_random_steps(60)
 }
 
 test "two tabs sail their own convoys, and neither erases the other's title" {
   set_time_limit(120s)
   second = take_command(7)
-  first = sail_recklessly()
-  first.click("Face the Board")
+  first = hearings_on(reckless_voyage())
   second.click("Take Skerry Lead")
   first.click("Skip to the verdict")
   wait(2s)
@@ -152,8 +149,7 @@ test "a tab that was opened earlier doesn't take a voyage back to where it was" 
 
 test "a voyage that's left before its verdict can't be sailed again with hindsight" {
   set_time_limit(120s)
-  tab = sail_recklessly()
-  tab.click("Face the Board")
+  tab = hearings_on(reckless_voyage())
   tab.click("The Board of Hindsight")
   choose_convoy(tab, 11)
   expect place(tab) == "Vesper, Day 8"

@@ -1,9 +1,10 @@
 // What the page makes of a damaged save.
 import test_tabs { BrowserTab, css }
-import ./steps {
-  choose_convoy, copy_challenge, give, hear_the_verdict, offers, open_page, place, reckless_orders,
-  sail_recklessly, titles,
+import ./support/steps {
+  choose_convoy, copy_challenge, give, hear_the_verdict, offers, open_page, place, sail_as, titles,
+  verdict_on,
 }
+import ./support/voyages { reckless_voyage }
 
 with test_tabs
 
@@ -100,12 +101,9 @@ test "damage that's done while the page is open is told of too" {
 
 test "a practice voyage earns nothing, even if the title before it was lost" {
   set_time_limit(120s)
-  tab = sail_recklessly()
-  tab.click("Face the Board")
-  tab.click("Skip to the verdict")
+  tab = verdict_on(reckless_voyage())
   tab.click("Take another convoy")
-  choose_convoy(tab, 11)
-  give(tab, reckless_orders)
+  sail_as(tab, reckless_voyage())
   tab.store(:local, "career", tab.stored(:local, "career")?.replace("lucky_fool", "lucky_foal"))
   hear_the_verdict(tab)
   expect tab.has_text(css(".practice"), "no longer on record") and titles(tab).is_empty()

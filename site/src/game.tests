@@ -1,8 +1,8 @@
 import json
 import test_tabs { BrowserTab, css }
 import ./rules/career { Honor, Logged }
-import ./rules/helpers { play }
-import ./steps { choose_convoy, heading, offers, open_page, place, take_command }
+import ./support/steps { choose_convoy, heading, offers, open_page, place, take_command }
+import ./support/voyages { play }
 
 with test_tabs
 

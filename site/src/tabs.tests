@@ -2,9 +2,9 @@
 import random
 import test_tabs { BrowserTab, css }
 import ./rules/command { Command, Number }
-import ./rules/helpers { command_after }
 import ./rules/verdict { Title }
-import ./steps { choose_convoy, give, heading, hear_the_verdict, offers, open_page, titles }
+import ./support/steps { choose_convoy, give, heading, hear_the_verdict, offers, open_page, titles }
+import ./support/voyages { orders_of, sail }
 import ./words/log
 import ./words/orders
 
@@ -70,8 +70,7 @@ fn face_judgment(tab: BrowserTab, held: Sailing, edit model: Model) {
 // Goes from the verdict to one of its hearings, and sails again from there unless that's refused.
 fn sail_again(tab: BrowserTab, held: Sailing, pick: Int, edit model: Model) -> Sailing? {
   (number, turn) = (held.command.number, pick % held.command.decisions.size)
-  earlier = held.command.decisions[..turn].map(decision => decision.order)
-  again = Sailing { command: command_after(number, earlier), is_practice: true }
+  again = Sailing { command: sail(number, orders_of(held.command)[..turn]), is_practice: true }
   is_refused = model.waiting.has(number) and model.sailings[number] != again
   tab.click(css("tbody tr:nth-child({turn + 1}) button"))
   expect tab.is_disabled("Sail again from here") == is_refused

@@ -1,4 +1,4 @@
-import ../rules/helpers { sail_blind, winter_of }
+import ../support/voyages { sail_blind, winter_of }
 
 fn first_trial() -> Trial { board.hear(sail_blind(winter_of(1), [])).trials[0] }
 

@@ -1,5 +1,5 @@
+import ../support/voyages { anvil_voyage, play, reckless_voyage, ruinous_voyage, sheltered_voyage }
 import ./command { Command, Number }
-import ./helpers { anvil_voyage, play, reckless_voyage, ruinous_voyage }
 import ./session { Session }
 
 fn account_of(command: Command) -> Account {
@@ -16,7 +16,7 @@ fn totals(command: Command) -> List<Int> {
 test "an account goes from the first best average to the real points" {
   expect totals(anvil_voyage()) == [5949, -1275, 2326, 7000]
   expect totals(reckless_voyage()) == [9064, -1767, 3903, 11200]
-  expect totals(reckless_voyage(in_the_gale: :shelter)) == [9064, -543, 2479, 11000]
+  expect totals(sheltered_voyage()) == [9064, -543, 2479, 11000]
   expect totals(ruinous_voyage()) == [4644, -9789, -1855, -7000]
 }
 

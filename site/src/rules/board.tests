@@ -1,6 +1,6 @@
+import ../support/voyages { blind_plan, play, sail, sail_blind, winter_of }
 import ./command { Number }
 import ./courses { Stage }
-import ./helpers { blind_plan, play, sail, sail_blind, winter_of }
 
 type Turn = Int where 0 <= it < 7
 
@@ -50,11 +50,15 @@ test "an order's average and its wins count each winter once" {
   expect strait.wins_over(road) == 100 and road.wins_over(strait) == 0 and road.wins_over(road) == 0
 }
 
+// These convoys meet the gale first.
+fn after_the_gale(number: Number) -> Voyage {
+  sail(number, ["Take the Outer Bank", "Run before it"]).voyage
+}
+
 test "convoys that have read the same get the same hearing, whatever they met later" {
-  expect hear(sail(7231, [])) == hear(sail(9953, []))
-  expect hear(sail(927, [])) == hear(sail(2053, []))
-  expect hear(sail(7396, [:outer_bank, :run_before]))
-    == hear(sail(9634, [:outer_bank, :run_before]))
+  expect hear(sail(7231, []).voyage) == hear(sail(9953, []).voyage)
+  expect hear(sail(927, []).voyage) == hear(sail(2053, []).voyage)
+  expect hear(after_the_gale(7396)) == hear(after_the_gale(9634))
 }
 
 // The incidents that each winter's log tells of, which have to be the same under every option.
@@ -72,7 +76,7 @@ fn incidents_of(voyage: Voyage) -> List<Stage> {
 }
 
 test "the reports that are still to come vary, in which arrive and in how vague they are" {
-  trial = hear(sail(7396, [:outer_bank, :run_before])).trials[0]
+  trial = hear(after_the_gale(7396)).trials[0]
 
   // The fourth order ends at the Gannets, where Vesper always reports and each passage may.
   news = trial.voyages.map(voyage => voyage.log[3].news[1..].list())
@@ -81,12 +85,12 @@ test "the reports that are still to come vary, in which arrive and in how vague 
 }
 
 test "on day 0, any incident may come first" {
-  firsts = incidents_by_winter(hear(sail(7231, []))).map(incidents => incidents[0])
+  firsts = incidents_by_winter(hear(sail(7231, []).voyage)).map(incidents => incidents[0])
   expect Stage.all.filter(stage => firsts.has(stage)) == [:captain, :beset, :distress, :gale, :fog]
 }
 
 test "after a gale, Voss and one rescue are still to come, in either order" {
-  met = Set.of(incidents_by_winter(hear(sail(7396, [:outer_bank, :run_before]))))
+  met = Set.of(incidents_by_winter(hear(after_the_gale(7396))))
   expect met.size == 4
   for rescue in [Stage.beset, :distress] {
     expect met.has([:gale, :captain, rescue]) and met.has([:gale, rescue, :captain])
@@ -94,7 +98,13 @@ test "after a gale, Voss and one rescue are still to come, in either order" {
 }
 
 test "when only the weather is to come, it's a gale about half the time, and otherwise fog" {
-  met = incidents_by_winter(hear(sail(42, [:skerry_lead, :keep_station, :needle, :cut_out])))
+  command = sail(42, [
+    "Take Skerry Lead",
+    "Order him to keep station",
+    "Take the Needle",
+    "Go back and cut her out",
+  ])
+  met = incidents_by_winter(hear(command.voyage))
   gales = met.count(incidents => incidents == [:captain, :beset, :gale])
   fogs = met.count(incidents => incidents == [:captain, :beset, :fog])
   expect 35 <= gales <= 65 and gales + fogs == 100
@@ -102,7 +112,8 @@ test "when only the weather is to come, it's a gale about half the time, and oth
 
 test "a level that bears on nothing ahead has no say in a hearing" {
   // She came free in two days in both, with the pressure easing in one and steady in the other.
-  (one, other) = (sail(5716, [:skerry_lead, :cut_out]), sail(7479, [:skerry_lead, :cut_out]))
+  given = ["Take Skerry Lead", "Go back and cut her out"]
+  (one, other) = (sail(5716, given).voyage, sail(7479, given).voyage)
   expect one.log[1].level_met() != other.log[1].level_met()
   expect hear(one).trials.map(trial => trial.total_points())
     == hear(other).trials.map(trial => trial.total_points())

@@ -1,4 +1,4 @@
-import ./helpers { play }
+import ../support/voyages { play }
 
 test "a saved voyage comes back the same" (number: Number, picks: [u8; 11]) {
   command = play(number, picks)

@@ -1,4 +1,4 @@
-import ./helpers { play }
+import ../support/voyages { play }
 
 test "an order from another stage is refused" {
   var command = Command(1)

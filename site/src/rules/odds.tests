@@ -1,3 +1,4 @@
+import ../support/voyages { winter_of }
 import ./reports { Survey }
 
 fn dossier_of(winter: Winter, facts: [Fact], middle: Band) -> Dossier {
@@ -7,8 +8,7 @@ fn dossier_of(winter: Winter, facts: [Fact], middle: Band) -> Dossier {
 }
 
 fn bad_ice_twice() -> Dossier {
-  bitter = Winter { levels: List.filled(Fact.all.size, 4) }
-  dossier_of(bitter, [:needle, :anvil], Band { low: 3, high: 4 })
+  dossier_of(winter_of(4), [:needle, :anvil], Band { low: 3, high: 4 })
 }
 
 fn share(winters: [Winter], fact: Fact, level: Level) -> F64 {

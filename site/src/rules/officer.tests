@@ -1,4 +1,4 @@
-import ./helpers { blind_plan, sail_blind, winter_of }
+import ../support/voyages { blind_plan, sail_blind, winter_of }
 import ./plan { Plan, Stop }
 import ./reports { Survey }
 import ./voyage { Order }

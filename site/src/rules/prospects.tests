@@ -1,5 +1,5 @@
+import ../support/voyages { play }
 import ./command { Number }
-import ./helpers { play }
 
 test "what a course costs was among its prospects, which add up to a hundred" (
   number: Number,

@@ -1,4 +1,4 @@
-import ./helpers { play }
+import ../support/voyages { reckless_voyage }
 
 test "nobody judges a voyage that's still at sea" {
   var session = Session(Command(7))
@@ -9,8 +9,7 @@ test "nobody judges a voyage that's still at sea" {
 }
 
 test "the Board sits when it's needed, and the title is earned at the verdict" {
-  // These are the gambles of convoy 11, which all come off.
-  var session = Session(play(11, [0, 1, 0, 0, 0, 0, 0]))
+  var session = Session(reckless_voyage())
   session.show(:newspaper)
   expect session.rulings.is_empty()
   session.show(:inquiry)

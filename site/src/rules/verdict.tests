@@ -1,4 +1,4 @@
-import ./helpers { sail_blind, winter_of }
+import ../support/voyages { sail_blind, winter_of }
 import ./winter { Winter }
 
 fn finding_on(order: Order, winter: Winter) -> Finding {

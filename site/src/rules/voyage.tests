@@ -1,4 +1,4 @@
-import ./helpers { blind_plan, sail_blind, winter_of }
+import ../support/voyages { blind_plan, sail_blind, winter_of }
 
 const careful: List<Course> = [
   :outer_bank, :shore_up, :widows_sound, :cut_out, :gannet_reach, :shelter, :lantern_road,

@@ -1,10 +1,10 @@
+import ../support/voyages { anvil_voyage, play, reckless_voyage, ruinous_voyage, sail }
+import ./board
 import ./command { Command, Number }
 import ./convoy { Convoy }
 import ./heads { Period }
-import ./helpers { anvil_voyage, command_after, play, reckless_voyage, ruinous_voyage }
 import ./voyage { Order }
 import ./winter { Fact }
-import ./board
 
 // The working that a hearing opens with, and its rival's order.
 fn opening(command: Command, turn: Int) -> (Order, Working) {
@@ -101,7 +101,7 @@ test "a level that the reports allowed is listed even if no winter has it" {
 }
 
 test "two convoys that open alike get the same working" {
-  expect opening(command_after(9953, [:follow(:outer_bank)]), 0) == opening(anvil_voyage(), 0)
+  expect opening(sail(9953, ["Take the Outer Bank"]), 0) == opening(anvil_voyage(), 0)
 }
 
 test "any hearing's levels are those of a plain count" (number: Number, picks: List<u8>, at: u8) {

@@ -1,7 +1,7 @@
 // Convoy 7 has a hard winter: close pack on both first passages, floes in the Needle, ridges in the
 // Anvil, a leaking Marten, a sinking sealer, a storm, and a harbor that shuts after day 15.
 import test_tabs { BrowserTab, css, wait }
-import ../steps { give, heading, open_page, take_command }
+import ../support/steps { give, heading, open_page, take_command }
 
 with test_tabs
 

@@ -1,7 +1,7 @@
 import json
 import test_tabs { BrowserTab, css }
 import ../rules/career { Honor, Logged }
-import ../steps { choose_convoy, open_page }
+import ../support/steps { choose_convoy, open_page }
 
 with test_tabs
 

@@ -1,6 +1,6 @@
 import test_tabs { BrowserTab, TestColor, css, wait }
 import ../draw/point { Point }
-import ../steps { give, take_command }
+import ../support/steps { give, take_command }
 
 with test_tabs
 

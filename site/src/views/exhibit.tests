@@ -1,17 +1,10 @@
 import test_tabs { BrowserTab, css, wait }
 import ../draw/fan
 import ../draw/geography
-import ../steps { sail_into_the_anvil, sail_recklessly }
+import ../support/steps { hearings_on, papers_on }
+import ../support/voyages { anvil_voyage, reckless_voyage }
 
 with test_tabs
-
-fn open_hearing(name: Str) -> BrowserTab {
-  tab = sail_recklessly()
-  tab.click("Face the Board")
-  tab.click(name)
-  wait(3s)
-  tab
-}
 
 fn point_at_rib(tab: BrowserTab, slot: Int) {
   scale = tab.bounding_box(css(".given canvas")).width / fan.width
@@ -23,7 +16,8 @@ fn title(tab: BrowserTab) -> Text { tab.texts(css(".exhibit h2")).join("") }
 
 test "pointing at a rib shows its winter under every fan, and a click keeps it" {
   set_time_limit(120s)
-  tab = open_hearing("3. Widow")
+  tab = hearings_on(reckless_voyage())
+  tab.click("3. Widow")
   point_at_rib(tab, 0)
   expect tab.has_text(css(".given .ending"), "all through")
   point_at_rib(tab, 99)
@@ -44,7 +38,7 @@ test "pointing at a rib shows its winter under every fan, and a click keeps it" 
 
 test "a rib that's picked while the fan is still opening gives its own winter" {
   set_time_limit(120s)
-  tab = sail_recklessly()
+  tab = papers_on(reckless_voyage())
   tab.set_reduced_motion(false)
   tab.click("Face the Board")
 
@@ -62,7 +56,8 @@ test "a rib that's picked while the fan is still opening gives its own winter" {
 
 test "the slider and the buttons reach any voyage without a pointer" {
   set_time_limit(120s)
-  tab = open_hearing("3. Widow")
+  tab = hearings_on(reckless_voyage())
+  tab.click("3. Widow")
   tab.type("Winter", "100")
   expect title(tab) == "Winter 100 of 100"
   expect tab.texts(css(".exhibit .words"))[0].contains("the Needle")
@@ -72,7 +67,8 @@ test "the slider and the buttons reach any voyage without a pointer" {
 
 test "a hearing with fewer options can follow a pick from the third fan" {
   set_time_limit(120s)
-  tab = open_hearing("3. Widow")
+  tab = hearings_on(reckless_voyage())
+  tab.click("3. Widow")
   tab.click(css(".trial:nth-child(3) .ending"))
   tab.click("Next hearing")
   expect tab.texts(css(".exhibit .words"))[0].starts_with("Ran before")
@@ -82,7 +78,8 @@ test "the real winter is only a remark" {
   set_time_limit(120s)
 
   // The pressure was slack, and was reported as slack to steady, which holes her 26 times in 63.
-  tab = open_hearing("2. Beset")
+  tab = hearings_on(reckless_voyage())
+  tab.click("2. Beset")
   expect tab.texts(css(".hindsight")) == [
     "The real winter, which the Board disregards. The Dagmar was caught. The pack let go of her, and she had caught us up by dark. That order went better in 0 of the hundred, and worse in 41.",
   ]
@@ -90,7 +87,8 @@ test "the real winter is only a remark" {
 
 test "the chart fills its column, and draws the voyage that's picked" {
   set_time_limit(120s)
-  tab = open_hearing("3. Widow")
+  tab = hearings_on(reckless_voyage())
+  tab.click("3. Widow")
   width = tab.bounding_box(css(".exhibit .scene")).width
   expect width > 600.0
   point = geography.Passage.widows_sound.point(0.3)
@@ -108,7 +106,8 @@ fn points_in(ending: Str) -> Int {
 
 test "the averages, the wins and the best order agree with the hundred winters, read one by one" {
   set_time_limit(120s)
-  tab = open_hearing("4. Gale")
+  tab = hearings_on(reckless_voyage())
+  tab.click("4. Gale")
   var ran = 0, sheltered = 0, wins = 0, losses = 0
   for winter in 1..=100 {
     tab.type("Winter", "{winter}")
@@ -134,7 +133,8 @@ test "the averages, the wins and the best order agree with the hundred winters, 
 
 test "the chart has the ice that the winter's log tells of" {
   set_time_limit(120s)
-  tab = open_hearing("3. Widow")
+  tab = hearings_on(reckless_voyage())
+  tab.click("3. Widow")
   scale = tab.bounding_box(css(".exhibit .ice")).width / geography.width
   places =
     List.filled_by(10, i => geography.Passage.needle.point(0.25 + 0.05 * F64(i)).shifted(0.0, 6.0))
@@ -153,13 +153,6 @@ test "the chart has the ice that the winter's log tells of" {
   expect seen.size == 2
 }
 
-fn face_the_board_at(width: Int) -> BrowserTab {
-  tab = sail_into_the_anvil()
-  tab.resize(width, 800)
-  tab.click("Face the Board")
-  tab
-}
-
 // Whether the log's last line is inside its list and its sheet, with nothing to scroll.
 fn is_log_whole(tab: BrowserTab) -> Bool {
   last = tab.bounding_box(css(".exhibit li:last-child"))
@@ -169,7 +162,7 @@ fn is_log_whole(tab: BrowserTab) -> Bool {
 
 test "the first winter's log shows down to its berth" {
   set_time_limit(120s)
-  tab = face_the_board_at(1280)
+  tab = hearings_on(anvil_voyage())
   expect tab.texts(css(".average b")) == ["59.49", "54.00", "55.69"]
   expect tab.texts(css(".exhibit .words")).last() == "Berthed at Vesper with 5 ships."
   expect is_log_whole(tab)
@@ -179,7 +172,7 @@ test "the first winter's log shows down to its berth" {
 
 test "any winter's log shows whole, at any width" {
   set_time_limit(120s)
-  tab = face_the_board_at(1280)
+  tab = hearings_on(anvil_voyage())
 
   // After the aeroplane, a log has one line more.
   tab.click(css(".trial:nth-child(3) .ending"))
@@ -194,7 +187,7 @@ test "any winter's log shows whole, at any width" {
 
 test "the page keeps its height as the pointer crosses a fan, whatever each log's length" {
   set_time_limit(120s)
-  tab = face_the_board_at(1280)
+  tab = hearings_on(anvil_voyage())
   height = tab.bounding_box(css("main")).height
   for slot in 0..100 by 7 {
     point_at_rib(tab, slot)
@@ -239,12 +232,12 @@ fn visit_a_winter(tab: BrowserTab, option: Int) {
 
 test "on a phone, one tap shows a picked winter's chart, and one more returns to its fan" {
   set_time_limit(120s)
-  visit_a_winter(face_the_board_at(390), 1)
+  visit_a_winter(hearings_on(anvil_voyage(), width: 390), 1)
 }
 
 test "wherever the chart has the page's width to itself, it's a tap from each fan, and readable" {
   set_time_limit(120s)
-  tab = face_the_board_at(1280)
+  tab = hearings_on(anvil_voyage())
   for width in [320, 390, 700, 959] {
     tab.resize(width, 800)
     for option in 1..=3 { visit_a_winter(tab, option) }
@@ -254,7 +247,7 @@ test "wherever the chart has the page's width to itself, it's a tap from each fa
 
 test "a finger slides a phone's chart along to Vesper" {
   set_time_limit(120s)
-  tab = face_the_board_at(390)
+  tab = hearings_on(anvil_voyage(), width: 390)
   tab.tap("See winter 1’s chart and log")
   for _ in 0..3 {
     tab.finger_down(css(".exhibit"), 340.0, 200.0)

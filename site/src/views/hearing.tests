@@ -1,26 +1,23 @@
 import test_tabs { BrowserTab, css, wait }
-import ../steps { give, heading, sail_recklessly, take_command }
+import ../rules/command { Command }
 import ../rules/convoy
-import ../rules/helpers { play }
+import ../support/steps { give, heading, hearings_on, papers_on, take_command }
+import ../support/voyages { longest_voyage, orders_of, reckless_voyage, ruinous_voyage, sail }
 
 with test_tabs
 
 // In convoy 7, this reaches the last leg on day 12 with the Marten and the Dagmar sunk, the St Olaf
 // holed, and 11 dead. The aeroplane then finds close pack in both passages.
-fn face_the_board_knowing_everything() -> BrowserTab {
-  tab = take_command(7)
-  give(tab, [
+fn voyage_with_nothing_hidden() -> Command {
+  sail(7, [
     "Take the Outer Bank", "Let him go home", "Take the Needle", "Hold your course",
     "Take the Anvil", "Run before it", "Wait for the aeroplane", "Take Lantern Road",
   ])
-  tab.click("Read the papers")
-  tab.click("Face the Board")
-  tab
 }
 
 test "when nothing is hidden any more, all hundred winters end alike" {
   set_time_limit(120s)
-  tab = face_the_board_knowing_everything()
+  tab = hearings_on(voyage_with_nothing_hidden())
   tab.click("8. Last leg again")
   wait(3s)
   expect heading(tab) == "“Take Lantern Road”" and tab.is_visible("On day 13, you ordered")
@@ -40,7 +37,7 @@ test "when nothing is hidden any more, all hundred winters end alike" {
 
 test "a hearing shows only what was known at the time" {
   set_time_limit(120s)
-  tab = face_the_board_knowing_everything()
+  tab = hearings_on(voyage_with_nothing_hidden())
   expect tab.texts(css(".evidence li")) == [
     "Ice in Skerry Lead: floes to ridges",
     "Ice on the Outer Bank: no report",
@@ -84,8 +81,7 @@ test "two convoys that open alike show the same first hearing" {
 
 test "every hearing shows a fan for each option, whose counts add up to a hundred" {
   set_time_limit(120s)
-  tab = sail_recklessly()
-  tab.click("Face the Board")
+  tab = hearings_on(reckless_voyage())
   for hearing, options in [3, 3, 3, 2, 3, 3, 3] {
     if hearing > 0 { tab.click("Next hearing") }
     counts = tab.texts(css(".trial dd")).filter_map(text => text.to_int())
@@ -96,7 +92,7 @@ test "every hearing shows a fan for each option, whose counts add up to a hundre
 
 test "the rim of a fan has one piece for each voyage, in the color of its outcome" {
   set_time_limit(120s)
-  tab = sail_recklessly()
+  tab = papers_on(reckless_voyage())
   tab.set_reduced_motion(false)
   tab.click("Face the Board")
   tab.click("3. Widow")
@@ -123,22 +119,10 @@ fn open_in_row(tab: BrowserTab) -> Text? {
   tab.texts(css(open_tab)).first()
 }
 
-fn face_the_board_after(number: Int, given: [Str], width: Int) -> BrowserTab {
-  tab = take_command(number)
-  tab.resize(width, 800)
-  give(tab, given)
-  tab.click("Read the papers")
-  tab.click("Face the Board")
-  tab
-}
-
 test "on a phone, taps on one spot go through every hearing, and the open one is in sight" {
   set_time_limit(120s)
-  given = [
-    "Wait for the aeroplane", "Take Skerry Lead", "Let him go home", "Take Widow’s Sound",
-    "Hold your course", "Take Gannet Reach", "Run before it", "Take Hunger Strait",
-  ]
-  tab = face_the_board_after(7, given, each(390, 320))
+  given = orders_of(ruinous_voyage())
+  tab = hearings_on(ruinous_voyage(), width: each(390, 320))
   button = tab.bounding_box("Next hearing")
   var headings = List<Text>(), in_row = List<Text?>()
   for _ in 0..8 {
@@ -157,15 +141,9 @@ test "on a phone, taps on one spot go through every hearing, and the open one is
   expect open_in_row(tab) == "7. Gale"
 }
 
-// This has eleven hearings, which is the most that there can be.
-fn face_the_board_for_longest() -> BrowserTab {
-  given = play(407, [2; 11]).decisions.map(decision => orders.command(decision.order))
-  face_the_board_after(407, given, 1280)
-}
-
 test "at any width, the button that goes on has one place and size in all of a voyage's hearings" {
   set_time_limit(240s)
-  tab = face_the_board_for_longest()
+  tab = hearings_on(longest_voyage())
   for width in [320, 390, 600, 760, 960, 1099, 1100, 1280] {
     tab.resize(width, 800)
     tab.click("1. Skerries")
@@ -182,7 +160,7 @@ test "at any width, the button that goes on has one place and size in all of a v
 
 test "the open hearing is in sight in its row, however it came to be open" {
   set_time_limit(240s)
-  tab = face_the_board_for_longest()
+  tab = hearings_on(longest_voyage())
   names = tab.texts(css("[role=tab]"))
   tab.click(names[10])
   tab.resize(320, 800)
@@ -202,7 +180,7 @@ test "the open hearing is in sight in its row, however it came to be open" {
 
 test "the row follows the hearings without moving a page that has been scrolled past it" {
   set_time_limit(240s)
-  tab = face_the_board_for_longest()
+  tab = hearings_on(longest_voyage())
   tab.resize(390, 800)
   tab.scroll_by(css("h1"), 0.0, 95.0)
   wait(1s)

@@ -1,23 +1,17 @@
 import test_tabs { BrowserTab, css }
-import ../rules/command { Command }
-import ../steps {
-  choose_convoy, copy_challenge, give, heading, hear_the_verdict, offers, reckless_orders,
-  sail_into_the_anvil, sail_recklessly, take_command, titles,
-}
 import ../rules/board
-import ../rules/helpers { play }
+import ../rules/command { Command }
+import ../support/steps {
+  choose_convoy, copy_challenge, give, heading, hear_the_verdict, offers, sail_as, take_command,
+  titles, verdict_on,
+}
+import ../support/voyages { anvil_voyage, orders_of, play, reckless_voyage, sheltered_voyage }
 
 with test_tabs
 
-fn skip_to_the_verdict(tab: BrowserTab) {
-  tab.click("Face the Board")
-  tab.click("Skip to the verdict")
-}
-
 test "gambles that all come off make a lucky fool" {
   set_time_limit(120s)
-  tab = sail_recklessly()
-  skip_to_the_verdict(tab)
+  tab = verdict_on(reckless_voyage())
   expect heading(tab) == "A Lucky Fool" and tab.texts(css(".earned b")) == ["A Lucky Fool"]
   expect tab.texts(css(".finding"))
     == ["Sound", "Sound", "Sound", "A blunder", "Sound", "Sound", "Sound"]
@@ -30,8 +24,7 @@ test "gambles that all come off make a lucky fool" {
 
 test "two doubtful orders aren't enough for a censure" {
   set_time_limit(120s)
-  tab = sail_into_the_anvil()
-  skip_to_the_verdict(tab)
+  tab = verdict_on(anvil_voyage())
   expect heading(tab) == "A Proper Hero"
   expect tab.texts(css(".finding"))
     == ["Doubtful", "Sound", "Sound", "Doubtful", "Sound", "Sound", "Sound"]
@@ -40,8 +33,7 @@ test "two doubtful orders aren't enough for a censure" {
 
 test "a row of the findings agrees with the hearing that it opens" {
   set_time_limit(120s)
-  tab = sail_recklessly()
-  skip_to_the_verdict(tab)
+  tab = verdict_on(reckless_voyage())
   expect tab.texts(css("tbody tr:nth-child(4) td"))
     == ["Run before it", "4", "Shelter behind the point", "12.24", "+16.31", "A blunder"]
   tab.click("Run before it")
@@ -66,8 +58,7 @@ test "the best order every time, in a cruel winter, makes a blameless scapegoat"
     give(tab, [orders.command(best)])
   }
 
-  tab.click("Read the papers")
-  skip_to_the_verdict(tab)
+  hear_the_verdict(tab)
   expect heading(tab) == "A Blameless Scapegoat"
   expect tab.texts(css(".finding")) == List.filled(command.decisions.size, "Sound")
 }
@@ -93,38 +84,32 @@ fn findings_for(command: Command) -> List<Text> {
 
 test "each voyage in a tab gets its own findings, and the same ones after a reload" {
   set_time_limit(120s)
-  tab = sail_recklessly()
-  skip_to_the_verdict(tab)
+  tab = verdict_on(reckless_voyage())
 
   // The first has as many orders as the voyage before it, and the second is on the same convoy.
   for (number, pick) in [(7, u8(1)), (7, u8(2))] {
     command = play(number, [pick; 11])
     tab.click("Take another convoy")
-    tab.type("Convoy number", "{number}")
-    tab.click("Take command")
-    for decision in command.decisions { give(tab, [orders.command(decision.order)]) }
-    tab.click("Read the papers")
-    skip_to_the_verdict(tab)
+    sail_as(tab, command)
+    hear_the_verdict(tab)
     expect tab.texts(css("tbody td")) == findings_for(command)
   }
 
   (title, table) = (heading(tab), tab.texts(css("tbody td")))
   tab.reload()
   tab.click("Return to convoy 7")
-  tab.click("Read the papers")
-  skip_to_the_verdict(tab)
+  hear_the_verdict(tab)
   expect heading(tab) == title and tab.texts(css("tbody td")) == table
 
   // Only the first verdict on convoy 7 is on record.
   expect title == "A Plain Fool"
-  expect tab.texts(css(".quarter")).filter(text => text.contains("so far"))
+  expect titles(tab)
     == ["A Lucky Fool on 1 convoy so far", "A Blameless Scapegoat on 1 convoy so far"]
 }
 
 test "a second sailing is practice, which waits like any other and leaves the title as it was" {
   set_time_limit(120s)
-  tab = sail_recklessly()
-  skip_to_the_verdict(tab)
+  tab = verdict_on(reckless_voyage())
 
   // To hear the first verdict again isn't practice.
   tab.reload()
@@ -138,11 +123,7 @@ test "a second sailing is practice, which waits like any other and leaves the ti
   expect tab.has_text(css("form"), "A Lucky Fool, and sailing it again is practice.")
   tab.click("Take command")
   expect tab.texts(css(".calendar strong")) == ["Day 0"]
-  give(tab, reckless_orders.map(order => if order == "Run before it" {
-    "Shelter behind the point"
-  } else {
-    order
-  }))
+  give(tab, orders_of(sheltered_voyage()))
 
   tab.reload()
   choose_convoy(tab, 11)

@@ -1,16 +1,8 @@
 import test_tabs { BrowserTab, css, wait }
-import ../rules/command { Command }
-import ../rules/helpers { anvil_voyage, play, ruinous_voyage }
-import ../steps { give, heading, hear_the_verdict, take_command }
+import ../support/steps { heading, verdict_on }
+import ../support/voyages { anvil_voyage, longest_voyage, ruinous_voyage }
 
 with test_tabs
-
-fn verdict_on(command: Command) -> BrowserTab {
-  tab = take_command(command.number)
-  for decision in command.decisions { give(tab, [orders.command(decision.order)]) }
-  hear_the_verdict(tab)
-  tab
-}
 
 test "the verdict's account gives its opening figure, judgment, luck and the real points" {
   set_time_limit(120s)
@@ -79,7 +71,7 @@ test "every step is drawn, below zero too, and no label overlaps another" {
 
 test "the longest account, with the aeroplane on every leg, fits a phone" {
   set_time_limit(120s)
-  tab = verdict_on(play(407, [2; 11]))
+  tab = verdict_on(longest_voyage())
   expect tab.count(css(".account li")) == 11 + 2
   tab.resize(390, 800)
   check_labels(tab, 390)

@@ -1,12 +1,13 @@
 import test_tabs { css }
 import ../draw/geography
-import ../steps { give, heading, sail_into_the_anvil, sail_recklessly, take_command }
+import ../support/steps { give, heading, papers_on, take_command }
+import ../support/voyages { anvil_voyage, reckless_voyage }
 
 with test_tabs
 
 test "the papers cheer a convoy that got through" {
   set_time_limit(120s)
-  tab = sail_recklessly()
+  tab = papers_on(reckless_voyage())
   expect heading(tab) == "Every Ship Safe at Vesper!"
 
   // The courses took 2, 0, 2, 0, 2, 0 and 2 days.
@@ -17,7 +18,7 @@ test "the papers cheer a convoy that got through" {
 
 test "the papers cheer a convoy that's one ship short" {
   set_time_limit(120s)
-  tab = sail_into_the_anvil()
+  tab = papers_on(anvil_voyage())
   expect heading(tab) == "Vesper Is Saved!"
   expect tab.texts(css(".story")) == [
     "The icebreaker Fortitude entered Vesper on day 15 with 5 of her 6 ships. At the bottom of the gulf: Dagmar. Holed, but afloat: St Olaf. Not a life was lost.",
@@ -44,7 +45,7 @@ test "the papers blame the order that cost most" {
 
 test "the Dagmar's wreck is named clear of the Anvil and its ice" {
   set_time_limit(120s)
-  tab = sail_into_the_anvil()
+  tab = papers_on(anvil_voyage())
   scale = tab.bounding_box(css(".scene")).width / geography.width
   caption = geography.Passage.anvil.caption
 

@@ -3,15 +3,10 @@ import ../draw/fan
 import ../rules/board
 import ../rules/command { Command }
 import ../rules/winter { Fact }
-import ../steps { sail_into_the_anvil, sail_recklessly }
+import ../support/steps { hearings_on }
+import ../support/voyages { anvil_voyage, reckless_voyage }
 
 with test_tabs
-
-fn face_the_board() -> BrowserTab {
-  tab = sail_into_the_anvil()
-  tab.click("Face the Board")
-  tab
-}
 
 // The rival, the lead, and the six figures of this stage and of later.
 fn comparison(tab: BrowserTab) -> List<Text> {
@@ -30,7 +25,7 @@ fn sentence(tab: BrowserTab) -> Text { tab.texts(css(".deciding")).join("") }
 
 test "a hearing says where the points went, against any rival" {
   set_time_limit(120s)
-  tab = face_the_board()
+  tab = hearings_on(anvil_voyage())
   expect tab.texts(css(".rivals label")) == ["Take Skerry Lead", "Wait for the aeroplane"]
   expect tab.texts(css(".head"))
     == ["Ships sunk", "Ships holed", "Ships gone home", "Lives", "Days", "Frozen out"]
@@ -66,7 +61,7 @@ test "a hearing says where the points went, against any rival" {
 
 test "the twelve bars share a scale, and each runs from zero in its figure's direction" {
   set_time_limit(120s)
-  tab = face_the_board()
+  tab = hearings_on(anvil_voyage())
   tab.click("4. Beset")
   gains = [1230, -270, -205, 230, 0, -100, 0, 30, -176, -37, 0, -1400]
   for width in [1280, 390] {
@@ -91,7 +86,7 @@ fn rows(tab: BrowserTab) -> List<Text> {
 
 test "each item in doubt lists its levels, with the real one marked" {
   set_time_limit(120s)
-  tab = face_the_board()
+  tab = hearings_on(anvil_voyage())
   expect rows(tab) == [
     "Ice in Skerry Lead | Winters | Wins | Losses | Share",
     "open water | 15 | 1 | 14 | −2.43",
@@ -111,8 +106,7 @@ test "each item in doubt lists its levels, with the real one marked" {
 
 test "a level of the freeze-up gives its last day" {
   set_time_limit(120s)
-  tab = sail_recklessly()
-  tab.click("Face the Board")
+  tab = hearings_on(reckless_voyage())
   tab.click("4. Gale")
   expect rows(tab) == [
     "The wind | Winters | Wins | Losses | Share",
@@ -158,7 +152,7 @@ fn on_the_chart(tab: BrowserTab) -> List<Text> {
 
 test "a level dims the other winters in every fan, until another hearing is opened" {
   set_time_limit(120s)
-  tab = face_the_board()
+  tab = hearings_on(anvil_voyage())
   averages = tab.texts(css(".average"))
   tab.click(css("#trial-2 .ending"))
   tab.click(close_pack)
@@ -180,7 +174,7 @@ test "a level dims the other winters in every fan, until another hearing is open
 
 test "the keyboard picks a level, replaces it with another and clears it" {
   set_time_limit(120s)
-  tab = face_the_board()
+  tab = hearings_on(anvil_voyage())
   tab.press_in(close_pack, "enter")
   expect tab.value("Winter") == "8"
 
@@ -198,7 +192,7 @@ test "the keyboard picks a level, replaces it with another and clears it" {
 
 test "a dimmed winter can still be picked, and the level stays" {
   set_time_limit(120s)
-  tab = face_the_board()
+  tab = hearings_on(anvil_voyage())
   tab.click(close_pack)
   expect not winters_where(:skerry_lead, 3).has(4)
   slot = fan.ranking(board.hear(Command(7231).voyage).trials[0]).find(4) else panic("it has a rib")
@@ -219,7 +213,7 @@ fn is_in_sight(tab: BrowserTab, target: Str) -> Bool {
 
 test "the fans come first, and a button leads from them to the working, and from a level to them" {
   set_time_limit(120s)
-  tab = face_the_board()
+  tab = hearings_on(anvil_voyage())
   for width in [1280, 390] {
     tab.resize(width, 800)
     tab.hover(css("h1"))
@@ -245,9 +239,7 @@ test "the fans come first, and a button leads from them to the working, and from
 
 test "no hearing's working is cut off on a phone, or makes it scroll sideways" {
   set_time_limit(120s)
-  tab = sail_recklessly()
-  tab.resize(390, 800)
-  tab.click("Face the Board")
+  tab = hearings_on(reckless_voyage(), width: 390)
   for hearing in 0..7 {
     if hearing > 0 { tab.click("Next hearing") }
     expect not tab.overflows_horizontally(css("html"))

@@ -1,5 +1,5 @@
 import ../rules/command { Command, Number }
-import ../rules/helpers { anvil_voyage, command_after, play, reckless_voyage }
+import ../support/voyages { anvil_voyage, play, reckless_voyage, sail }
 
 expect [9767, 305, 0, -7, -9100].map(average) == ["97.67", "3.05", "0.00", "−0.07", "−91.00"]
 expect [586, 1, 0, -1, -1400].map(difference) == ["+5.86", "+0.01", "0.00", "−0.01", "−14.00"]
@@ -55,7 +55,7 @@ test "a sentence names the figure that most favours the better order" {
 }
 
 test "with no lead, the two orders come out level" {
-  slowed = command_after(7231, [:follow(:outer_bank), :follow(:dead_slow)]).decisions[1]
+  slowed = sail(7231, ["Take the Outer Bank", "Go dead slow"]).decisions[1]
   expect deciding(working.of(slowed.voyage, verdict.rule_on(slowed), 2), :follow(:anchor))
     == "Your order and “Anchor until it lifts” come out level."
 }

@@ -1,10 +1,10 @@
 import random
 import ../rules/board
-import ../rules/command { Number }
-import ../rules/helpers { blind_plan, play, sail, sail_blind, winter_of }
+import ../rules/command { Command, Number }
 import ../rules/plan
 import ../rules/reports { Report }
 import ../rules/winter { Winter }
+import ../support/voyages { blind_plan, play, sail, sail_blind, winter_of }
 
 test "the log tells each course, its losses and the arrival" {
   winter = winter_of(0, [(:needle, 4), (:freeze_up, 4)])
@@ -80,23 +80,37 @@ test "a leg's account names the ice that it met" {
   }
 }
 
-fn freeze_up_lines(voyage: Voyage) -> List<Text> {
-  told = lines(voyage).filter(line => line.text.starts_with("Freeze-up"))
+fn freeze_up_lines(command: Command) -> List<Text> {
+  told = lines(command.voyage).filter(line => line.text.starts_with("Freeze-up"))
   told.map(line => "{line.day}: {line.text}")
 }
 
 test "a report on the freeze-up keeps its words, but gives no last day that was ruled out before" {
-  expect freeze_up_lines(sail(11, [:skerry_lead, :work_free, :needle, :shelter])) == [
+  kind = sail(11, [
+    "Take Skerry Lead",
+    "Let her work herself free",
+    "Take the Needle",
+    "Shelter behind the point",
+  ])
+  expect freeze_up_lines(kind) == [
     "0: Freeze-up at Vesper: very late to late. Last day to enter: 21 to 23.",
     "6: Freeze-up at Vesper: very late to early. Last day to enter: 21 to 23.",
   ]
-  expect freeze_up_lines(sail(150, [:outer_bank, :sail_on, :needle, :run_before])).last()
+  hard = sail(150, ["Take the Outer Bank", "Hold your course", "Take the Needle", "Run before it"])
+  expect freeze_up_lines(hard).last()
     == "9: Freeze-up at Vesper: late to very early. Last day to enter: 15."
 }
 
 test "a later report on the freeze-up leaves an earlier line as it was" {
-  voyage = sail(4657, [:outer_bank, :anchor, :widows_sound, :work_free, :anvil, :shore_up])
-  expect freeze_up_lines(voyage) == [
+  command = sail(4657, [
+    "Take the Outer Bank",
+    "Anchor until it lifts",
+    "Take Widow’s Sound",
+    "Let her work herself free",
+    "Take the Anvil",
+    "Stop and shore her up",
+  ])
+  expect freeze_up_lines(command) == [
     "0: Freeze-up at Vesper: on time to very early. Last day to enter: 15 to 19.",
     "8: Freeze-up at Vesper: on time to early. Last day to enter: 17 to 19.",
   ]

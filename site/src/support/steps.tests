@@ -1,5 +1,7 @@
 // Steps that the page tests share.
 import test_tabs { BrowserTab, css, open_blank_tab, wait }
+import ../rules/command { Command }
+import ./voyages { orders_of }
 
 // Most tests turn the animations off, which makes them several times quicker.
 pub fn open_page(address: Str = "/", is_animated: Bool = false) -> BrowserTab {
@@ -28,36 +30,44 @@ pub fn give(tab: BrowserTab, orders: [Str]) {
   }
 }
 
-pub fn heading(tab: BrowserTab) -> Text { tab.texts(css("h1")).join(" ") }
-
-// Convoy 11 has a kind winter, which forgives every gamble.
-pub const reckless_orders: List<Str> = [
-  "Take Skerry Lead", "Let her work herself free", "Take the Needle", "Run before it",
-  "Take the Anvil", "Order him to keep station", "Take Hunger Strait",
-]
-
-pub fn sail_recklessly() -> BrowserTab {
-  tab = take_command(11)
-  give(tab, reckless_orders)
-  tab.click("Read the papers")
-  tab
-}
-
-// This loses the Dagmar there.
-pub fn sail_into_the_anvil() -> BrowserTab {
-  tab = take_command(7231)
-  give(tab, [
-    "Take the Outer Bank", "Keep full speed", "Take the Needle", "Go back and cut her out",
-    "Take the Anvil", "Order him to keep station", "Take Hunger Strait",
-  ])
-  tab.click("Read the papers")
-  tab
+// Takes command from the first screen, and gives all of this command's orders.
+pub fn sail_as(tab: BrowserTab, command: Command) {
+  choose_convoy(tab, command.number)
+  give(tab, orders_of(command))
 }
 
 // Goes from the end of a voyage to its verdict.
 pub fn hear_the_verdict(tab: BrowserTab) {
   for step in ["Read the papers", "Face the Board", "Skip to the verdict"] { tab.click(step) }
 }
+
+// These four sail a voyage in a new tab, and each goes one screen further than the last.
+pub fn bridge_after(command: Command, width: Int? = none) -> BrowserTab {
+  tab = open_page()
+  if width is some(pixels) { tab.resize(pixels, 800) }
+  sail_as(tab, command)
+  tab
+}
+
+pub fn papers_on(command: Command, width: Int? = none) -> BrowserTab {
+  tab = bridge_after(command, width: width)
+  tab.click("Read the papers")
+  tab
+}
+
+pub fn hearings_on(command: Command, width: Int? = none) -> BrowserTab {
+  tab = papers_on(command, width: width)
+  tab.click("Face the Board")
+  tab
+}
+
+pub fn verdict_on(command: Command, width: Int? = none) -> BrowserTab {
+  tab = hearings_on(command, width: width)
+  tab.click("Skip to the verdict")
+  tab
+}
+
+pub fn heading(tab: BrowserTab) -> Text { tab.texts(css("h1")).join(" ") }
 
 pub fn copy_challenge(tab: BrowserTab) -> Text {
   tab.click("Copy a challenge")
