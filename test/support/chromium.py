@@ -19,6 +19,9 @@ FLAGS = [
     "--headless", "--remote-debugging-pipe", "--disable-background-networking", "--enable-gpu",
     "--ignore-gpu-blocklist", "--use-gl=angle", "--use-angle=swiftshader",
     "--enable-unsafe-swiftshader", "--disable-gpu-process-crash-limit",
+    # These turn multisampling off. With it, on a busy machine, the same strokes now and then come
+    # out with slightly different edges, and the scripts compare every pixel.
+    "--msaa_is_slow=1", "--msaa_is_slow_2=1",
 ]
 
 HELPERS = """
