@@ -2,6 +2,7 @@
 import test_tabs { BrowserTab, TestColor, css }
 import ./draw/geography
 import ./rules/command { Command }
+import ./support/pictures { chart_colors }
 import ./support/steps {
   bridge_after, copy_challenge, give, heading, hear_the_verdict, hearings_on, offers, open_page,
   place, sail_as, take_command, titles, verdict_on,
@@ -164,13 +165,11 @@ test "the button says what it gives up, once it can be pressed" {
 
 // All that the bridge says, and the colors along every passage of its chart.
 fn bridge(tab: BrowserTab) -> (List<Text>, List<TestColor>) {
-  scale = tab.bounding_box(css(".ice")).width / geography.width
-  colors = geography.Passage.all.flat_map(passage => List.filled_by(5, i => {
-    point = passage.point(0.3 + 0.1 * F64(i)).shifted(0.0, 6.0)
-    tab.color_at(css(".ice"), point.x * scale, point.y * scale)
-  }))
+  places = geography.Passage.all.flat_map(passage => {
+    List.filled_by(5, i => passage.point(0.3 + 0.1 * F64(i)).shifted(0.0, 6.0))
+  })
 
-  (tab.texts(css("main")), colors)
+  (tab.texts(css("main")), chart_colors(tab, css(".ice"), places))
 }
 
 // The papers, every hearing, the account and the findings.

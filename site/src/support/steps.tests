@@ -87,3 +87,9 @@ pub fn offers(tab: BrowserTab) -> List<Int> {
 pub fn titles(tab: BrowserTab) -> List<Text> {
   tab.texts(css(".quarter")).filter(text => text.contains("so far"))
 }
+
+// Whether all of its height is in a window that's 800 high.
+pub fn is_in_sight(tab: BrowserTab, target: Str) -> Bool {
+  box = tab.bounding_box(target)
+  box.y >= 0.0 and box.y + box.height <= 800.0
+}

@@ -1,19 +1,15 @@
 import test_tabs { BrowserTab, TestColor, css, wait }
-import ../draw/point { Point }
+import ../support/pictures { chart_color, chart_colors }
 import ../support/steps { give, take_command }
 
 with test_tabs
-
-fn color(tab: BrowserTab, layer: Str, point: Point) -> TestColor {
-  scale = tab.bounding_box(css(layer)).width / geography.width
-  tab.color_at(css(layer), point.x * scale, point.y * scale)
-}
 
 // How many of 20 places along the passage have solid ice. The outline of sketched ice is opaque
 // too, so this goes by the color.
 fn solid_ice(tab: BrowserTab, passage: Passage) -> Int {
   places = List.filled_by(20, i => passage.point(0.2 + 0.03 * F64(i)))
-  places.count(place => color(tab, ".ice", place) == TestColor { r: 207, g: 227, b: 239, a: 255 })
+  solid = TestColor { r: 207, g: 227, b: 239, a: 255 }
+  chart_colors(tab, css(".ice"), places).count(color => color == solid)
 }
 
 test "the chart hides the real ice until it has been seen" {
@@ -28,9 +24,9 @@ test "the track follows the passage that was taken, and the icebreaker is at its
   tab = take_command(7)
   give(tab, ["Take the Outer Bank"])
   wait(1s)
-  expect color(tab, ".scene", Passage.outer_bank.point(0.1)).a == 255
-  expect color(tab, ".scene", Passage.skerry_lead.point(0.4)).a < 128
-  hull = color(tab, ".scene", geography.waypoints[1])
+  expect chart_color(tab, css(".scene"), Passage.outer_bank.point(0.1)).a == 255
+  expect chart_color(tab, css(".scene"), Passage.skerry_lead.point(0.4)).a < 128
+  hull = chart_color(tab, css(".scene"), geography.waypoints[1])
   expect (hull.r, hull.g, hull.b) == (217, 80, 60)
 }
 
@@ -38,7 +34,7 @@ test "the convoy is seen under way, before its news arrives" {
   tab = take_command(7, is_animated: true)
   tab.click("Take the Outer Bank")
   wait(1250ms)
-  expect color(tab, ".scene", Passage.outer_bank.point(0.2)).a == 255
-  expect color(tab, ".scene", Passage.outer_bank.point(0.95)).a < 255
+  expect chart_color(tab, css(".scene"), Passage.outer_bank.point(0.2)).a == 255
+  expect chart_color(tab, css(".scene"), Passage.outer_bank.point(0.95)).a < 255
   expect solid_ice(tab, :outer_bank) == 0 and tab.is_visible("Day 0")
 }

@@ -1,16 +1,13 @@
 import test_tabs { BrowserTab, css, wait }
 import ../draw/fan
 import ../draw/geography
-import ../support/steps { hearings_on, papers_on }
+import ../support/pictures {
+  chart_color, chart_colors, click_rib, hex_code, point_at_rib, rim_colors, scale_of, tap_rib,
+}
+import ../support/steps { hearings_on, is_in_sight, papers_on }
 import ../support/voyages { anvil_voyage, reckless_voyage }
 
 with test_tabs
-
-fn point_at_rib(tab: BrowserTab, slot: Int) {
-  scale = tab.bounding_box(css(".given canvas")).width / fan.width
-  point = fan.pivot.step(fan.angle_of(F64(slot)), 170.0)
-  tab.point_at(css(".given canvas"), point.x * scale, point.y * scale)
-}
 
 fn title(tab: BrowserTab) -> Text { tab.texts(css(".exhibit h2")).join("") }
 
@@ -18,9 +15,9 @@ test "pointing at a rib shows its winter under every fan, and a click keeps it" 
   set_time_limit(120s)
   tab = hearings_on(reckless_voyage())
   tab.click("3. Widow")
-  point_at_rib(tab, 0)
+  point_at_rib(tab, css(".given canvas"), 0)
   expect tab.has_text(css(".given .ending"), "all through")
-  point_at_rib(tab, 99)
+  point_at_rib(tab, css(".given canvas"), 99)
   expect tab.has_text(css(".given .ending"), "lives lost")
     and tab.has_text(css(".exhibit ol"), "lives lost.")
   number = tab.value("Winter")
@@ -29,9 +26,7 @@ test "pointing at a rib shows its winter under every fan, and a click keeps it" 
 
   tab.hover(css("h1"))
   expect title(tab) == "Winter 1 of 100"
-  point_at_rib(tab, 99)
-  tab.pointer_down()
-  tab.pointer_up()
+  click_rib(tab, css(".given canvas"), 99)
   tab.hover(css("h1"))
   expect title(tab) == "Winter {number} of 100"
 }
@@ -44,13 +39,8 @@ test "a rib that's picked while the fan is still opening gives its own winter" {
 
   // The voyages have all but ended, and still lie in the order of their winters.
   wait(1500ms)
-  scale = tab.bounding_box(css(".given canvas")).width / fan.width
-  rim = fan.pivot.step(fan.angle_of(99.0), fan.rim_radius)
-  color = tab.color_at(css(".given canvas"), rim.x * scale, rim.y * scale)
-  expect "#{color.r.hex(2)}{color.g.hex(2)}{color.b.hex(2)}" == fan.color(:ships_short)
-  point_at_rib(tab, 99)
-  tab.pointer_down()
-  tab.pointer_up()
+  expect hex_code(rim_colors(tab, css(".given canvas"))[99]) == fan.color(:ships_short)
+  click_rib(tab, css(".given canvas"), 99)
   expect tab.texts(css(".given .ending")) == ["Winter 100: ships short, day 16, 54 points"]
 }
 
@@ -89,13 +79,11 @@ test "the chart fills its column, and draws the voyage that's picked" {
   set_time_limit(120s)
   tab = hearings_on(reckless_voyage())
   tab.click("3. Widow")
-  width = tab.bounding_box(css(".exhibit .scene")).width
-  expect width > 600.0
+  expect tab.bounding_box(css(".exhibit .scene")).width > 600.0
   point = geography.Passage.widows_sound.point(0.3)
-  (x, y) = (point.x * width / geography.width, point.y * width / geography.width)
-  expect tab.color_at(css(".exhibit .scene"), x, y).a < 128
+  expect chart_color(tab, css(".exhibit .scene"), point).a < 128
   tab.click(css(".trial:nth-child(2) .ending"))
-  expect tab.color_at(css(".exhibit .scene"), x, y).a == 255
+  expect chart_color(tab, css(".exhibit .scene"), point).a == 255
 }
 
 // The points at the end of a line such as "Winter 3: all through, day 14, 106 points".
@@ -135,7 +123,6 @@ test "the chart has the ice that the winter's log tells of" {
   set_time_limit(120s)
   tab = hearings_on(reckless_voyage())
   tab.click("3. Widow")
-  scale = tab.bounding_box(css(".exhibit .ice")).width / geography.width
   places =
     List.filled_by(10, i => geography.Passage.needle.point(0.25 + 0.05 * F64(i)).shifted(0.0, 6.0))
   var seen = Set<Text>()
@@ -143,9 +130,7 @@ test "the chart has the ice that the winter's log tells of" {
     tab.type("Winter", "{winter}")
     met = tab.texts(css(".exhibit .words"))[0].cut(' ').0
     if met != "Open" and met != "Ridges" { continue }
-    icy = places.count(
-      place => tab.color_at(css(".exhibit .ice"), place.x * scale, place.y * scale).a == 255
-    )
+    icy = chart_colors(tab, css(".exhibit .ice"), places).count(color => color.a == 255)
     expect if met == "Open" { icy <= 1 } else { icy >= 7 }
     seen.add(met)
   }
@@ -190,28 +175,14 @@ test "the page keeps its height as the pointer crosses a fan, whatever each log'
   tab = hearings_on(anvil_voyage())
   height = tab.bounding_box(css("main")).height
   for slot in 0..100 by 7 {
-    point_at_rib(tab, slot)
+    point_at_rib(tab, css(".given canvas"), slot)
     expect tab.bounding_box(css("main")).height == height
   }
 }
 
-// Whether all of its height is in a window that's 800 high.
-fn is_in_sight(tab: BrowserTab, target: Str) -> Bool {
-  box = tab.bounding_box(target)
-  box.y >= 0.0 and box.y + box.height <= 800.0
-}
-
-fn tap_rib(tab: BrowserTab, canvas: Str, slot: Int) {
-  scale = tab.bounding_box(canvas).width / fan.width
-  point = fan.pivot.step(fan.angle_of(F64(slot)), 170.0)
-  tab.finger_down(canvas, point.x * scale, point.y * scale)
-  tab.finger_up()
-}
-
 // The height of the chart's smallest type, on the screen.
 fn smallest_type(tab: BrowserTab) -> F64 {
-  scale = tab.bounding_box(css(".exhibit .scene")).width / geography.width
-  geography.Passage.anvil.remark("").size * scale
+  geography.Passage.anvil.remark("").size * scale_of(tab, css(".exhibit .scene"), geography.width)
 }
 
 // Picks a rib, and goes to its chart and back by buttons that need no scrolling to.

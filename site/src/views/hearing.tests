@@ -1,6 +1,7 @@
 import test_tabs { BrowserTab, css, wait }
 import ../rules/command { Command }
 import ../rules/convoy
+import ../support/pictures { hex_code, rim_colors }
 import ../support/steps { give, heading, hearings_on, papers_on, take_command }
 import ../support/voyages { longest_voyage, orders_of, reckless_voyage, ruinous_voyage, sail }
 
@@ -98,13 +99,7 @@ test "the rim of a fan has one piece for each voyage, in the color of its outcom
   tab.click("3. Widow")
   wait(3s)
   counts = tab.texts(css(".given dd")).filter_map(text => text.to_int())
-  scale = tab.bounding_box(css(".given canvas")).width / fan.width
-  rim = List.filled_by(100, slot => {
-    point = fan.pivot.step(fan.angle_of(F64(slot)), fan.rim_radius)
-    color = tab.color_at(css(".given canvas"), point.x * scale, point.y * scale)
-    "#{color.r.hex(2)}{color.g.hex(2)}{color.b.hex(2)}"
-  })
-
+  rim = rim_colors(tab, css(".given canvas")).map(hex_code)
   expect convoy.Outcome.all.map(outcome => rim.count(color => color == fan.color(outcome)))
     == counts
   expect counts.count(count => count > 0) >= 3

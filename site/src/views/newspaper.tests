@@ -1,5 +1,7 @@
 import test_tabs { css }
 import ../draw/geography
+import ../draw/point { Point }
+import ../support/pictures { chart_colors }
 import ../support/steps { give, heading, papers_on, take_command }
 import ../support/voyages { anvil_voyage, reckless_voyage }
 
@@ -46,14 +48,13 @@ test "the papers blame the order that cost most" {
 test "the Dagmar's wreck is named clear of the Anvil and its ice" {
   set_time_limit(120s)
   tab = papers_on(anvil_voyage())
-  scale = tab.bounding_box(css(".scene")).width / geography.width
   caption = geography.Passage.anvil.caption
 
   // Only snow, which is faint, may fall where those two lines are.
+  var places = List<Point>()
   for dy in -9..=27 by 3 {
-    for dx in -40..=40 by 5 {
-      point = caption.shifted(F64(dx), F64(dy))
-      expect tab.color_at(css(".scene"), point.x * scale, point.y * scale).a < 128
-    }
+    for dx in -40..=40 by 5 { places.push(caption.shifted(F64(dx), F64(dy))) }
   }
+
+  expect chart_colors(tab, css(".scene"), places).all(color => color.a < 128)
 }

@@ -3,7 +3,8 @@ import ../draw/fan
 import ../rules/board
 import ../rules/command { Command }
 import ../rules/winter { Fact }
-import ../support/steps { hearings_on }
+import ../support/pictures { click_rib, rim_colors }
+import ../support/steps { hearings_on, is_in_sight }
 import ../support/voyages { anvil_voyage, reckless_voyage }
 
 with test_tabs
@@ -125,12 +126,10 @@ const close_pack = "Ice in Skerry Lead: close pack"
 fn undimmed(tab: BrowserTab) -> List<List<Int>> {
   var fans = List<List<Int>>()
   for i, trial in board.hear(Command(7231).voyage).trials {
-    canvas = css("#trial-{i} canvas")
-    scale = tab.bounding_box(canvas).width / fan.width
+    rim = rim_colors(tab, css("#trial-{i} canvas"))
     var winters = List<Int>()
     for slot, winter in fan.ranking(trial) {
-      point = fan.pivot.step(fan.angle_of(F64(slot)), fan.rim_radius)
-      strength = tab.color_at(canvas, point.x * scale, point.y * scale).a
+      strength = rim[slot].a
       expect strength == 255 or 0 < strength < 64
       if strength == 255 { winters.push(winter) }
     }
@@ -196,19 +195,10 @@ test "a dimmed winter can still be picked, and the level stays" {
   tab.click(close_pack)
   expect not winters_where(:skerry_lead, 3).has(4)
   slot = fan.ranking(board.hear(Command(7231).voyage).trials[0]).find(4) else panic("it has a rib")
-  scale = tab.bounding_box(css("#trial-0 canvas")).width / fan.width
-  point = fan.pivot.step(fan.angle_of(F64(slot)), 170.0)
-  tab.point_at(css("#trial-0 canvas"), point.x * scale, point.y * scale)
-  tab.pointer_down()
-  tab.pointer_up()
+  click_rib(tab, css("#trial-0 canvas"), slot)
   tab.hover(css("h1"))
   expect on_the_chart(tab) == ["Take Skerry Lead", "Winter 5 of 100"]
   expect tab.attribute(close_pack, "aria-pressed") == "true"
-}
-
-fn is_in_sight(tab: BrowserTab, target: Str) -> Bool {
-  box = tab.bounding_box(target)
-  box.y >= 0.0 and box.y + box.height <= 800.0
 }
 
 test "the fans come first, and a button leads from them to the working, and from a level to them" {
