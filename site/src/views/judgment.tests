@@ -2,10 +2,10 @@ import test_tabs { BrowserTab, css }
 import ../rules/board
 import ../rules/command { Command }
 import ../support/steps {
-  choose_convoy, copy_challenge, give, heading, hear_the_verdict, offers, sail_as, take_command,
-  titles, verdict_on,
+  bridge_after, choose_convoy, copy_challenge, give, heading, hear_the_verdict, offers, papers_on,
+  sail_as, take_command, titles, verdict_on,
 }
-import ../support/voyages { anvil_voyage, orders_of, play, reckless_voyage, sheltered_voyage }
+import ../support/voyages { anvil_voyage, orders_of, play, reckless_voyage, sail, sheltered_voyage }
 
 with test_tabs
 
@@ -140,4 +140,55 @@ test "a second sailing is practice, which waits like any other and leaves the ti
   choose_convoy(tab, 12)
   tab.click("The Board of Hindsight")
   expect offers(tab) == [12]
+}
+
+test "three doubtful orders are enough for a censure, however the papers cheer" {
+  set_time_limit(120s)
+  command = sail(7193, [
+    "Take the Outer Bank", "Order him to keep station", "Take Widow’s Sound",
+    "Turn the convoy to her", "Take Gannet Reach", "Go dead slow", "Wait for the aeroplane",
+    "Take Hunger Strait",
+  ])
+  tab = papers_on(command)
+  expect heading(tab) == "Vesper Is Saved!"
+  expect tab.texts(css(".editorial"))[0].starts_with(
+    "Our view. “Turn the convoy to her,” said the commander on day 7, and how right it proved!"
+  )
+  for step in ["Face the Board", "Skip to the verdict"] { tab.click(step) }
+  expect tab.texts(css(".finding"))
+    == ["Doubtful", "Doubtful", "Sound", "Sound", "Sound", "Doubtful", "Sound", "Sound"]
+  expect tab.texts(css("tbody tr:has(.doubtful) td:nth-child(4)")) == ["3.85", "5.96", "5.45"]
+  expect heading(tab) == "A Lucky Fool"
+  expect tab.is_visible("Censured. 5 of 8 orders sound, and 3 black marks.")
+}
+
+test "a voyage that loses every ship still berths, and is judged like any other" {
+  set_time_limit(120s)
+  command = sail(655, [
+    "Take Skerry Lead", "Keep full speed", "Take the Needle", "Let her work herself free",
+    "Take the Anvil", "Order him to keep station", "Take Hunger Strait",
+  ])
+  tab = bridge_after(command)
+  expect tab.texts(css(".ships small")) == List.filled(6, "sunk")
+  expect tab.texts(css(".choice hgroup p")) == ["Berthed at Vesper with 0 ships."]
+  tab.click("Read the papers")
+  expect heading(tab) == "13 Dead in the Ice"
+  for step in ["Face the Board", "Skip to the verdict"] { tab.click(step) }
+  expect heading(tab) == "A Plain Fool"
+  expect tab.is_visible("Censured. 3 of 7 orders sound, and 12 black marks.")
+  expect tab.texts(css(".account dd")) == ["79.19", "−64.44", "−155.75", "−141"]
+}
+
+test "the findings sort by luck, and a row that has moved still opens its own hearing" {
+  set_time_limit(120s)
+  tab = verdict_on(reckless_voyage())
+  luck = css("th button", showing: "Luck")
+  tab.click(luck)
+  expect tab.texts(css("tbody td:nth-child(5)"))
+    == ["−0.06", "+1.65", "+2.06", "+3.27", "+7.12", "+8.68", "+16.31"]
+  tab.click(luck)
+  expect tab.texts(css("tbody tr:first-child :is(button, .finding)"))
+    == ["Run before it", "A blunder"]
+  tab.click(css("tbody tr:first-child button"))
+  expect tab.texts(css("[role=tab][aria-selected=true]")) == ["4. Gale"]
 }

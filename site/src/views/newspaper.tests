@@ -2,8 +2,8 @@ import test_tabs { css }
 import ../draw/geography
 import ../draw/point { Point }
 import ../support/pictures { chart_colors }
-import ../support/steps { give, heading, papers_on, take_command }
-import ../support/voyages { anvil_voyage, reckless_voyage }
+import ../support/steps { bridge_after, give, heading, papers_on, take_command }
+import ../support/voyages { anvil_voyage, reckless_voyage, sail }
 
 with test_tabs
 
@@ -57,4 +57,23 @@ test "the Dagmar's wreck is named clear of the Anvil and its ice" {
   }
 
   expect chart_colors(tab, css(".scene"), places).all(color => color.a < 128)
+}
+
+test "a convoy that outlasts the calendar is frozen in, and the papers tell each ship's fate" {
+  set_time_limit(120s)
+  command = sail(6790, [
+    "Take Skerry Lead", "Go dead slow", "Wait for the aeroplane", "Take Widow’s Sound",
+    "Let her work herself free", "Wait for the aeroplane", "Take Gannet Reach", "Let him go home",
+    "Wait for the aeroplane", "Take Lantern Road",
+  ])
+  tab = bridge_after(command)
+  expect tab.texts(css(".calendar strong")) == ["Day 25"]
+  expect tab.count(css(".days i")) == 24 and tab.count(css(".days .gone")) == 24
+  expect tab.texts(css(".logbook .words")).last()
+    == "Too late. Frozen in with 4 ships, within sight of the town."
+  tab.click("Read the papers")
+  expect heading(tab) == "Frozen In, a Mile from Port"
+  expect tab.texts(css(".story"))[0].ends_with(
+    "At the bottom of the gulf: Dagmar. Turned back: Marten. Holed, but afloat: St Olaf. Not a life was lost."
+  )
 }
