@@ -11,7 +11,8 @@ import ./views/regulations { Regulations }
 
 // The only title that's ever put on record is the one that the session has earned.
 claim before Career.hear(held: held, title: title) {
-  Session.logged returned held and Session.honor returned some(Honor { number: held.number, title })
+  Session.to_save returned held
+    and Session.honor returned some(Honor { number: held.number, title })
 }
 
 view Page() {

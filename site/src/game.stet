@@ -67,7 +67,7 @@ pub fn start(number: Number) {
 
 // Goes back to the bridge as it stood before one of this voyage's orders.
 pub fn sail_again(turn: Int) {
-  held = @session.logged()
+  held = @session.to_save()
   if @saved.change(it => it.sail_again(held, turn)) { resume(held.number) }
 }
 
@@ -86,13 +86,13 @@ pub fn show(next: Screen) {
 }
 
 pub fn give(order: Order) {
-  held = @session.logged()
+  held = @session.to_save()
   if @under_way is not none or not @session.give(order) { return }
   @saved.change(it => it.add_order(held, order))
 
   // If another tab has given an order that this one hadn't heard of, that one stands.
   follow_record(held.number)
-  if @session.logged().orders == held.orders + [order] { make_passage(order) }
+  if @session.to_save().orders == held.orders + [order] { make_passage(order) }
 }
 
 action make_passage(order: Order) {
@@ -110,6 +110,6 @@ fn end_passage() {
 
 pub fn hear_verdict() {
   title = @session.honor()?.title else return
-  held = @session.logged()
+  held = @session.to_save()
   @saved.change(it => it.hear(held, title))
 }

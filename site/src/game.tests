@@ -1,25 +1,26 @@
 import json
 import test_tabs { BrowserTab, css }
-import ./rules/career { Honor, Logged }
+import ./rules/career { Honor }
+import ./rules/saved_voyage { SavedVoyage }
 import ./support/steps { choose_convoy, heading, offers, open_page, place, take_command }
 import ./support/voyages { play }
 
 with test_tabs
 
 // Convoy 11 after this many orders. It arrives with the seventh.
-fn voyage_after(count: Int) -> Logged {
-  Logged { number: 11, orders: career.logged(play(11, [])).orders[..count].list() }
+fn voyage_after(count: Int) -> SavedVoyage {
+  SavedVoyage { number: 11, orders: saved_voyage.of(play(11, []), false).orders[..count].list() }
 }
 
 // A save from before voyages waited, when it held only the latest.
-fn career_with(latest: Logged, titled: Number) -> Text {
+fn career_with(latest: SavedVoyage, titled: Number) -> Text {
   json.fill(`{"latest":{"number":?,"orders":?},"honors":[?]}`, latest.number, latest.orders, Honor {
     number: titled,
     title: :hero,
   })
 }
 
-fn saved_voyage(tab: BrowserTab, number: Number = 11) -> Logged? {
+fn in_the_save(tab: BrowserTab, number: Number = 11) -> SavedVoyage? {
   json.decode<Career>(try tab.stored(:local, "career")).voyage_on(number)
 }
 
@@ -33,7 +34,7 @@ test "an older save's voyage waits from its first order until it has arrived and
       expect offers(tab) == [11]
       choose_convoy(tab, 11)
       kept = if (count, titled) == (7, 11) { 0 } else { count }
-      expect saved_voyage(tab)?.orders == voyage_after(kept).orders
+      expect in_the_save(tab)?.orders == voyage_after(kept).orders
       expect tab.is_visible("Day {voyage_after(kept).replay().voyage.convoy.day}")
     }
   }
@@ -42,14 +43,14 @@ test "an older save's voyage waits from its first order until it has arrived and
 test "a voyage that a tab hasn't heard of is kept too, whatever that tab holds" {
   set_time_limit(120s)
   tab = open_page()
-  others = [Logged { number: 12, orders: [] }, career.logged(play(12, []))]
+  others = [SavedVoyage { number: 12, orders: [] }, saved_voyage.of(play(12, []), false)]
   for held in others[..] + [voyage_after(0), voyage_after(5)] {
     for (count, chosen) in [(3, 11), (7, 13)] {
       tab.store(:local, "career", career_with(held, 12))
       tab.reload()
       tab.store(:local, "career", career_with(voyage_after(count), 12), is_heard: false)
       choose_convoy(tab, chosen)
-      expect saved_voyage(tab) == voyage_after(count)
+      expect in_the_save(tab) == voyage_after(count)
     }
   }
 }
@@ -68,7 +69,7 @@ test "however far behind a tab was, its next order is added to those that are sa
       tab.store(:local, "career", career_with(voyage_after(count), 12), is_heard: held % 2 == 0)
       tab.show()
       tab.click(css(".cards article:first-child button"))
-      expect saved_voyage(tab) == voyage_after(count + 1)
+      expect in_the_save(tab) == voyage_after(count + 1)
     }
   }
 }
@@ -79,9 +80,9 @@ test "an order that crosses another tab's is dropped, and the saved one stands" 
     tab = take_command(11)
     tab.store(:local, "career", career_with(voyage_after(1), 12), is_heard: false)
     steps.give(tab, [order])
-    expect place(tab) == "A ship is caught, Day 2" and saved_voyage(tab) == voyage_after(1)
+    expect place(tab) == "A ship is caught, Day 2" and in_the_save(tab) == voyage_after(1)
     steps.give(tab, ["Go back and cut her out"])
-    expect saved_voyage(tab) == voyage_after(2)
+    expect in_the_save(tab) == voyage_after(2)
     tab.store(:local, "career", none)
     tab.close()
   }
@@ -91,12 +92,12 @@ test "an order is saved beside one that another tab has just given to another co
   tab = take_command(7)
   tab.store(:local, "career", career_with(voyage_after(1), 12), is_heard: false)
   steps.give(tab, ["Take Skerry Lead", "Let him go home"])
-  expect saved_voyage(tab) == voyage_after(1) and saved_voyage(tab, number: 7)?.orders.size == 2
+  expect in_the_save(tab) == voyage_after(1) and in_the_save(tab, number: 7)?.orders.size == 2
 }
 
 test "a tab that slept through a voyage's end and its verdict can't sail it another way" {
   tab = take_command(11)
   tab.store(:local, "career", career_with(voyage_after(7), 11), is_heard: false)
   steps.give(tab, ["Take the Outer Bank"])
-  expect heading(tab) == "Vesper" and saved_voyage(tab)?.orders == voyage_after(7).orders
+  expect heading(tab) == "Vesper" and in_the_save(tab)?.orders == voyage_after(7).orders
 }

@@ -1,85 +1,18 @@
 // What's kept between visits: the last voyage on each convoy, and the titles that have been earned.
 import json { Json }
-import ./command { Command, Number }
+import ./command { Number }
+import ./saved_voyage { SavedVoyage }
 import ./verdict { Title }
 import ./voyage { Order }
-
-// A number and its orders are enough to sail a voyage again.
-pub data Logged {
-  number: Number,
-  orders: List<Order>,
-  // Whether its convoy had a title when it began.
-  is_practice: Bool = false,
-  // Whether its verdict has been heard.
-  is_heard: Bool = false,
-}
-
-pub Logged is Json
-
-pub fn Logged.is_waiting(self) -> Bool { not @orders.is_empty() and not @is_heard }
-
-// Whether it's the same voyage at the same point, heard or not.
-pub fn Logged.matches(self, other: Logged) -> Bool {
-  claim result == (Logged { ..self, is_heard: other.is_heard } == other)
-
-  @number == other.number and @orders == other.orders and @is_practice == other.is_practice
-}
-
-// The practice voyage that stands just before one of this voyage's orders.
-pub fn Logged.before(self, turn: Int) -> Logged {
-  require 0 <= turn < @orders.size
-  claim result.number == @number and result.orders == @orders[..turn]
-  claim result.is_practice and not result.is_heard
-
-  Logged { number: @number, orders: @orders[..turn].list(), is_practice: true }
-}
-
-pub fn logged(command: Command) -> Logged {
-  claim result.number == command.number and result.orders == command.voyage.orders()
-
-  Logged { number: command.number, orders: command.decisions.map(decision => decision.order) }
-}
-
-// Saved orders may have been edited, so this stops at the first that can't be given.
-pub fn Logged.replay(self) -> Command {
-  claim result.number == @number and @orders.starts_with(result.voyage.orders())
-  claim if @orders.get(result.decisions.size) is some(refused) {
-    not result.voyage.options().has(refused)
-  }
-
-  var command = Command(@number)
-  for i, order in @orders {
-    invariant command.number == @number and command.voyage.orders() == @orders[..i]
-
-    if not command.give(order) { break }
-  }
-
-  command
-}
-
-// A saved voyage comes back as the same command, whether it was finished or not.
-pub proof fn a_save_comes_back(saved: Command) {
-  claim if logged(saved).replay() returns restored { restored == saved }
-}
-
-// Sailing again comes back to the voyage just as it stood before that order, with the same orders
-// before it. A Voyage is all that the bridge is drawn from, so nothing that came later is there.
-pub proof fn comes_back_before(sailed: Command, held: Logged, turn: Int) {
-  require held.number == sailed.number and held.orders == sailed.voyage.orders()
-  require 0 <= turn < sailed.decisions.size
-  claim if held.before(turn).replay() returns again {
-    again.voyage == sailed.decisions[turn].voyage and again.decisions == sailed.decisions[..turn]
-  }
-}
 
 pub data Honor { number: Number, title: Title }
 pub Honor is Json
 
 // A voyage stays after its verdict, so that a tab that fell behind can't carry it on another way.
 pub type Career {
-  pub readonly latest: Logged? = none,
+  pub readonly latest: SavedVoyage? = none,
   // Those on the other convoys, most recent first.
-  earlier: List<Logged> = [],
+  earlier: List<SavedVoyage> = [],
   pub readonly honors: List<Honor> = [],
 }
   // A title that's on record stays there.
@@ -135,7 +68,7 @@ fn salvage(text: Str) -> Career? {
     start = opened.pop() else continue
     part = text[start..at + 1]
     if json.try_decode<Honor>(part) is some(honor) { found.honors.push(honor) }
-    voyage = json.try_decode<Logged>(part) else continue
+    voyage = json.try_decode<SavedVoyage>(part) else continue
     if found.latest is none and text[..start].trim().ends_with(`"latest":`) {
       found.latest = voyage
     } else {
@@ -154,11 +87,13 @@ fn Career.mended(self) -> Career {
   }
 
   if @latest is some(voyage) and sailed.add(voyage.number) {
-    kept.latest = voyage.mended(titled.has(voyage.number))
+    kept.latest = mended_voyage(voyage, titled.has(voyage.number))
   }
 
   for voyage in @earlier {
-    if sailed.add(voyage.number) { kept.earlier.push(voyage.mended(titled.has(voyage.number))) }
+    if sailed.add(voyage.number) {
+      kept.earlier.push(mended_voyage(voyage, titled.has(voyage.number)))
+    }
   }
 
   kept
@@ -166,22 +101,21 @@ fn Career.mended(self) -> Career {
 
 // An edited voyage keeps the orders that could be given. Older pages saved neither of its flags, so
 // one of theirs on a titled convoy counts as heard if it's over, and otherwise as practice.
-fn Logged.mended(self, is_titled: Bool) -> Logged {
-  command = @replay()
+fn mended_voyage(voyage: SavedVoyage, is_titled: Bool) -> SavedVoyage {
+  command = voyage.replay()
   is_over = command.voyage.is_over()
-  is_unmarked = is_titled and not @is_practice
-  Logged {
-    ..logged(command),
-    is_practice: @is_practice or (is_unmarked and not is_over),
-    is_heard: is_over and (@is_heard or is_unmarked),
+  is_unmarked = is_titled and not voyage.is_practice
+  SavedVoyage {
+    ..saved_voyage.of(command, voyage.is_practice or (is_unmarked and not is_over)),
+    is_heard: is_over and (voyage.is_heard or is_unmarked),
   }
 }
 
-fn Career.voyages(self) -> List<Logged> {
+fn Career.voyages(self) -> List<SavedVoyage> {
   if @latest is some(latest) { [latest] + @earlier } else { @earlier }
 }
 
-pub fn Career.voyage_on(self, number: Number) -> Logged? {
+pub fn Career.voyage_on(self, number: Number) -> SavedVoyage? {
   if @latest?.number == number { return @latest }
   @earlier.first_where(voyage => voyage.number == number)
 }
@@ -192,7 +126,7 @@ pub fn Career.title_on(self, number: Number) -> Title? {
 
 pub fn Career.is_waiting(self, number: Number) -> Bool { @voyage_on(number)?.is_waiting() == true }
 
-// The one that was most recently given an order comes first.
+// The one that was most recently begun or given an order comes first.
 pub fn Career.waiting(self) -> List<Number> {
   @voyages().filter(voyage => voyage.is_waiting()).map(voyage => voyage.number)
 }
@@ -221,18 +155,18 @@ pub fn Career.begin(edit self, number: Number) {
   }
 
   if @is_waiting(number) { return }
-  fresh = Logged { number, orders: [], is_practice: @title_on(number) is not none }
+  fresh = SavedVoyage { number, orders: [], is_practice: @title_on(number) is not none }
   put(edit @latest, edit @earlier, fresh)
 }
 
 // A waiting voyage is never replaced, so it's in the way unless it stands at that very point.
-pub fn Career.can_sail_again(self, held: Logged, turn: Int) -> Bool {
+pub fn Career.can_sail_again(self, held: SavedVoyage, turn: Int) -> Bool {
   not @is_waiting(held.number) or @voyage_on(held.number) == held.before(turn)
 }
 
 // Starts practice from just before one of `held`'s orders. Returns false, and does nothing, if
 // another voyage is waiting on that convoy, as `held` itself is until its verdict.
-pub fn Career.sail_again(edit self, held: Logged, turn: Int) -> Bool {
+pub fn Career.sail_again(edit self, held: SavedVoyage, turn: Int) -> Bool {
   require 0 <= turn < held.orders.size
   claim result == match (old self).voyage_on(held.number) {
     some(was) if was.is_waiting() => was.is_practice and was.orders == held.orders[..turn]
@@ -255,7 +189,7 @@ pub fn Career.sail_again(edit self, held: Logged, turn: Int) -> Bool {
 }
 
 // `held` is the voyage as a tab has it. Where the record disagrees, the record stands.
-pub fn Career.add_order(edit self, held: Logged, order: Order) {
+pub fn Career.add_order(edit self, held: SavedVoyage, order: Order) {
   spec is_open = (old self).voyage_on(held.number)
       .map(saved => saved.matches(held) and not saved.is_heard)
     else true
@@ -269,7 +203,7 @@ pub fn Career.add_order(edit self, held: Logged, order: Order) {
     return
   }
 
-  put(edit @latest, edit @earlier, Logged {
+  put(edit @latest, edit @earlier, SavedVoyage {
     ..held,
     orders: held.orders + [order],
     is_heard: false,
@@ -278,7 +212,7 @@ pub fn Career.add_order(edit self, held: Logged, order: Order) {
 
 // Ends a voyage's wait. Only a first sailing earns a title, since its commander has hindsight after
 // that.
-pub fn Career.hear(edit self, held: Logged, title: Title) {
+pub fn Career.hear(edit self, held: SavedVoyage, title: Title) {
   spec is_saved = (old self).voyage_on(held.number).map(saved => saved.matches(held)) else true
   spec is_first = not held.is_practice
     and every honor in old @honors { honor.number != held.number }
@@ -297,7 +231,7 @@ pub fn Career.hear(edit self, held: Logged, title: Title) {
   saved = @voyage_on(held.number) else held
   if not saved.matches(held) { return }
   if not saved.is_heard {
-    put(edit @latest, edit @earlier, Logged { ..held, is_heard: true })
+    put(edit @latest, edit @earlier, SavedVoyage { ..held, is_heard: true })
   }
 
   if not held.is_practice and @title_on(held.number) is none {
@@ -306,7 +240,7 @@ pub fn Career.hear(edit self, held: Logged, title: Title) {
 }
 
 // Makes this the latest voyage, in place of any other on its convoy.
-fn put(edit latest: Logged?, edit earlier: List<Logged>, take voyage: Logged) {
+fn put(edit latest: SavedVoyage?, edit earlier: List<SavedVoyage>, take voyage: SavedVoyage) {
   if latest.take() is some(previous) { earlier.insert(0, previous) }
   earlier.retain(other => other.number != voyage.number)
   latest = voyage

@@ -1,17 +1,7 @@
 import ../support/voyages { play }
 
-test "a saved voyage comes back the same" (number: Number, picks: [u8; 11]) {
-  command = play(number, picks)
-  expect json.decode<Logged>(json.encode(logged(command))).replay() == command
-}
-
-test "a replay stops at an order that couldn't have been given" {
-  edited = Logged { number: 7, orders: [:scout, :scout, :follow(:skerry_lead)] }
-  expect logged(edited.replay()).orders == [:scout]
-}
-
 // Sails a whole voyage on the record, and returns it as its tab then holds it.
-fn record_voyage(edit career: Career, number: Number, picks: [u8]) -> Logged {
+fn record_voyage(edit career: Career, number: Number, picks: [u8]) -> SavedVoyage {
   career.begin(number)
   for decision in play(number, picks).decisions {
     career.add_order(career.latest else panic("it has begun"), decision.order)
@@ -36,10 +26,10 @@ test "an order or a verdict from a tab that disagrees with the record changes no
   held = record_voyage(edit career, 7, [])
   before = copy career
   for count in 0..held.orders.size {
-    career.add_order(Logged { ..held, orders: held.orders[..count].list() }, :scout)
+    career.add_order(SavedVoyage { ..held, orders: held.orders[..count].list() }, :scout)
   }
 
-  career.hear(logged(play(7, [1])), :hero)
+  career.hear(saved_voyage.of(play(7, [1]), false), :hero)
   expect career == before
 }
 
@@ -85,8 +75,8 @@ test "sailing again takes the place of no waiting voyage" {
 }
 
 test "sailing again earns no title, even if the first was lost" {
-  held = logged(play(7, []))
-  var career = Career { latest: Logged { ..held, is_heard: true } }
+  held = saved_voyage.of(play(7, []), false)
+  var career = Career { latest: SavedVoyage { ..held, is_heard: true } }
   expect career.sail_again(held, 6)
   career.add_order(held.before(6), held.orders[6])
   career.hear(career.latest else panic("it has begun"), :hero)
@@ -96,7 +86,7 @@ test "sailing again earns no title, even if the first was lost" {
 test "a career is read as browsers already hold it" {
   text = `{"latest":{"number":7,"orders":["scout",{"follow":"skerry_lead"}]},"honors":[{"number":11,"title":"lucky_fool"}]}`
   expect Career.read(text) == Career {
-    latest: Logged { number: 7, orders: [:scout, :follow(:skerry_lead)] },
+    latest: SavedVoyage { number: 7, orders: [:scout, :follow(:skerry_lead)] },
     honors: [Honor { number: 11, title: :lucky_fool }],
   }
 }
@@ -179,7 +169,7 @@ test "whatever the page does to a career, it reads back undamaged" (
 
 test "an order that wasn't open, or a second entry for one convoy, counts as damage" {
   kept = Career {
-    latest: Logged { number: 7, orders: [:scout] },
+    latest: SavedVoyage { number: 7, orders: [:scout] },
     honors: [Honor { number: 8, title: :hero }],
   }
 

@@ -2,9 +2,10 @@
 // value so that no handler can leave the rulings of one voyage beside the command of another.
 import ./account { Account }
 import ./board
-import ./career { Career, Honor, Logged }
+import ./career { Career, Honor }
 import ./command { Command }
 import ./doubts
+import ./saved_voyage { SavedVoyage }
 import ./verdict { Finding, Ruling, Title }
 import ./voyage { Order }
 import ./working { Working }
@@ -43,11 +44,11 @@ pub fn Session.new(take command: Command) -> Session {
   Session { command, is_practice: false, screen: :briefing, rulings: [] }
 }
 
-pub fn Session.logged(self) -> Logged {
+pub fn Session.to_save(self) -> SavedVoyage {
   claim result.number == @command.number and result.orders == @command.voyage.orders()
   claim result.is_practice == @is_practice
 
-  Logged { ..career.logged(@command), is_practice: @is_practice }
+  saved_voyage.of(@command, @is_practice)
 }
 
 // Returns false, and does nothing, if that order isn't open now.
@@ -61,15 +62,15 @@ pub fn Session.give(edit self, order: Order) -> Bool {
 }
 
 // Goes to the saved voyage, unless it's there already. Returns whether it had to.
-pub fn Session.follow(edit self, saved: Logged) -> Bool {
-  claim result == not (old self).logged().matches(saved)
+pub fn Session.follow(edit self, saved: SavedVoyage) -> Bool {
+  claim result == not (old self).to_save().matches(saved)
   claim if result {
     @command == saved.replay() and @is_practice == saved.is_practice
   } else {
     identical(self, old self)
   }
 
-  if @logged().matches(saved) { return false }
+  if @to_save().matches(saved) { return false }
   screen: Screen = if @screen == :briefing { :briefing } else { :bridge }
   self = Session { command: saved.replay(), is_practice: saved.is_practice, screen, rulings: [] }
   true

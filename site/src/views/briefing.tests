@@ -1,11 +1,12 @@
 import json
 import test_tabs { BrowserTab, css }
-import ../rules/career { Honor, Logged }
+import ../rules/career { Honor }
+import ../rules/saved_voyage { SavedVoyage }
 import ../support/steps { choose_convoy, open_page }
 
 with test_tabs
 
-fn store_career(tab: BrowserTab, voyages: List<Logged>, titled: [Number]) {
+fn store_career(tab: BrowserTab, voyages: List<SavedVoyage>, titled: [Number]) {
   honors = titled.map(number => Honor { number, title: :lucky_fool })
   text =
     json.fill(`{"latest":?,"earlier":?,"honors":?}`, voyages.first(), voyages[1..].list(), honors)
@@ -20,9 +21,9 @@ test "whatever a convoy's past, its link offers it, and the box says where it st
   store_career(
     tab,
     [
-      Logged { number: 1, orders: [] },
-      Logged { number: 2, orders: [:follow(:skerry_lead)] },
-      Logged { number: 3, orders: [:follow(:skerry_lead)], is_practice: true },
+      SavedVoyage { number: 1, orders: [] },
+      SavedVoyage { number: 2, orders: [:follow(:skerry_lead)] },
+      SavedVoyage { number: 3, orders: [:follow(:skerry_lead)], is_practice: true },
     ],
     [3, 4],
   )
@@ -54,7 +55,7 @@ test "whatever a convoy's past, its link offers it, and the box says where it st
 test "coming back from play offers a number that's neither waiting nor titled, while there is one" {
   set_time_limit(120s)
   tab = open_page()
-  waiting = [Logged { number: 7, orders: [:follow(:skerry_lead)] }].list()
+  waiting = [SavedVoyage { number: 7, orders: [:follow(:skerry_lead)] }].list()
   others = List.filled_by(9999, i => Number(i + 1)).filter(number => number != 7)
   store_career(tab, waiting, others.filter(number => number != 4321))
   tab.visit("/?convoy=11")
@@ -72,7 +73,7 @@ test "coming back from play offers a number that's neither waiting nor titled, w
 
 test "a waiting voyage is in sight as the page opens on a laptop" {
   tab = open_page()
-  store_career(tab, [Logged { number: 7, orders: [:follow(:skerry_lead)] }], [])
+  store_career(tab, [SavedVoyage { number: 7, orders: [:follow(:skerry_lead)] }], [])
   tab.visit("/?convoy=7")
   button = tab.bounding_box("Return to convoy 7")
   expect button.y + button.height <= 800.0

@@ -116,7 +116,7 @@ view Next() {
 }
 
 view SailAgain(turn: Int) {
-  live held = game.session.logged()
+  live held = game.session.to_save()
   live is_open = game.record.can_sail_again(@held, turn)
 
   <div class="again">
