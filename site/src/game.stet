@@ -4,13 +4,14 @@ import storage
 import tab
 import ./rules/career { Career }
 import ./rules/command { Command, Number }
+import ./rules/save
 import ./rules/session { Screen, Session }
 import ./rules/voyage { Order }
 
 // An order takes effect at once, but the bridge only hears the result after this long.
 pub const passage_time = 1800ms
 
-live saved = storage.slot("career", Career(), from_text: Career.read, on.outside_change: catch_up())
+live saved = storage.slot("career", Career(), from_text: save.read, on.outside_change: catch_up())
 pub live record = @saved.value
 
 // Whether the save has been found damaged at any time on this visit.
@@ -46,7 +47,7 @@ fn follow_record(number: Number) {
 // The slot only keeps an old text that it can read nothing of, so this keeps any that's damaged.
 fn look_for_damage() {
   text = Storage.get(:local, "career") else return
-  if text == json.encode(@record) or not career.is_damaged(text) { return }
+  if text == json.encode(@record) or not save.is_damaged(text) { return }
   @has_lost_some = true
   _ = Storage.set(:local, "career.unread", text)
 }

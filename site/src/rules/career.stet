@@ -12,7 +12,7 @@ pub Honor is Json
 pub type Career {
   pub readonly latest: SavedVoyage? = none,
   // Those on the other convoys, most recent first.
-  earlier: List<SavedVoyage> = [],
+  pub readonly earlier: List<SavedVoyage> = [],
   pub readonly honors: List<Honor> = [],
 }
   // A title that's on record stays there.
@@ -39,79 +39,15 @@ pub type Career {
 
 pub Career is Json
 
-pub fn Career.new() -> Career { Career {} }
-
-// Reads all that can be read of a save. It's none if that's nothing.
-pub fn Career.read(text: Str) -> Career? { (read_whole(text) else try salvage(text)).mended() }
-
-// Whether `Career.read` has to leave out any of this save.
-pub fn is_damaged(text: Str) -> Bool {
-  whole = read_whole(text) else return true
-  kept = whole.mended()
-  kept.honors != whole.honors
-    or kept.voyages().map(voyage => voyage.orders) != whole.voyages().map(voyage => voyage.orders)
+pub fn Career.new(
+  take latest: SavedVoyage? = none,
+  take earlier: List<SavedVoyage> = [],
+  take honors: List<Honor> = [],
+) -> Career {
+  Career { latest, earlier, honors }
 }
 
-// A name that it doesn't know is refused, since a misspelt "honors" would otherwise read as none.
-fn read_whole(text: Str) -> Career? {
-  json.decode_saved<Career>(text) catch _ { none }
-}
-
-pub proof fn a_career_reads_back(career: Career) { claim read_whole(json.encode(career)) == career }
-
-// Tries what lies between each pair of braces by itself, so the rest of the text needn't be JSON.
-fn salvage(text: Str) -> Career? {
-  var found = Career {}, opened = List<Int>()
-  for at, byte in text.bytes {
-    if byte == '{' { opened.push(at) }
-    if byte != '}' { continue }
-    start = opened.pop() else continue
-    part = text[start..at + 1]
-    if json.try_decode<Honor>(part) is some(honor) { found.honors.push(honor) }
-    voyage = json.try_decode<SavedVoyage>(part) else continue
-    if found.latest is none and text[..start].trim().ends_with(`"latest":`) {
-      found.latest = voyage
-    } else {
-      found.earlier.push(voyage)
-    }
-  }
-
-  if found == Career {} { none } else { found }
-}
-
-// Keeps the first title and the first voyage on each convoy, since an edited save may have more.
-fn Career.mended(self) -> Career {
-  var kept = Career {}, titled = Set<Number>(), sailed = Set<Number>()
-  for honor in @honors {
-    if titled.add(honor.number) { kept.honors.push(honor) }
-  }
-
-  if @latest is some(voyage) and sailed.add(voyage.number) {
-    kept.latest = mended_voyage(voyage, titled.has(voyage.number))
-  }
-
-  for voyage in @earlier {
-    if sailed.add(voyage.number) {
-      kept.earlier.push(mended_voyage(voyage, titled.has(voyage.number)))
-    }
-  }
-
-  kept
-}
-
-// An edited voyage keeps the orders that could be given. Older pages saved neither of its flags, so
-// one of theirs on a titled convoy counts as heard if it's over, and otherwise as practice.
-fn mended_voyage(voyage: SavedVoyage, is_titled: Bool) -> SavedVoyage {
-  command = voyage.replay()
-  is_over = command.voyage.is_over()
-  is_unmarked = is_titled and not voyage.is_practice
-  SavedVoyage {
-    ..saved_voyage.of(command, voyage.is_practice or (is_unmarked and not is_over)),
-    is_heard: is_over and (voyage.is_heard or is_unmarked),
-  }
-}
-
-fn Career.voyages(self) -> List<SavedVoyage> {
+pub fn Career.voyages(self) -> List<SavedVoyage> {
   if @latest is some(latest) { [latest] + @earlier } else { @earlier }
 }
 

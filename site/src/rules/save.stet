@@ -1,0 +1,78 @@
+// Reads the browser's save, which may be damaged, or may have been written by an older page.
+import json
+import ./career { Career, Honor }
+import ./command { Number }
+import ./saved_voyage { SavedVoyage }
+
+// Reads all that can be read of a save. It's none if that's nothing.
+pub fn read(text: Str) -> Career? { mended(read_whole(text) else try salvage(text)) }
+
+// Whether `read` has to leave out any of this save.
+pub fn is_damaged(text: Str) -> Bool {
+  whole = read_whole(text) else return true
+  kept = mended(whole)
+  kept.honors != whole.honors
+    or kept.voyages().map(voyage => voyage.orders) != whole.voyages().map(voyage => voyage.orders)
+}
+
+// A name that it doesn't know is refused, since a misspelt "honors" would otherwise read as none.
+fn read_whole(text: Str) -> Career? {
+  json.decode_saved<Career>(text) catch _ { none }
+}
+
+pub proof fn a_career_reads_back(career: Career) { claim read_whole(json.encode(career)) == career }
+
+// Tries what lies between each pair of braces by itself, so the rest of the text needn't be JSON.
+fn salvage(text: Str) -> Career? {
+  var latest: SavedVoyage? = none, earlier = List<SavedVoyage>(), honors = List<Honor>()
+  var opened = List<Int>()
+  for at, byte in text.bytes {
+    if byte == '{' { opened.push(at) }
+    if byte != '}' { continue }
+    start = opened.pop() else continue
+    part = text[start..at + 1]
+    if json.try_decode<Honor>(part) is some(honor) { honors.push(honor) }
+    voyage = json.try_decode<SavedVoyage>(part) else continue
+    if latest is none and text[..start].trim().ends_with(`"latest":`) {
+      latest = voyage
+    } else {
+      earlier.push(voyage)
+    }
+  }
+
+  found = Career(latest: latest, earlier: earlier, honors: honors)
+  if found == Career() { none } else { found }
+}
+
+// Keeps the first title and the first voyage on each convoy, since an edited save may have more.
+fn mended(found: Career) -> Career {
+  var honors = List<Honor>(), titled = Set<Number>()
+  for honor in found.honors {
+    if titled.add(honor.number) { honors.push(honor) }
+  }
+
+  var latest: SavedVoyage? = none, earlier = List<SavedVoyage>(), sailed = Set<Number>()
+  if found.latest is some(voyage) and sailed.add(voyage.number) {
+    latest = mended_voyage(voyage, titled.has(voyage.number))
+  }
+
+  for voyage in found.earlier {
+    if sailed.add(voyage.number) {
+      earlier.push(mended_voyage(voyage, titled.has(voyage.number)))
+    }
+  }
+
+  Career(latest: latest, earlier: earlier, honors: honors)
+}
+
+// An edited voyage keeps the orders that could be given. Older pages saved neither of its flags, so
+// one of theirs on a titled convoy counts as heard if it's over, and otherwise as practice.
+fn mended_voyage(voyage: SavedVoyage, is_titled: Bool) -> SavedVoyage {
+  command = voyage.replay()
+  is_over = command.voyage.is_over()
+  is_unmarked = is_titled and not voyage.is_practice
+  SavedVoyage {
+    ..saved_voyage.of(command, voyage.is_practice or (is_unmarked and not is_over)),
+    is_heard: is_over and (voyage.is_heard or is_unmarked),
+  }
+}
