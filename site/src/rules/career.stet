@@ -95,9 +95,14 @@ pub fn Career.begin(edit self, number: Number) {
   put(edit @latest, edit @earlier, fresh)
 }
 
+// What's in the way of sailing again: the voyage itself until its verdict, or another tab's.
+pub type Obstacle = unheard_verdict | other_voyage
+
 // A waiting voyage is never replaced, so it's in the way unless it stands at that very point.
-pub fn Career.can_sail_again(self, held: SavedVoyage, turn: Int) -> Bool {
-  not @is_waiting(held.number) or @voyage_on(held.number) == held.before(turn)
+pub fn Career.obstacle(self, held: SavedVoyage, turn: Int) -> Obstacle? {
+  saved = try @voyage_on(held.number)
+  if not saved.is_waiting() or saved == held.before(turn) { return none }
+  if saved == held { :unheard_verdict } else { :other_voyage }
 }
 
 // Starts practice from just before one of `held`'s orders. Returns false, and does nothing, if
@@ -119,7 +124,7 @@ pub fn Career.sail_again(edit self, held: SavedVoyage, turn: Int) -> Bool {
     other == held.number or @voyage_on(other) == (old self).voyage_on(other)
   }
 
-  if not @can_sail_again(held, turn) { return false }
+  if @obstacle(held, turn) is not none { return false }
   put(edit @latest, edit @earlier, held.before(turn))
   true
 }

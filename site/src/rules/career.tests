@@ -56,14 +56,14 @@ test "sailing again takes the place of no waiting voyage" {
   held = record_voyage(edit career, 7, [])
   unheard = copy career
   for turn in 0..held.orders.size { expect not career.sail_again(held, turn) }
-  expect career == unheard
+  expect career == unheard and career.obstacle(held, 3) == :unheard_verdict
 
   // The first hearing's practice has no orders, so it's in nobody's way.
   career.hear(held, :scapegoat)
   expect career.sail_again(held, 0) and career.sail_again(held, 3)
   practising = copy career
   for turn in 0..held.orders.size { expect career.sail_again(held, turn) == (turn == 3) }
-  expect career == practising
+  expect career == practising and career.obstacle(held, 2) == :other_voyage
 }
 
 test "sailing again earns no title, even if the first was lost" {

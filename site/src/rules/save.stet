@@ -2,7 +2,9 @@
 import json
 import ./career { Career, Honor }
 import ./command { Number }
+import ./practice
 import ./saved_voyage { SavedVoyage }
+import ./verdict { Title }
 
 // Reads all that can be read of a save. It's none if that's nothing.
 pub fn read(text: Str) -> Career? { mended(read_whole(text) else try salvage(text)) }
@@ -46,33 +48,37 @@ fn salvage(text: Str) -> Career? {
 
 // Keeps the first title and the first voyage on each convoy, since an edited save may have more.
 fn mended(found: Career) -> Career {
-  var honors = List<Honor>(), titled = Set<Number>()
+  var honors = List<Honor>(), titles = Map<Number, Title>()
   for honor in found.honors {
-    if titled.add(honor.number) { honors.push(honor) }
+    if titles.has(honor.number) { continue }
+    titles[honor.number] = honor.title
+    honors.push(honor)
   }
 
   var latest: SavedVoyage? = none, earlier = List<SavedVoyage>(), sailed = Set<Number>()
   if found.latest is some(voyage) and sailed.add(voyage.number) {
-    latest = mended_voyage(voyage, titled.has(voyage.number))
+    latest = mended_voyage(voyage, titles.get(voyage.number))
   }
 
   for voyage in found.earlier {
     if sailed.add(voyage.number) {
-      earlier.push(mended_voyage(voyage, titled.has(voyage.number)))
+      earlier.push(mended_voyage(voyage, titles.get(voyage.number)))
     }
   }
 
   Career(latest: latest, earlier: earlier, honors: honors)
 }
 
-// An edited voyage keeps the orders that could be given. Older pages saved neither of its flags, so
-// one of theirs on a titled convoy counts as heard if it's over, and otherwise as practice.
-fn mended_voyage(voyage: SavedVoyage, is_titled: Bool) -> SavedVoyage {
+// An edited voyage keeps the orders that could be given. Older pages didn't save whether a verdict
+// was heard, but it must have been if this is the sailing that earned the standing title.
+fn mended_voyage(voyage: SavedVoyage, standing: Title?) -> SavedVoyage {
   command = voyage.replay()
   is_over = command.voyage.is_over()
-  is_unmarked = is_titled and not voyage.is_practice
+  is_practice =
+    practice.counts(voyage.is_practice, standing, if is_over { :arrived } else { :at_sea })
+  has_earned_it = standing is not none and not is_practice
   SavedVoyage {
-    ..saved_voyage.of(command, voyage.is_practice or (is_unmarked and not is_over)),
-    is_heard: is_over and (voyage.is_heard or is_unmarked),
+    ..saved_voyage.of(command, is_practice),
+    is_heard: is_over and (voyage.is_heard or has_earned_it),
   }
 }

@@ -5,6 +5,7 @@ import ./board
 import ./career { Career, Honor }
 import ./command { Command }
 import ./doubts
+import ./practice
 import ./saved_voyage { SavedVoyage }
 import ./verdict { Finding, Ruling, Title }
 import ./voyage { Order }
@@ -135,6 +136,11 @@ pub fn Session.honor(self) -> Honor? {
 
   if @screen != :judgment { return none }
   Honor { number: @command.number, title: @title() }
+}
+
+// Whether the verdict calls this voyage practice.
+pub fn Session.counts_as_practice(self, record: Career) -> Bool {
+  practice.counts(@is_practice, record.title_on(@command.number), :judged(@title()))
 }
 
 // The title that a challenge may quote. It's none after practice on a convoy whose title was lost.

@@ -4,6 +4,7 @@ import widgets/tabs
 import ../draw/fan
 import ../game
 import ../inquiry
+import ../rules/career { Obstacle }
 import ../rules/command { Decision }
 import ../rules/verdict { Ruling }
 import ../words/findings
@@ -116,23 +117,24 @@ view Next() {
 }
 
 view SailAgain(turn: Int) {
-  live held = game.session.to_save()
-  live is_open = game.record.can_sail_again(@held, turn)
+  live obstacle = game.record.obstacle(game.session.to_save(), turn)
 
   <div class="again">
-    <button disabled={not @is_open} aria-describedby="again-note" on.click={game.sail_again(turn)}>
+    <button
+      disabled={@obstacle is not none}
+      aria-describedby="again-note"
+      on.click={game.sail_again(turn)}
+    >
       "Sail again from here"
     </button>
-    <small id="again-note" role="status">
-      if @is_open {
-        "This voyage’s hearings won’t be kept."
-      } else if game.record.voyage_on(@held.number) == @held {
-        "Hear the verdict first."
-      } else {
-        "Finish the voyage that’s waiting on this convoy first."
-      }
-    </small>
+    <small id="again-note" role="status">{again_note(@obstacle)}</small>
   </div>
+}
+
+table again_note(obstacle: Obstacle?) -> Str {
+  none                   => "This voyage’s hearings won’t be kept."
+  some(:unheard_verdict) => "Hear the verdict first."
+  some(:other_voyage)    => "Finish the voyage that’s waiting on this convoy first."
 }
 
 // What the reports said of the facts that the choice turned on.

@@ -46,13 +46,11 @@ pub view Judgment() {
 
 view Practice() {
   number = game.command.number
-  standing = game.record.title_on(number)
 
-  // An older page didn't mark a second sailing, but one that earns another title must be one.
-  if game.session.is_practice or (standing is not none and standing != inquiry.title) {
+  if game.session.counts_as_practice(game.record) {
     <p class="practice">
       "This was practice. "
-      if standing is some(title) {
+      if game.record.title_on(number) is some(title) {
         "Your title on convoy {number} stands: " <b>{title.label}</b> "."
       } else {
         "The title that your first sailing earned is no longer on record."
