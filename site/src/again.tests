@@ -184,7 +184,7 @@ fn judgments(tab: BrowserTab) -> List<Text> {
 
   shown.append(tab.texts(css("main")))
   tab.click("Hear the verdict")
-  shown + tab.texts(css("h1, .summing-up dl, .account, .record"))
+  shown + tab.texts(css("h1, .summing-up dl, .account, .findings"))
 }
 
 test "the longest voyage comes back to the bridge that it had, and is judged as it was" {

@@ -1,6 +1,6 @@
 import widgets/toasts
 import ./game
-import ./rules/career { Career, Honor }
+import ./rules/record { Honor, Record }
 import ./rules/session { Session }
 import ./views/bridge { Bridge }
 import ./views/briefing { Briefing }
@@ -10,7 +10,7 @@ import ./views/newspaper { Newspaper }
 import ./views/regulations { Regulations }
 
 // The only title that's ever put on record is the one that the session has earned.
-claim before Career.hear(held: held, title: title) {
+claim before Record.hear(held: held, title: title) {
   Session.to_save returned held
     and Session.honor returned some(Honor { number: held.number, title })
 }

@@ -83,11 +83,11 @@ test "a misspelt title costs only itself" {
   }
 }
 
-test "if nothing can be read, the page says so and starts a new career" {
-  tab = open_with("not a career")
+test "if nothing can be read, the page says so and starts a new record" {
+  tab = open_with("not a record")
   expect tells_of_a_loss(tab) and titles_shown(tab).is_empty() and offers(tab).is_empty()
   sail_convoy_12_and_reload(tab)
-  expect offers(tab) == [12] and tab.stored(:local, "career.unread") == "not a career"
+  expect offers(tab) == [12] and tab.stored(:local, "career.unread") == "not a record"
 }
 
 test "damage that's done while the page is open is told of too" {

@@ -2,7 +2,7 @@
 import json
 import storage
 import tab
-import ./rules/career { Career }
+import ./rules/record { Record }
 import ./rules/command { Command, Number }
 import ./rules/save
 import ./rules/session { Screen, Session }
@@ -11,7 +11,8 @@ import ./rules/voyage { Order }
 // An order takes effect at once, but the bridge only hears the result after this long.
 pub const passage_time = 1800ms
 
-live saved = storage.slot("career", Career(), from_text: save.read, on.outside_change: catch_up())
+// Browsers already hold the record under the name "career".
+live saved = storage.slot("career", Record(), from_text: save.read, on.outside_change: catch_up())
 pub live record = @saved.value
 
 // Whether the save has been found damaged at any time on this visit.

@@ -136,7 +136,7 @@ class QuietHandler(http.server.SimpleHTTPRequestHandler):
 
 @contextlib.contextmanager
 def open_page(convoy, is_animated=False):
-    """Opens the first screen in a new career, with this convoy in the box."""
+    """Opens the first screen with nothing on record, with this convoy in the box."""
     handler = functools.partial(QuietHandler, directory=os.environ["SITE"])
     server = http.server.ThreadingHTTPServer(("127.0.0.1", 0), handler)
     threading.Thread(target=server.serve_forever, daemon=True).start()

@@ -1,13 +1,13 @@
 // Reads the browser's save, which may be damaged, or may have been written by an older page.
 import json
-import ./career { Career, Honor }
+import ./record { Honor, Record }
 import ./command { Number }
 import ./practice
 import ./saved_voyage { SavedVoyage }
 import ./verdict { Title }
 
 // Reads all that can be read of a save. It's none if that's nothing.
-pub fn read(text: Str) -> Career? { mended(read_whole(text) else try salvage(text)) }
+pub fn read(text: Str) -> Record? { mended(read_whole(text) else try salvage(text)) }
 
 // Whether `read` has to leave out any of this save.
 pub fn is_damaged(text: Str) -> Bool {
@@ -18,14 +18,14 @@ pub fn is_damaged(text: Str) -> Bool {
 }
 
 // A name that it doesn't know is refused, since a misspelt "honors" would otherwise read as none.
-fn read_whole(text: Str) -> Career? {
-  json.decode_saved<Career>(text) catch _ { none }
+fn read_whole(text: Str) -> Record? {
+  json.decode_saved<Record>(text) catch _ { none }
 }
 
-pub proof fn a_career_reads_back(career: Career) { claim read_whole(json.encode(career)) == career }
+pub proof fn a_record_reads_back(record: Record) { claim read_whole(json.encode(record)) == record }
 
 // Tries what lies between each pair of braces by itself, so the rest of the text needn't be JSON.
-fn salvage(text: Str) -> Career? {
+fn salvage(text: Str) -> Record? {
   var latest: SavedVoyage? = none, earlier = List<SavedVoyage>(), honors = List<Honor>()
   var opened = List<Int>()
   for at, byte in text.bytes {
@@ -42,12 +42,12 @@ fn salvage(text: Str) -> Career? {
     }
   }
 
-  found = Career(latest: latest, earlier: earlier, honors: honors)
-  if found == Career() { none } else { found }
+  found = Record(latest: latest, earlier: earlier, honors: honors)
+  if found == Record() { none } else { found }
 }
 
 // Keeps the first title and the first voyage on each convoy, since an edited save may have more.
-fn mended(found: Career) -> Career {
+fn mended(found: Record) -> Record {
   var honors = List<Honor>(), titles = Map<Number, Title>()
   for honor in found.honors {
     if titles.has(honor.number) { continue }
@@ -66,7 +66,7 @@ fn mended(found: Career) -> Career {
     }
   }
 
-  Career(latest: latest, earlier: earlier, honors: honors)
+  Record(latest: latest, earlier: earlier, honors: honors)
 }
 
 // An edited voyage keeps the orders that could be given. Older pages didn't save whether a verdict

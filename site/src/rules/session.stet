@@ -2,7 +2,7 @@
 // value so that no handler can leave the rulings of one voyage beside the command of another.
 import ./account { Account }
 import ./board
-import ./career { Career, Honor }
+import ./record { Honor, Record }
 import ./command { Command }
 import ./doubts
 import ./practice
@@ -139,12 +139,12 @@ pub fn Session.honor(self) -> Honor? {
 }
 
 // Whether the verdict calls this voyage practice.
-pub fn Session.counts_as_practice(self, record: Career) -> Bool {
+pub fn Session.counts_as_practice(self, record: Record) -> Bool {
   practice.counts(@is_practice, record.title_on(@command.number), :judged(@title()))
 }
 
 // The title that a challenge may quote. It's none after practice on a convoy whose title was lost.
-pub fn Session.standing_title(self, record: Career) -> Title? {
+pub fn Session.standing_title(self, record: Record) -> Title? {
   spec recorded = record.title_on(@command.number)
   claim if @is_practice or recorded is not none { result == recorded } else { result == @title() }
 

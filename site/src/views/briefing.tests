@@ -1,12 +1,12 @@
 import json
 import test_tabs { BrowserTab, css }
-import ../rules/career { Honor }
+import ../rules/record { Honor }
 import ../rules/saved_voyage { SavedVoyage }
 import ../support/steps { choose_convoy, open_page }
 
 with test_tabs
 
-fn store_career(tab: BrowserTab, voyages: List<SavedVoyage>, titled: [Number]) {
+fn store_record(tab: BrowserTab, voyages: List<SavedVoyage>, titled: [Number]) {
   honors = titled.map(number => Honor { number, title: :lucky_fool })
   text =
     json.fill(`{"latest":?,"earlier":?,"honors":?}`, voyages.first(), voyages[1..].list(), honors)
@@ -18,7 +18,7 @@ fn hint(tab: BrowserTab) -> Text { tab.texts(css("form small")).join(" ") }
 test "whatever a convoy's past, its link offers it, and the box says where it stands" {
   set_time_limit(120s)
   tab = open_page()
-  store_career(
+  store_record(
     tab,
     [
       SavedVoyage { number: 1, orders: [] },
@@ -57,7 +57,7 @@ test "coming back from play offers a number that's neither waiting nor titled, w
   tab = open_page()
   waiting = [SavedVoyage { number: 7, orders: [:follow(:skerry_lead)] }].list()
   others = List.filled_by(9999, i => Number(i + 1)).filter(number => number != 7)
-  store_career(tab, waiting, others.filter(number => number != 4321))
+  store_record(tab, waiting, others.filter(number => number != 4321))
   tab.visit("/?convoy=11")
   for number in [11, 7, 12] {
     choose_convoy(tab, number)
@@ -65,7 +65,7 @@ test "coming back from play offers a number that's neither waiting nor titled, w
     expect tab.value("Convoy number") == "4321"
   }
 
-  store_career(tab, waiting, others)
+  store_record(tab, waiting, others)
   choose_convoy(tab, 7)
   tab.click("The Board of Hindsight")
   expect tab.is_enabled("Take command")
@@ -73,7 +73,7 @@ test "coming back from play offers a number that's neither waiting nor titled, w
 
 test "a waiting voyage is in sight as the page opens on a laptop" {
   tab = open_page()
-  store_career(tab, [SavedVoyage { number: 7, orders: [:follow(:skerry_lead)] }], [])
+  store_record(tab, [SavedVoyage { number: 7, orders: [:follow(:skerry_lead)] }], [])
   tab.visit("/?convoy=7")
   button = tab.bounding_box("Return to convoy 7")
   expect button.y + button.height <= 800.0

@@ -4,7 +4,7 @@ import widgets/tabs
 import ../draw/fan
 import ../game
 import ../inquiry
-import ../rules/career { Obstacle }
+import ../rules/record { Obstacle }
 import ../rules/command { Decision }
 import ../rules/verdict { Ruling }
 import ../words/findings

@@ -102,17 +102,17 @@ dd {
   }
 }
 
-.record {
+.findings {
   grid-column: 1 / -1;
 }
 
 /* Left alone, the rows have the palette's gray, and not the page's navy. */
-.record :global(tr) {
+.findings :global(tr) {
   --row-background: var(--background);
 }
 
 @media (hover: hover) {
-  .record :global(tbody tr:hover) {
+  .findings :global(tbody tr:hover) {
     --row-background: var(--muted);
   }
 }

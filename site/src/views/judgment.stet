@@ -40,7 +40,7 @@ pub view Judgment() {
     </div>
     <Quarters/>
     <Ledger account={@account}/>
-    <Record account={@account}/>
+    <FindingsTable account={@account}/>
   </main>
 }
 
@@ -120,7 +120,7 @@ fn rows(account: Account) -> List<Row> {
   })
 }
 
-view Record(account: Account) {
+view FindingsTable(account: Account) {
   live columns = [
     data_table.column("order", "Your order", sortable: false),
     data_table.column("day", "Day"),
@@ -131,7 +131,7 @@ view Record(account: Account) {
   ]
   live table = data_table.table(rows(account), row => "{row.index}", @columns)
 
-  <div class="record">
+  <div class="findings">
     <data_table.Table table={@table} label="The Board’s findings">
       view cell(row, field) {
         match field {

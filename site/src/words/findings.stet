@@ -26,8 +26,8 @@ pub fn reasons(ruling: Ruling) -> Text {
   gap = "“{orders.command(best.order)}” averages {average(ruling.shortfall)} points more"
   if ruling.finding == :sound { return "{gap}, which is too little to quarrel over." }
   (wins, losses) = (best.wins_over(given), given.wins_over(best))
-  record = "It beats your order in {winters(wins)}, and loses in {losses}"
-  if wins > losses { "{gap}. {record}." } else { "{gap}. {record}, but by less." }
+  contest = "It beats your order in {winters(wins)}, and loses in {losses}"
+  if wins > losses { "{gap}. {contest}." } else { "{gap}. {contest}, but by less." }
 }
 
 pub fn deciding(working: Working, rival: Order) -> Text {

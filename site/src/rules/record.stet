@@ -1,15 +1,17 @@
-// What's kept between visits: the last voyage on each convoy, and the titles that have been earned.
+// The record is what's kept between visits: the last voyage on each convoy, and the titles that
+// have been earned. Its fields' names are in the save.
 import json { Json }
 import ./command { Number }
 import ./saved_voyage { SavedVoyage }
 import ./verdict { Title }
 import ./voyage { Order }
 
+// A title that's on record, with its convoy.
 pub data Honor { number: Number, title: Title }
 pub Honor is Json
 
 // A voyage stays after its verdict, so that a tab that fell behind can't carry it on another way.
-pub type Career {
+pub type Record {
   pub readonly latest: SavedVoyage? = none,
   // Those on the other convoys, most recent first.
   pub readonly earlier: List<SavedVoyage> = [],
@@ -37,38 +39,38 @@ pub type Career {
     }
   }
 
-pub Career is Json
+pub Record is Json
 
-pub fn Career.new(
+pub fn Record.new(
   take latest: SavedVoyage? = none,
   take earlier: List<SavedVoyage> = [],
   take honors: List<Honor> = [],
-) -> Career {
-  Career { latest, earlier, honors }
+) -> Record {
+  Record { latest, earlier, honors }
 }
 
-pub fn Career.voyages(self) -> List<SavedVoyage> {
+pub fn Record.voyages(self) -> List<SavedVoyage> {
   if @latest is some(latest) { [latest] + @earlier } else { @earlier }
 }
 
-pub fn Career.voyage_on(self, number: Number) -> SavedVoyage? {
+pub fn Record.voyage_on(self, number: Number) -> SavedVoyage? {
   if @latest?.number == number { return @latest }
   @earlier.first_where(voyage => voyage.number == number)
 }
 
-pub fn Career.title_on(self, number: Number) -> Title? {
+pub fn Record.title_on(self, number: Number) -> Title? {
   @honors.first_where(honor => honor.number == number)?.title
 }
 
-pub fn Career.is_waiting(self, number: Number) -> Bool { @voyage_on(number)?.is_waiting() == true }
+pub fn Record.is_waiting(self, number: Number) -> Bool { @voyage_on(number)?.is_waiting() == true }
 
 // The one that was most recently begun or given an order comes first.
-pub fn Career.waiting(self) -> List<Number> {
+pub fn Record.waiting(self) -> List<Number> {
   @voyages().filter(voyage => voyage.is_waiting()).map(voyage => voyage.number)
 }
 
 // The convoys that are neither waiting nor titled.
-pub fn Career.fresh_numbers(self) -> List<Number> {
+pub fn Record.fresh_numbers(self) -> List<Number> {
   claim every number: Number {
     result.has(number) == (not @waiting().has(number) and @title_on(number) is none)
   }
@@ -80,7 +82,7 @@ pub fn Career.fresh_numbers(self) -> List<Number> {
 }
 
 // Starts a voyage afresh, unless one is waiting.
-pub fn Career.begin(edit self, number: Number) {
+pub fn Record.begin(edit self, number: Number) {
   claim if (old self).is_waiting(number) {
     identical(self, old self)
   } else {
@@ -99,7 +101,7 @@ pub fn Career.begin(edit self, number: Number) {
 pub type Obstacle = unheard_verdict | other_voyage
 
 // A waiting voyage is never replaced, so it's in the way unless it stands at that very point.
-pub fn Career.obstacle(self, held: SavedVoyage, turn: Int) -> Obstacle? {
+pub fn Record.obstacle(self, held: SavedVoyage, turn: Int) -> Obstacle? {
   saved = try @voyage_on(held.number)
   if not saved.is_waiting() or saved == held.before(turn) { return none }
   if saved == held { :unheard_verdict } else { :other_voyage }
@@ -107,7 +109,7 @@ pub fn Career.obstacle(self, held: SavedVoyage, turn: Int) -> Obstacle? {
 
 // Starts practice from just before one of `held`'s orders. Returns false, and does nothing, if
 // another voyage is waiting on that convoy, as `held` itself is until its verdict.
-pub fn Career.sail_again(edit self, held: SavedVoyage, turn: Int) -> Bool {
+pub fn Record.sail_again(edit self, held: SavedVoyage, turn: Int) -> Bool {
   require 0 <= turn < held.orders.size
   claim result == match (old self).voyage_on(held.number) {
     some(was) if was.is_waiting() => was.is_practice and was.orders == held.orders[..turn]
@@ -130,7 +132,7 @@ pub fn Career.sail_again(edit self, held: SavedVoyage, turn: Int) -> Bool {
 }
 
 // `held` is the voyage as a tab has it. Where the record disagrees, the record stands.
-pub fn Career.add_order(edit self, held: SavedVoyage, order: Order) {
+pub fn Record.add_order(edit self, held: SavedVoyage, order: Order) {
   spec is_open = (old self).voyage_on(held.number)
       .map(saved => saved.matches(held) and not saved.is_heard)
     else true
@@ -153,7 +155,7 @@ pub fn Career.add_order(edit self, held: SavedVoyage, order: Order) {
 
 // Ends a voyage's wait. Only a first sailing earns a title, since its commander has hindsight after
 // that.
-pub fn Career.hear(edit self, held: SavedVoyage, title: Title) {
+pub fn Record.hear(edit self, held: SavedVoyage, title: Title) {
   spec is_saved = (old self).voyage_on(held.number).map(saved => saved.matches(held)) else true
   spec is_first = not held.is_practice
     and every honor in old @honors { honor.number != held.number }
@@ -187,6 +189,6 @@ fn put(edit latest: SavedVoyage?, edit earlier: List<SavedVoyage>, take voyage: 
   latest = voyage
 }
 
-pub fn Career.times_called(self, title: Title) -> Int {
+pub fn Record.times_called(self, title: Title) -> Int {
   @honors.count(honor => honor.title == title)
 }
