@@ -12,7 +12,9 @@ pub data Spotlight { fact: Fact, level: Level, winters: List<Int> }
 
 // There's a ruling for each decision, in the same order.
 pub live rulings = game.session.rulings
-pub var current = 0
+
+// The turn whose hearing is open. An order's turn is its position in its voyage.
+pub var open_turn = 0
 
 // The position of the trial that the given order is compared with.
 pub var rival = 0
@@ -29,16 +31,16 @@ pub live title = game.session.title()
 
 pub fn convene() { reopen(0) }
 
-pub fn reopen(decision: Int) {
+pub fn reopen(turn: Int) {
   game.show(:inquiry)
-  open(decision)
+  open(turn)
 }
 
-pub fn open(decision: Int) {
-  @current = decision
-  @rival = working.first_rival(@rulings[decision])
+pub fn open(turn: Int) {
+  @open_turn = turn
+  @rival = working.first_rival(@rulings[turn])
   @spotlight = none
-  pick(Exhibit { trial: @rulings[decision].given, winter: 0 })
+  pick(Exhibit { trial: @rulings[turn].given, winter: 0 })
 }
 
 pub fn conclude() {
@@ -65,8 +67,8 @@ pub fn toggle_level(fact: Fact, level: Level) {
     return
   }
 
-  winters = doubts.winters_with(@rulings[@current].hearing, fact, level)
+  winters = doubts.winters_with(@rulings[@open_turn].hearing, fact, level)
   first = winters.first() else return
   @spotlight = Spotlight { fact, level, winters }
-  pick(Exhibit { trial: @rulings[@current].given, winter: first })
+  pick(Exhibit { trial: @rulings[@open_turn].given, winter: first })
 }

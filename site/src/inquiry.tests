@@ -7,7 +7,7 @@ import ./words/orders
 // reports on file, and would give away one that the log didn't tell.
 fn reading(voyage: Voyage) -> List<Text> {
   var seen = log.lines(voyage).map(line => "{line.day} {line.text}")
-  for order in voyage.options() { seen.push(orders.command(order)) }
+  for order in voyage.options() { seen.push(orders.words(order)) }
   seen
 }
 

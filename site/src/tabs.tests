@@ -41,7 +41,7 @@ fn sail_on(tab: BrowserTab, number: Number, pick: Int, edit model: Model) {
   edit command = model.sailings[number].command
   options = command.voyage.options()
   expect command.give(options[pick % options.size])
-  give(tab, [orders.command(options[pick % options.size])])
+  give(tab, [orders.words(options[pick % options.size])])
   model.waiting = [Int(number)] + model.waiting.filter(other => other != number)
   model.latest = number
 }

@@ -36,12 +36,12 @@ pub table color(outcome: Outcome) -> Str {
 }
 
 // All the fans of a hearing share one span of days, so that they can be compared by eye.
-pub data Span { first_entry: Int, first_day: Int, last_day: Int }
+pub data Span { first_turn: Int, first_day: Int, last_day: Int }
 
 pub fn span_of(hearing: Hearing, heard: Voyage) -> Span {
   days = hearing.trials.flat_map(trial => trial.voyages.map(voyage => voyage.convoy.day))
   last_day = days.max() else panic("a hearing has voyages")
-  Span { first_entry: heard.log.size, first_day: heard.convoy.day, last_day }
+  Span { first_turn: heard.log.size, first_day: heard.convoy.day, last_day }
 }
 
 fn Span.radius(self, day: F64) -> F64 {
@@ -156,7 +156,7 @@ fn paint_chosen(pen: Pen, voyage: Voyage, span: Span, angle: F64) {
 // The voyage up to `today`. It bends left for a northern passage, and right for a southern one.
 fn track_of(voyage: Voyage, span: Span, angle: F64, today: F64) -> List<Point> {
   var track = [pivot.step(angle, inner_radius * 0.7)].list()
-  for entry in voyage.log[span.first_entry..] {
+  for entry in voyage.log[span.first_turn..] {
     bend = bend_of(entry)
     for step in 1..=8 {
       share = F64(step) / 8.0
@@ -176,7 +176,7 @@ fn bend_of(entry: Entry) -> F64 {
 }
 
 fn paint_losses(pen: Pen, voyage: Voyage, span: Span, angle: F64, today: F64) {
-  for entry in voyage.log[span.first_entry..] {
+  for entry in voyage.log[span.first_turn..] {
     if F64(entry.after.day) > today or entry.cost().casualty?.state != :sunk { continue }
     day = F64(entry.before.day + entry.after.day) / 2.0
     cross(pen, pivot.step(angle, span.radius(day)), 1.5, "#fff1ec", 0.9)

@@ -95,18 +95,18 @@ fn finding_for(shortfall: Int) -> Finding {
 
 // In how many of the hundred winters an order's own result was better or worse than the real one.
 // It's only a remark, and no finding depends on it.
-pub data Luck { better: Int, worse: Int }
+pub data Tally { better: Int, worse: Int }
 
-pub fn Ruling.luck(self, real: Voyage, decision: Int) -> Luck {
-  spec really = real.log[decision].after.score()
+pub fn Ruling.tally_against(self, real: Voyage, turn: Int) -> Tally {
+  spec really = real.log[turn].after.score()
   claim result.better
-    == @given_trial().voyages.count(voyage => voyage.log[decision].after.score() > really)
+    == @given_trial().voyages.count(voyage => voyage.log[turn].after.score() > really)
   claim result.worse
-    == @given_trial().voyages.count(voyage => voyage.log[decision].after.score() < really)
+    == @given_trial().voyages.count(voyage => voyage.log[turn].after.score() < really)
 
-  earned = real.log[decision].after.points()
-  imagined = @given_trial().voyages.map(voyage => voyage.log[decision].after.points())
-  Luck {
+  earned = real.log[turn].after.points()
+  imagined = @given_trial().voyages.map(voyage => voyage.log[turn].after.points())
+  Tally {
     better: imagined.count(points => points > earned),
     worse: imagined.count(points => points < earned),
   }

@@ -9,8 +9,8 @@ import ../words/orders
 // Gives these orders to a real convoy. Each is in the words on its card.
 pub fn sail(number: Number, given: [Str]) -> Command {
   var command = Command(number)
-  for words in given {
-    order = command.voyage.options().first_where(option => orders.command(option) == words)
+  for card in given {
+    order = command.voyage.options().first_where(option => orders.words(option) == card)
     expect command.give(order else panic("no card has those words"))
   }
 
@@ -18,7 +18,7 @@ pub fn sail(number: Number, given: [Str]) -> Command {
 }
 
 pub fn orders_of(command: Command) -> List<Str> {
-  command.decisions.map(decision => orders.command(decision.order))
+  command.decisions.map(decision => orders.words(decision.order))
 }
 
 // Plays a whole game, with `picks` choosing among the options at each turn.

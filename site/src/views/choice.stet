@@ -10,9 +10,9 @@ pub view Choice(edit pointed_at: Order?) {
   <section class="choice" aria-label="Your orders" tabindex="-1">
     <p role="status" class="latest">
       if game.under_way is some(order) {
-        "“{orders.command(order)}.” Aye aye."
+        "“{orders.words(order)}.” Aye aye."
       } else if game.voyage.log.last() is some(entry) {
-        <span class={log.kind_of(entry).name}>{log.account(entry)}</span>
+        <span class={log.kind_of(entry).name}>{log.entry_words(entry)}</span>
       } else {
         "Each order shows what it may meet, the pilot’s odds on that, and what it would cost."
       }
@@ -23,7 +23,7 @@ pub view Choice(edit pointed_at: Order?) {
         <p>{orders.situation(stage, game.voyage.convoy)}</p>
       </hgroup>
       <div class="cards">
-        for order in game.voyage.options() key orders.command(order) {
+        for order in game.voyage.options() key orders.words(order) {
           <Card order={order} pointed_at={edit @pointed_at}/>
         }
       </div>
@@ -49,7 +49,7 @@ view Card(order: Order, edit pointed_at: Order?) {
     on.focusout={@pointed_at = none}
   >
     <button class="plain" disabled={game.under_way is not none} on.click={give(order)}>
-      {orders.command(order)}
+      {orders.words(order)}
     </button>
     match order {
       :follow(course) => <Prospects voyage={game.voyage} course={course}/>

@@ -16,7 +16,7 @@ import ./working { WorkingView }
 
 pub view Inquiry() {
   task follow_open_hearing {
-    restart on inquiry.current
+    restart on inquiry.open_turn
 
     await next_draw()
     loop {
@@ -30,17 +30,17 @@ pub view Inquiry() {
       id="hearings"
       aria-label="Hearings"
       items={List.filled_by(inquiry.rulings.size, i => i)}
-      selected={inquiry.current}
+      selected={inquiry.open_turn}
       on.select={inquiry.open(value)}
     >
-      view label(index) {
-        "{index + 1}. {orders.topic(game.command.decisions[index].voyage)}"
+      view label(turn) {
+        "{turn + 1}. {orders.topic(game.command.decisions[turn].voyage)}"
       }
     </tabs.Tabs>
     <tabs.Panel id="hearings">
       <Hearing
-        decision={game.command.decisions[inquiry.current]}
-        ruling={inquiry.rulings[inquiry.current]}
+        decision={game.command.decisions[inquiry.open_turn]}
+        ruling={inquiry.rulings[inquiry.open_turn]}
       />
     </tabs.Panel>
   </main>
@@ -61,15 +61,15 @@ view Hearing(decision: Decision, ruling: Ruling) {
     <header>
       <hgroup>
         <p class="eyebrow">"On day {decision.voyage.convoy.day}, you ordered"</p>
-        <h1>"“{orders.command(decision.order)}”"</h1>
-        <p class="reasons" key={inquiry.current}>{findings.reasons(ruling)}</p>
+        <h1>"“{orders.words(decision.order)}”"</h1>
+        <p class="reasons" key={inquiry.open_turn}>{findings.reasons(ruling)}</p>
       </hgroup>
-      <p class="stamp {ruling.finding.name}" key={inquiry.current}>{ruling.finding.label}</p>
+      <p class="stamp {ruling.finding.name}" key={inquiry.open_turn}>{ruling.finding.label}</p>
       <Next/>
-      <SailAgain turn={inquiry.current}/>
+      <SailAgain turn={inquiry.open_turn}/>
     </header>
     <Evidence decision={decision}/>
-    <div class="trials" key={inquiry.current}>
+    <div class="trials" key={inquiry.open_turn}>
       for i in 0..ruling.hearing.trials.size { <TrialCard ruling={ruling} index={i} span={@span}/> }
       <Jump to="exhibit">"See winter {inquiry.exhibit.winter + 1}’s chart and log"</Jump>
     </div>
@@ -80,10 +80,10 @@ view Hearing(decision: Decision, ruling: Ruling) {
     </p>
     <p class="hindsight">
       <b>"The real winter, which the Board disregards. "</b>
-      {findings.hindsight(ruling, game.command.voyage, inquiry.current)}
+      {findings.hindsight(ruling, game.command.voyage, inquiry.open_turn)}
     </p>
     <ExhibitView hearing={ruling.hearing} heard={decision.voyage}/>
-    <WorkingView ruling={ruling} key={inquiry.current}/>
+    <WorkingView ruling={ruling} key={inquiry.open_turn}/>
   </div>
 }
 
@@ -101,12 +101,12 @@ view Signpost() {
 }
 
 view Next() {
-  live is_last = inquiry.current + 1 == inquiry.rulings.size
+  live is_last = inquiry.open_turn + 1 == inquiry.rulings.size
 
   <div class="onward">
     <button
       class="primary"
-      on.click={if @is_last { inquiry.conclude() } else { inquiry.open(inquiry.current + 1) }}
+      on.click={if @is_last { inquiry.conclude() } else { inquiry.open(inquiry.open_turn + 1) }}
     >
       if @is_last { "Hear the verdict" } else { "Next hearing" }
     </button>

@@ -10,7 +10,7 @@ import ../rules/verdict { Title }
 import ../words/findings
 import ../words/orders
 import ../words/press
-import ./ledger { Ledger }
+import ./account as account_view { AccountView }
 
 pub view Judgment() {
   live account = game.session.account()
@@ -39,7 +39,7 @@ pub view Judgment() {
       </div>
     </div>
     <Quarters/>
-    <Ledger account={@account}/>
+    <AccountView account={@account}/>
     <FindingsTable account={@account}/>
   </main>
 }
@@ -98,23 +98,23 @@ view Quarter(title: Title) {
   </div>
 }
 
-data Row { index: Int, day: Int, order: Text, best: Text, shortfall: Int, luck: Int, finding: Text }
+data Row { turn: Int, day: Int, order: Text, best: Text, shortfall: Int, luck: Int, finding: Text }
 Row is fields.Fields
 
 fn rows(account: Account) -> List<Row> {
-  List.filled_by(inquiry.rulings.size, index => {
-    ruling = inquiry.rulings[index]
+  List.filled_by(inquiry.rulings.size, turn => {
+    ruling = inquiry.rulings[turn]
     Row {
-      index,
-      day: game.command.decisions[index].voyage.convoy.day,
-      order: orders.command(ruling.given_trial().order),
+      turn,
+      day: game.command.decisions[turn].voyage.convoy.day,
+      order: orders.words(ruling.given_trial().order),
       best: if ruling.shortfall == 0 {
         "The same"
       } else {
-        orders.command(ruling.best_trial().order)
+        orders.words(ruling.best_trial().order)
       },
       shortfall: ruling.shortfall,
-      luck: account.steps[index].luck,
+      luck: account.steps[turn].luck,
       finding: ruling.finding.label,
     }
   })
@@ -129,16 +129,16 @@ view FindingsTable(account: Account) {
     data_table.column("luck", "Luck", numeric: true),
     data_table.column("finding", "Finding"),
   ]
-  live table = data_table.table(rows(account), row => "{row.index}", @columns)
+  live table = data_table.table(rows(account), row => "{row.turn}", @columns)
 
   <div class="findings">
     <data_table.Table table={@table} label="The Board’s findings">
       view cell(row, field) {
         match field {
-          "order" => <button class="link" on.click={inquiry.reopen(row.index)}>{row.order}</button>
+          "order" => <button class="link" on.click={inquiry.reopen(row.turn)}>{row.order}</button>
           "shortfall" => "{findings.average(row.shortfall)}"
           "luck" => "{findings.difference(row.luck)}"
-          "finding" => <b class="finding {inquiry.findings[row.index].name}">{row.finding}</b>
+          "finding" => <b class="finding {inquiry.findings[row.turn].name}">{row.finding}</b>
           else => "{@table.cell_text(row, field)}"
         }
       }

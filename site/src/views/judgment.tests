@@ -55,7 +55,7 @@ test "the best order every time, in a cruel winter, makes a blameless scapegoat"
     best = board.hear(command.voyage).trials.max_by(trial => trial.total_points())?.order
       else panic("no trial")
     expect command.give(best)
-    give(tab, [orders.command(best)])
+    give(tab, [orders.words(best)])
   }
 
   hear_the_verdict(tab)
@@ -72,9 +72,9 @@ fn findings_for(command: Command) -> List<Text> {
       rulings.get(turn + 1)?.best_trial().total_points() else (100 * command.voyage.convoy.points())
     is_best = ruling.best_trial().order == decision.order
     [
-      orders.command(decision.order),
+      orders.words(decision.order),
       "{decision.voyage.convoy.day}",
-      if is_best { "The same" } else { orders.command(ruling.best_trial().order) },
+      if is_best { "The same" } else { orders.words(ruling.best_trial().order) },
       (F64(ruling.shortfall) / 100.0).to_fixed(2),
       findings.difference(next - ruling.given_trial().total_points()),
       "{ruling.finding.label}",

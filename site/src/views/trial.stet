@@ -17,7 +17,7 @@ pub view TrialCard(ruling: Ruling, index: Int, span: Span) {
 
   <article id="trial-{index}" tabindex="-1" class="trial" class.given={index == ruling.given}>
     <header>
-      <h2>{orders.command(@trial.order)}</h2>
+      <h2>{orders.words(@trial.order)}</h2>
       if index == ruling.given { <span class="tag yours">"Your order"</span> }
       if index == ruling.best { <span class="tag best">"Best"</span> }
     </header>

@@ -8,7 +8,7 @@ import ./doubts { DoubtTable }
 import ./heads { Heads }
 
 pub view WorkingView(ruling: Ruling) {
-  live working = game.session.working(inquiry.current, inquiry.rival)
+  live working = game.session.working(inquiry.open_turn, inquiry.rival)
 
   <section id="working" class="working" aria-label="The Board’s working" tabindex="-1">
     <header>
@@ -24,7 +24,7 @@ pub view WorkingView(ruling: Ruling) {
               checked={i == inquiry.rival}
               on.change={inquiry.compare_with(i)}
             />
-            {orders.command(trial.order)}
+            {orders.words(trial.order)}
           </label>
         }
       </div>

@@ -23,7 +23,7 @@ pub fn reasons(ruling: Ruling) -> Text {
   }
 
   (given, best) = (ruling.given_trial(), ruling.best_trial())
-  gap = "“{orders.command(best.order)}” averages {average(ruling.shortfall)} points more"
+  gap = "“{orders.words(best.order)}” averages {average(ruling.shortfall)} points more"
   if ruling.finding == :sound { return "{gap}, which is too little to quarrel over." }
   (wins, losses) = (best.wins_over(given), given.wins_over(best))
   contest = "It beats your order in {winters(wins)}, and loses in {losses}"
@@ -31,7 +31,7 @@ pub fn reasons(ruling: Ruling) -> Text {
 }
 
 pub fn deciding(working: Working, rival: Order) -> Text {
-  name = "“{orders.command(rival)}”"
+  name = "“{orders.words(rival)}”"
   at = heads.deciding(working.figures) else return "Your order and {name} come out level."
   figure = working.figures[at]
   better = if working.lead > 0 { "Your order" } else { name }
@@ -58,15 +58,15 @@ pub fn level_name(fact: Fact, level: Level) -> Text {
   if fact == :freeze_up { "{word}, last day {last_open_day(level)}" } else { word }
 }
 
-pub fn hindsight(ruling: Ruling, real: Voyage, decision: Int) -> Text {
-  luck = ruling.luck(real, decision)
-  remark = if luck.better + luck.worse == 0 {
+pub fn hindsight(ruling: Ruling, real: Voyage, turn: Int) -> Text {
+  tally = ruling.tally_against(real, turn)
+  remark = if tally.better + tally.worse == 0 {
     "It would have cost the same in all hundred."
   } else {
-    "That order went better in {luck.better} of the hundred, and worse in {luck.worse}."
+    "That order went better in {tally.better} of the hundred, and worse in {tally.worse}."
   }
 
-  "{log.account(real.log[decision])} {remark}"
+  "{log.entry_words(real.log[turn])} {remark}"
 }
 
 pub fn ending(convoy: Convoy) -> Text {

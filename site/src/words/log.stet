@@ -19,7 +19,7 @@ pub fn lines(voyage: Voyage) -> List<Line> {
   for entry in voyage.log {
     written.push(line_of(entry))
 
-    // The Board goes by every report, so each has to be told. A leg's account names the ice that it
+    // The Board goes by every report, so each has to be told. A leg's entry names the ice that it
     // met, but an incident's may be the same at several levels.
     told = if entry.order is :follow(course) and course.stage.is_leg { 1 } else { 0 }
     first = received + told
@@ -31,13 +31,13 @@ pub fn lines(voyage: Voyage) -> List<Line> {
   written
 }
 
-// The rest of a finished voyage from this entry on, without its reports.
-pub fn retelling(voyage: Voyage, first_entry: Int) -> List<Line> {
-  voyage.log[first_entry..].map(line_of) + [arrival(voyage.convoy)]
+// The rest of a finished voyage from this turn on, without its reports.
+pub fn retelling(voyage: Voyage, turn: Int) -> List<Line> {
+  voyage.log[turn..].map(line_of) + [arrival(voyage.convoy)]
 }
 
 fn line_of(entry: Entry) -> Line {
-  Line { day: entry.after.day, kind: kind_of(entry), text: account(entry) }
+  Line { day: entry.after.day, kind: kind_of(entry), text: entry_words(entry) }
 }
 
 // The reports at the positions `from..to`.
@@ -79,7 +79,7 @@ pub fn arrival(convoy: Convoy) -> Line {
   Line { day: convoy.day, kind: :event, text: "Berthed at Vesper with {ships}." }
 }
 
-pub fn account(entry: Entry) -> Text {
+pub fn entry_words(entry: Entry) -> Text {
   :follow(course) =
     entry.order else return "Lay stopped for a day while the aeroplane flew both passages."
   "{preface(course, entry.before)}{scene(course, entry.level_met())}{toll(entry.cost())}"

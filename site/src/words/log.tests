@@ -72,7 +72,7 @@ test "a voyage holds nothing of its winter that the log doesn't tell" (
   }
 }
 
-test "a leg's account names the ice that it met" {
+test "a leg's entry names the ice that it met" {
   for course in Course.all.filter(course => course.stage.is_leg) {
     for level in 0..=4 {
       expect scene(course, level).lower_ascii().contains(course.hinges_on.word(level))

@@ -49,12 +49,12 @@ pub fn situation(stage: Stage, convoy: Convoy) -> Text {
   }
 }
 
-pub fn command(order: Order) -> Str {
+pub fn words(order: Order) -> Str {
   :follow(course) = order else return "Wait for the aeroplane"
-  course_command(course)
+  course_words(course)
 }
 
-table course_command(course: Course) -> Str {
+table course_words(course: Course) -> Str {
   :skerry_lead   => "Take Skerry Lead"
   :outer_bank    => "Take the Outer Bank"
   :needle        => "Take the Needle"

@@ -51,10 +51,10 @@ pub fn editorial(voyage: Voyage) -> Text {
   courses = voyage.log.filter(entry => entry.order != :scout)
   if is_cheered(voyage.convoy) {
     best = courses.min_by(points_lost) else return ""
-    "“{orders.command(best.order)},” said the commander on day {best.before.day}, and how right it proved! There are some who simply know the ice. The Board will now hold its usual inquiry, though we can’t think what there is to ask."
+    "“{orders.words(best.order)},” said the commander on day {best.before.day}, and how right it proved! There are some who simply know the ice. The Board will now hold its usual inquiry, though we can’t think what there is to ask."
   } else {
     worst = courses.max_by(points_lost) else return ""
-    "“{orders.command(worst.order)},” said the commander on day {worst.before.day}. The log gives the rest: “{log.account(worst)}” Any child could have foreseen it, as we would have, had we been asked."
+    "“{orders.words(worst.order)},” said the commander on day {worst.before.day}. The log gives the rest: “{log.entry_words(worst)}” Any child could have foreseen it, as we would have, had we been asked."
   }
 }
 

@@ -21,7 +21,7 @@ fn scale_of(account: Account) -> Scale {
 
 fn Scale.percent(self, balance: Int) -> F64 { 100.0 * F64(balance - @low) / F64(@high - @low) }
 
-pub view Ledger(account: Account) {
+pub view AccountView(account: Account) {
   live scale = scale_of(account)
   live points = findings.points(game.command.voyage.convoy.points())
 
@@ -52,7 +52,7 @@ pub view Ledger(account: Account) {
       for i, step in account.steps key i {
         judged = account.balance(i) + step.judgment
         <li>
-          <span class="name">"{i + 1}. {orders.command(game.command.decisions[i].order)}"</span>
+          <span class="name">"{i + 1}. {orders.words(game.command.decisions[i].order)}"</span>
           <StepRow is_luck={false} scale={@scale} from={account.balance(i)} to={judged}/>
           <StepRow is_luck={true} scale={@scale} from={judged} to={judged + step.luck}/>
         </li>
