@@ -3,6 +3,7 @@ import ./convoy { Cost }
 import ./courses { Course }
 import ./odds
 import ./plan { Plan }
+import ./reports
 import ./voyage { Voyage }
 import ./winter { Level, Winter, last_open_day }
 
@@ -51,9 +52,9 @@ pub fn of(voyage: Voyage, course: Course) -> List<Prospect> {
 fn warning_of(voyage: Voyage, course: Course, level: Level) -> Warning? {
   if course.stage != :approaches { return none }
   arrival = course.result(voyage.convoy, level).day
-  frost = voyage.dossier.band(:freeze_up)
-  if arrival > last_open_day(frost.low) { return :frozen_out }
-  if arrival > last_open_day(frost.high) { :may_be_frozen_out } else { none }
+  last_days = reports.last_days(voyage.dossier.band(:freeze_up))
+  if arrival > last_days.latest { return :frozen_out }
+  if arrival > last_days.earliest { :may_be_frozen_out } else { none }
 }
 
 fn percent(chance: F64) -> Int { (chance * 100.0).round().to_int_clamped(0, 100) }

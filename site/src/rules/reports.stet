@@ -1,6 +1,6 @@
 // Reports are all that the commander ever learns about the winter. They may be vague, but they're
 // never false.
-import ./winter { Fact, Level, Winter, worst_level }
+import ./winter { Fact, Level, Winter, last_open_day, worst_level }
 
 pub data Band { low: Level, high: Level } where low <= high
 
@@ -9,6 +9,18 @@ pub const any_level = Band { low: 0, high: worst_level }
 pub fn Band.has(self, level: Int) -> Bool { @low <= level <= @high }
 
 pub fn Band.is_exact(self) -> Bool { @low == @high }
+
+// The range in which the last day for Vesper lies.
+pub data LastDays { earliest: Int, latest: Int }
+
+// A higher level of the freeze-up shuts the harbor earlier.
+pub fn last_days(freeze_up: Band) -> LastDays {
+  claim every level: Level {
+    freeze_up.has(level) == (result.earliest <= last_open_day(level) <= result.latest)
+  }
+
+  LastDays { earliest: last_open_day(freeze_up.high), latest: last_open_day(freeze_up.low) }
+}
 
 pub data Report { fact: Fact, band: Band }
 

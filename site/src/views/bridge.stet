@@ -2,13 +2,13 @@
 import ../game
 import ../rules/convoy { Convoy, Ship }
 import ../rules/plan
+import ../rules/reports
 import ../rules/voyage { Order, Voyage }
 import ../words/log
 import ../words/orders
 import ./chart { Chart }
 import ./choice { Choice }
 import ./logbook { Logbook }
-import ../rules/winter
 
 pub view Bridge() {
   var pointed_at: Order? = none
@@ -36,7 +36,7 @@ const days_shown = 24
 // A row of days, with those that have gone and those on which Vesper may be shut.
 view Calendar(voyage: Voyage) {
   band = voyage.dossier.band(:freeze_up)
-  (earliest, latest) = (winter.last_open_day(band.high), winter.last_open_day(band.low))
+  last_days = reports.last_days(band)
 
   <section class="calendar" aria-label="The date">
     <p>
@@ -47,8 +47,8 @@ view Calendar(voyage: Voyage) {
       for day in 1..=days_shown {
         <i
           class.gone={day <= voyage.convoy.day}
-          class.doubt={earliest < day <= latest}
-          class.shut={day > latest}
+          class.doubt={last_days.earliest < day <= last_days.latest}
+          class.shut={day > last_days.latest}
         ></i>
       }
     </div>

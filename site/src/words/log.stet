@@ -1,9 +1,9 @@
 // The ship's log, written from a voyage's entries.
 import ../rules/convoy { Convoy, Cost }
 import ../rules/courses { Course, Stage }
-import ../rules/reports { Band, Dossier, any_level }
+import ../rules/reports { Band, Dossier, LastDays, any_level }
 import ../rules/voyage { Entry, Voyage }
-import ../rules/winter { Fact, Level, last_open_day }
+import ../rules/winter { Fact, Level }
 
 pub type Kind = event | loss | report
 
@@ -50,19 +50,18 @@ fn telegram(dossier: Dossier, position: Int) -> Text {
   report = dossier.reports[position]
   news = "{report.fact.subject}: {report.fact.describe(report.band.low, report.band.high)}."
   if report.fact != :freeze_up { return news }
-  "{news} Last day to enter: {deadline(dossier.up_to(position + 1).band(:freeze_up))}."
+  "{news} Last day to enter: {last_day_words(dossier.up_to(position + 1).band(:freeze_up))}."
 }
 
 // All that's known of a fact, in a few words.
 pub fn known(fact: Fact, band: Band) -> Text {
-  if fact == :freeze_up { return "Last day for Vesper: {deadline(band)}" }
+  if fact == :freeze_up { return "Last day for Vesper: {last_day_words(band)}" }
   "{fact.subject}: {if band == any_level { "no report" } else { fact.describe(band.low, band.high) }}"
 }
 
-// The last day on which Vesper can be entered, as far as this band of the freeze-up tells.
-fn deadline(band: Band) -> Text {
-  (earliest, latest) = (last_open_day(band.high), last_open_day(band.low))
-  if band.is_exact() { "{latest}" } else { "{earliest} to {latest}" }
+fn last_day_words(freeze_up: Band) -> Text {
+  LastDays { earliest, latest } = reports.last_days(freeze_up)
+  if earliest == latest { "{latest}" } else { "{earliest} to {latest}" }
 }
 
 pub fn kind_of(entry: Entry) -> Kind {

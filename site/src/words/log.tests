@@ -117,10 +117,10 @@ test "a later report on the freeze-up leaves an earlier line as it was" {
 }
 
 // The first and the last of the last days that none of these reports rules out.
-fn last_days(reports: [Report]) -> Text {
+fn days_allowed(frosts: [Report]) -> Text {
   var days = List<Int>()
   for level, day in [23, 21, 19, 17, 15] {
-    if reports.all(report => report.band.low <= level <= report.band.high) { days.insert(0, day) }
+    if frosts.all(report => report.band.low <= level <= report.band.high) { days.insert(0, day) }
   }
 
   if days.size == 1 { "{days[0]}" } else { "{days[0]} to {days[days.size - 1]}" }
@@ -136,7 +136,7 @@ test "each last day in the log is what the reports up to it allow, and no line i
   told = whole.filter(line => line.text.contains("Last day")).map(line => line.text)
   expect told == List.filled_by(3, i => {
     words = Fact.freeze_up.describe(frosts[i].band.low, frosts[i].band.high)
-    "Freeze-up at Vesper: {words}. Last day to enter: {last_days(frosts[..i + 1])}."
+    "Freeze-up at Vesper: {words}. Last day to enter: {days_allowed(frosts[..i + 1])}."
   })
 
   for decision in command.decisions {
