@@ -114,7 +114,7 @@ test "a level that bears on nothing ahead has no say in a hearing" {
   // She came free in two days in both, with the pressure easing in one and steady in the other.
   given = ["Take Skerry Lead", "Go back and cut her out"]
   (one, other) = (sail(5716, given).voyage, sail(7479, given).voyage)
-  expect one.log[1].level_met() != other.log[1].level_met()
+  expect one.log[1].level_met != other.log[1].level_met
   expect hear(one).trials.map(trial => trial.total_points())
     == hear(other).trials.map(trial => trial.total_points())
 }

@@ -16,6 +16,7 @@ pub spec fn sailed(start: Voyage, orders: [Order], plan: Plan, winter: Winter) -
       and end.log.size == start.log.size + orders.size
       and end.dossier.reports
         == start.dossier.reports + end.log[start.log.size..].flat_map(entry => entry.news)
+      and end.opening_count == start.opening_count
       and end.stop == start.stop + orders.count(order => order != :scout)
       and (orders.is_empty() or end.log.last()?.after == end.convoy)
   }

@@ -10,6 +10,14 @@ pub fn Band.has(self, level: Int) -> Bool { @low <= level <= @high }
 
 pub fn Band.is_exact(self) -> Bool { @low == @high }
 
+// The levels that both bands allow.
+pub fn Band.narrowed_by(self, other: Band) -> Band {
+  require @low <= other.high and other.low <= @high
+  claim every level: Level { result.has(level) == (@has(level) and other.has(level)) }
+
+  Band { low: max(@low, other.low), high: min(@high, other.high) }
+}
+
 // The range in which the last day for Vesper lies.
 pub data LastDays { earliest: Int, latest: Int }
 
@@ -82,13 +90,6 @@ pub fn Dossier.consult(edit self, surveys: [Survey], winter: Winter) {
   claim @reports == old @reports + surveys.map(survey => survey.answer(winter))
 
   @reports.append(surveys.map(survey => survey.answer(winter)))
-}
-
-// The dossier as it stood when only this many reports had come in.
-pub fn Dossier.up_to(self, count: Int) -> Dossier {
-  claim result.reports == @reports[..count]
-
-  Dossier { reports: @reports[..count].list() }
 }
 
 // The levels of a fact that no report has ruled out.

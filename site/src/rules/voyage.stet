@@ -11,18 +11,26 @@ import ./winter { Fact, Level, Winter, last_open_day }
 pub type Order = follow(Course) | scout
 pub Order is Json
 
-// What one order led to. `news` has the reports that came in before the next order.
-pub data Entry { order: Order, stop: Int, before: Convoy, after: Convoy, news: List<Report> }
+// What one order led to.
+pub data Entry {
+  order: Order,
+  stop: Int,
+  // The level of the fact that its course hinged on. It's none for the aeroplane.
+  level_met: Level?,
+  before: Convoy,
+  after: Convoy,
+  // The reports that came in before the next order. What a course met is among them.
+  news: List<Report>,
+}
 
 pub fn Entry.cost(self) -> Cost { convoy.cost(@before, @after) }
-
-// The level that a course met, which is always the first of its news.
-pub fn Entry.level_met(self) -> Level { @news[0].band.low }
 
 pub type Voyage {
   // The stages that have been reached, with the one at hand.
   pub readonly stages: List<Stage>,
   pub readonly dossier: Dossier,
+  // How many of its reports came in before the first order.
+  pub readonly opening_count: Int,
   pub readonly stop: Int where 0 <= it <= stop_count,
   pub readonly convoy: Convoy,
   pub readonly log: List<Entry>,
@@ -32,10 +40,19 @@ pub type Voyage {
 pub fn Voyage.new(plan: Plan, winter: Winter) -> Voyage {
   claim result.fits(plan, winter)
   claim result.stop == 0 and result.log.is_empty() and result.convoy == Convoy {}
+  claim result.opening_reports() == result.dossier.reports
 
   var dossier = Dossier()
   dossier.consult(plan.stops[0].surveys, winter)
-  Voyage { stages: [plan.stops[0].stage], dossier, stop: 0, convoy: Convoy {}, log: [] }
+  opening_count = dossier.reports.size
+  Voyage {
+    stages: [plan.stops[0].stage],
+    dossier,
+    opening_count,
+    stop: 0,
+    convoy: Convoy {},
+    log: [],
+  }
 }
 
 // Whether this plan and this winter agree with all that the voyage has met and been told.
@@ -49,6 +66,8 @@ pub fn Voyage.stage(self) -> Stage? { @stages.get(@stop) }
 pub fn Voyage.is_over(self) -> Bool { @stop == stop_count }
 
 pub spec fn Voyage.orders(self) -> [Order] { @log.map(entry => entry.order) }
+
+pub fn Voyage.opening_reports(self) -> [Report] { @dossier.reports[..@opening_count] }
 
 // The facts that the choice at hand hinges on.
 pub fn Voyage.facts_at_hand(self) -> List<Fact> { facts_at(@stage() else return []) }
@@ -103,6 +122,10 @@ pub fn Voyage.obey(edit self, order: Order, plan: Plan, winter: Winter) {
       Entry {
         order,
         stop: old @stop,
+        level_met: match order {
+          :follow(course) => some(winter.levels[Int(course.hinges_on)])
+          :scout => none
+        },
         before: old @convoy,
         after: @convoy,
         news: @dossier.reports[old @dossier.reports.size..],
@@ -151,10 +174,13 @@ fn Voyage.surveys_after(self, order: Order, plan: Plan) -> List<Survey> {
 
 fn Voyage.carry_out(edit self, order: Order, plan: Plan, take news: List<Report>) {
   (stop, before) = (@stop, @convoy)
+  var level_met: Level? = none
   match order {
     :scout => @convoy.suffer(Effect { days: 1 }, none)
     :follow(course) => {
-      @convoy = course.result(@convoy, @dossier.band(course.hinges_on).low)
+      level = @dossier.band(course.hinges_on).low
+      @convoy = course.result(@convoy, level)
+      level_met = level
       @stop += 1
       if plan.stops.get(@stop) is some(next) { @stages.push(next.stage) }
     }
@@ -164,7 +190,7 @@ fn Voyage.carry_out(edit self, order: Order, plan: Plan, take news: List<Report>
     @convoy.is_frozen_out = @convoy.day > last_open_day(@dossier.band(:freeze_up).low)
   }
 
-  @log.push(Entry { order, stop, before, after: @convoy, news })
+  @log.push(Entry { order, stop, level_met, before, after: @convoy, news })
 }
 
 pub fn after(take voyage: Voyage, order: Order, plan: Plan, winter: Winter) -> Voyage {

@@ -1,7 +1,7 @@
 // The ship's log, written from a voyage's entries.
 import ../rules/convoy { Convoy, Cost }
 import ../rules/courses { Course, Stage }
-import ../rules/reports { Band, Dossier, LastDays, any_level }
+import ../rules/reports { Band, LastDays, Report, any_level }
 import ../rules/voyage { Entry, Voyage }
 import ../rules/winter { Fact, Level }
 
@@ -9,26 +9,44 @@ pub type Kind = event | loss | report
 
 pub data Line { day: Int, kind: Kind, text: Text }
 
-// Oldest first.
-pub fn lines(voyage: Voyage) -> List<Line> {
-  dossier = voyage.dossier
-  var received = dossier.reports.size - voyage.log.sum(entry => entry.news.size)
-  var written =
-    [Line { day: 0, kind: :event, text: "Icebreaker Fortitude, for Vesper with six ships." }].list()
-  written.append(report_lines(dossier, 0, received, 0))
-  for entry in voyage.log {
-    written.push(line_of(entry))
+// The log as it's being written, with all that its lines have told of the freeze-up.
+data Draft { lines: List<Line>, freeze_up: Band = any_level }
 
-    // The Board goes by every report, so each has to be told. A leg's entry names the ice that it
-    // met, but an incident's may be the same at several levels.
-    told = if entry.order is :follow(course) and course.stage.is_leg { 1 } else { 0 }
-    first = received + told
-    received += entry.news.size
-    written.append(report_lines(dossier, first, received, entry.after.day))
+// Oldest first. The Board goes by every report, so each has to be told.
+pub fn lines(voyage: Voyage) -> List<Line> {
+  departure = Line {
+    day: 0,
+    kind: :event,
+    text: "Icebreaker Fortitude, for Vesper with six ships.",
   }
 
-  if voyage.is_over() { written.push(arrival(voyage.convoy)) }
-  written
+  var draft = Draft { lines: [departure] }
+  for report in voyage.opening_reports() { draft.tell(report, 0) }
+  for entry in voyage.log {
+    draft.lines.push(line_of(entry))
+    for report in entry.news {
+      if not is_named_by(entry, report.fact) { draft.tell(report, entry.after.day) }
+    }
+  }
+
+  if voyage.is_over() { draft.lines.push(arrival(voyage.convoy)) }
+  draft.lines
+}
+
+// A leg's entry names the ice that it met, but an incident's may be the same at several levels.
+fn is_named_by(entry: Entry, fact: Fact) -> Bool {
+  entry.order is :follow(course) and course.stage.is_leg and course.hinges_on == fact
+}
+
+// A report keeps its own words, but its last day also goes by the reports before it.
+fn Draft.tell(edit self, report: Report, day: Int) {
+  var text = "{report.fact.subject}: {report.fact.describe(report.band.low, report.band.high)}."
+  if report.fact == :freeze_up {
+    @freeze_up = @freeze_up.narrowed_by(report.band)
+    text += " Last day to enter: {last_day_words(@freeze_up)}."
+  }
+
+  @lines.push(Line { day, kind: :report, text })
 }
 
 // The rest of a finished voyage from this turn on, without its reports.
@@ -38,19 +56,6 @@ pub fn retelling(voyage: Voyage, turn: Int) -> List<Line> {
 
 fn line_of(entry: Entry) -> Line {
   Line { day: entry.after.day, kind: kind_of(entry), text: entry_words(entry) }
-}
-
-// The reports at the positions `from..to`.
-fn report_lines(dossier: Dossier, from: Int, to: Int, day: Int) -> List<Line> {
-  List.filled_by(to - from, i => Line { day, kind: :report, text: telegram(dossier, from + i) })
-}
-
-// A report keeps its own words, but its last day also goes by the reports before it.
-fn telegram(dossier: Dossier, position: Int) -> Text {
-  report = dossier.reports[position]
-  news = "{report.fact.subject}: {report.fact.describe(report.band.low, report.band.high)}."
-  if report.fact != :freeze_up { return news }
-  "{news} Last day to enter: {last_day_words(dossier.up_to(position + 1).band(:freeze_up))}."
 }
 
 // All that's known of a fact, in a few words.
@@ -81,7 +86,8 @@ pub fn arrival(convoy: Convoy) -> Line {
 pub fn entry_words(entry: Entry) -> Text {
   :follow(course) =
     entry.order else return "Lay stopped for a day while the aeroplane flew both passages."
-  "{preface(course, entry.before)}{scene(course, entry.level_met())}{toll(entry.cost())}"
+  level = entry.level_met else panic("a course meets a level")
+  "{preface(course, entry.before)}{scene(course, level)}{toll(entry.cost())}"
 }
 
 // The scenes of a ship that's caught only call her "she", so this names her.
