@@ -1,15 +1,146 @@
-// Plays at random in several tabs, against a plain model of the rules in README.md.
+// Several tabs on one save.
 import random
-import test_tabs { BrowserTab, css }
+import test_tabs { BrowserTab, css, wait }
 import ./rules/command { Command, Number }
+import ./rules/saved_voyage { SavedVoyage }
 import ./rules/verdict { Title }
-import ./support/steps { choose_convoy, give, heading, hear_the_verdict, offers, open_page, titles }
-import ./support/voyages { orders_of, sail }
+import ./support/saves { in_the_save, save_with, voyage_after }
+import ./support/steps {
+  choose_convoy, give, heading, hear_the_verdict, hearings_on, offers, open_page, place,
+  take_command, titles, verdict_on,
+}
+import ./support/voyages { anvil_voyage, orders_of, play, reckless_voyage, sail }
 import ./words/log
 import ./words/orders
 
 with test_tabs
 
+test "two tabs sail their own convoys, and neither erases the other's title" {
+  set_time_limit(120s)
+  second = take_command(7)
+  first = hearings_on(reckless_voyage())
+  second.click("Take Skerry Lead")
+  first.click("Skip to the verdict")
+  wait(2s)
+  give(second, ["Let him go home"])
+  expect heading(first) == "A Lucky Fool" and heading(second) == "Round Widow Island"
+  expect first.texts(css(".quarter small")) == ["on 1 convoy so far"]
+  first.reload()
+  expect first.is_visible("Return to convoy 7")
+}
+
+test "two tabs on different convoys each keep their voyage" {
+  (first, second) = (take_command(7), take_command(11))
+  give(first, ["Take Skerry Lead", "Let him go home"])
+  give(second, ["Take Skerry Lead"])
+  first.close()
+  second.close()
+
+  tab = open_page()
+  expect offers(tab) == [11, 7]
+  tab.click("Return to convoy 11")
+  expect place(tab) == "A ship is caught, Day 2"
+  tab.click("The Board of Hindsight")
+  tab.click("Return to convoy 7")
+  expect place(tab) == "Round Widow Island, Day 4"
+}
+
+test "a tab that was opened earlier keeps another tab's voyage" {
+  idle = open_page()
+  give(take_command(7), ["Take Skerry Lead"])
+  choose_convoy(idle, 12)
+  idle.reload()
+  expect offers(idle) == [12, 7]
+}
+
+test "a tab that was opened earlier doesn't take a voyage back to where it was" {
+  tab = take_command(7)
+  idle = open_page()
+  give(tab, ["Take Skerry Lead", "Let him go home"])
+  tab.close()
+  idle.click("Return to convoy 7")
+  expect heading(idle) == "Round Widow Island"
+}
+
+test "a voyage that a tab hasn't heard of is kept too, whatever that tab holds" {
+  set_time_limit(120s)
+  tab = open_page()
+  others = [SavedVoyage { number: 12, orders: [] }, saved_voyage.of(play(12, []), false)]
+  for held in others[..] + [voyage_after(0), voyage_after(5)] {
+    for (count, chosen) in [(3, 11), (7, 13)] {
+      tab.store(:local, "career", save_with(held, 12))
+      tab.reload()
+      tab.store(:local, "career", save_with(voyage_after(count), 12), is_heard: false)
+      choose_convoy(tab, chosen)
+      expect in_the_save(tab) == voyage_after(count)
+    }
+  }
+}
+
+test "however far behind a tab was, its next order is added to those that are saved" {
+  set_time_limit(120s)
+  tab = open_page()
+  for count in [1, 3, 6] {
+    for held in 0..count {
+      tab.store(:local, "career", save_with(voyage_after(held), 12))
+      tab.reload()
+      tab.click("Return to convoy 11")
+
+      // A tab that's out of sight may be frozen, and not hear of the save.
+      tab.hide()
+      tab.store(:local, "career", save_with(voyage_after(count), 12), is_heard: held % 2 == 0)
+      tab.show()
+      tab.click(css(".cards article:first-child button"))
+      expect in_the_save(tab) == voyage_after(count + 1)
+    }
+  }
+}
+
+test "an order that crosses another tab's is dropped, and the saved one stands" {
+  set_time_limit(120s)
+  for order in ["Take the Outer Bank", "Wait for the aeroplane", "Take Skerry Lead"] {
+    tab = take_command(11)
+    tab.store(:local, "career", save_with(voyage_after(1), 12), is_heard: false)
+    give(tab, [order])
+    expect place(tab) == "A ship is caught, Day 2" and in_the_save(tab) == voyage_after(1)
+    give(tab, ["Go back and cut her out"])
+    expect in_the_save(tab) == voyage_after(2)
+    tab.store(:local, "career", none)
+    tab.close()
+  }
+}
+
+test "an order is saved beside one that another tab has just given to another convoy" {
+  tab = take_command(7)
+  tab.store(:local, "career", save_with(voyage_after(1), 12), is_heard: false)
+  give(tab, ["Take Skerry Lead", "Let him go home"])
+  expect in_the_save(tab) == voyage_after(1) and in_the_save(tab, number: 7)?.orders.size == 2
+}
+
+test "a tab that slept through a voyage's end and its verdict can't sail it another way" {
+  tab = take_command(11)
+  tab.store(:local, "career", save_with(voyage_after(7), 11), is_heard: false)
+  give(tab, ["Take the Outer Bank"])
+  expect heading(tab) == "Vesper" and in_the_save(tab)?.orders == voyage_after(7).orders
+}
+
+test "a tab that's reading the Board can be sent back to the bridge by another tab's save" {
+  set_time_limit(120s)
+  for is_in_a_hearing in [false, true] {
+    tab = verdict_on(anvil_voyage())
+    if is_in_a_hearing {
+      tab.click("Take the Anvil")
+      tab.click(css(".doubt:last-child tr:first-child button"))
+    }
+
+    tab.store(:local, "career", `{"latest":{"number":7231,"orders":[]},"honors":[]}`)
+    wait(1s)
+    expect heading(tab) == "Out of Kettle Harbour"
+    tab.close()
+  }
+}
+
+// The rest plays at random in three tabs, against a plain model of the rules in README.md.
 data Sailing { command: Command, is_practice: Bool }
 
 data Model {

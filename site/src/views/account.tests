@@ -1,5 +1,5 @@
-import test_tabs { BrowserTab, css, wait }
-import ../support/steps { heading, verdict_on }
+import test_tabs { BrowserTab, css }
+import ../support/steps { verdict_on }
 import ../support/voyages { anvil_voyage, longest_voyage, ruinous_voyage }
 
 with test_tabs
@@ -75,20 +75,4 @@ test "the longest account, with the aeroplane on every leg, fits a phone" {
   expect tab.count(css(".account li")) == 11 + 2
   tab.resize(390, 800)
   check_labels(tab, 390)
-}
-
-test "a tab that's reading the Board can be sent back to the bridge by another tab's save" {
-  set_time_limit(120s)
-  for is_in_a_hearing in [false, true] {
-    tab = verdict_on(anvil_voyage())
-    if is_in_a_hearing {
-      tab.click("Take the Anvil")
-      tab.click(css(".doubt:last-child tr:first-child button"))
-    }
-
-    tab.store(:local, "career", `{"latest":{"number":7231,"orders":[]},"honors":[]}`)
-    wait(1s)
-    expect heading(tab) == "Out of Kettle Harbour"
-    tab.close()
-  }
 }

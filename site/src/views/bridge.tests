@@ -1,21 +1,9 @@
 // Convoy 7 has a hard winter: close pack on both first passages, floes in the Needle, ridges in the
 // Anvil, a leaking Marten, a sinking sealer, a storm, and a harbor that shuts after day 15.
 import test_tabs { BrowserTab, css, wait }
-import ../support/steps { give, heading, open_page, take_command }
+import ../support/steps { give, take_command }
 
 with test_tabs
-
-test "a convoy needs a number from 1 to 9999" {
-  tab = open_page()
-  for wrong in ["", "0", "10000", "ice"] {
-    tab.type("Convoy number", wrong)
-    expect tab.is_disabled("Take command") and tab.is_visible("Choose a number from 1 to 9999.")
-  }
-
-  tab.type("Convoy number", "9999")
-  tab.click("Take command")
-  expect tab.is_visible("Convoy 9999") and heading(tab) == "Out of Kettle Harbour"
-}
 
 test "a card shows what's ruled out, and the odds and cost of the rest" {
   tab = take_command(7)

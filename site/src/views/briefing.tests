@@ -2,7 +2,7 @@ import json
 import test_tabs { BrowserTab, css }
 import ../rules/record { Honor }
 import ../rules/saved_voyage { SavedVoyage }
-import ../support/steps { choose_convoy, open_page }
+import ../support/steps { choose_convoy, give, heading, open_page, take_command }
 
 with test_tabs
 
@@ -77,4 +77,33 @@ test "a waiting voyage is in sight as the page opens on a laptop" {
   tab.visit("/?convoy=7")
   button = tab.bounding_box("Return to convoy 7")
   expect button.y + button.height <= 800.0
+}
+
+test "a convoy needs a number from 1 to 9999" {
+  tab = open_page()
+  for wrong in ["", "0", "10000", "ice"] {
+    tab.type("Convoy number", wrong)
+    expect tab.is_disabled("Take command") and tab.is_visible("Choose a number from 1 to 9999.")
+  }
+
+  tab.type("Convoy number", "9999")
+  tab.click("Take command")
+  expect tab.is_visible("Convoy 9999") and heading(tab) == "Out of Kettle Harbour"
+}
+
+test "a link offers its convoy until it has been taken, and a bad one is ignored" {
+  tab = open_page("/?convoy=11")
+  expect tab.value("Convoy number") == "11"
+  tab.click("Take command")
+  tab.click("The Board of Hindsight")
+  expect tab.value("Convoy number") != "11"
+  tab.visit("/?convoy=-4")
+  expect not tab.is_disabled("Take command")
+}
+
+test "a link offers its convoy while that's waiting, and says so" {
+  tab = take_command(7)
+  give(tab, ["Take Skerry Lead"])
+  tab.visit("/?convoy=7")
+  expect tab.value("Convoy number") == "7" and tab.has_text(css("form"), "Convoy 7 is waiting")
 }

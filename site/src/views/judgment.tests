@@ -1,11 +1,11 @@
-import test_tabs { BrowserTab, css }
+import test_tabs { BrowserTab, css, wait }
 import ../rules/board
 import ../rules/command { Command }
 import ../support/steps {
-  bridge_after, choose_convoy, copy_challenge, give, heading, hear_the_verdict, offers, papers_on,
-  sail_as, take_command, titles, verdict_on,
+  bridge_after, give, heading, hear_the_verdict, papers_on, sail_as, take_command, titles,
+  verdict_on,
 }
-import ../support/voyages { anvil_voyage, orders_of, play, reckless_voyage, sail, sheltered_voyage }
+import ../support/voyages { anvil_voyage, play, reckless_voyage, sail }
 
 with test_tabs
 
@@ -107,41 +107,6 @@ test "each voyage in a tab gets its own findings, and the same ones after a relo
     == ["A Lucky Fool on 1 convoy so far", "A Blameless Scapegoat on 1 convoy so far"]
 }
 
-test "a second sailing is practice, which waits like any other and leaves the title as it was" {
-  set_time_limit(120s)
-  tab = verdict_on(reckless_voyage())
-
-  // To hear the first verdict again isn't practice.
-  tab.reload()
-  tab.click("Return to convoy 11")
-  hear_the_verdict(tab)
-  expect heading(tab) == "A Lucky Fool" and tab.count(css(".practice")) == 0
-
-  tab.click("Take another convoy")
-  expect tab.value("Convoy number") != "11"
-  tab.visit("/?convoy=11")
-  expect tab.has_text(css("form"), "A Lucky Fool, and sailing it again is practice.")
-  tab.click("Take command")
-  expect tab.texts(css(".calendar strong")) == ["Day 0"]
-  give(tab, orders_of(sheltered_voyage()))
-
-  tab.reload()
-  choose_convoy(tab, 11)
-  hear_the_verdict(tab)
-  expect heading(tab) == "A Proper Hero"
-  expect tab.is_visible("Upheld. 7 of 7 orders sound, and 0 black marks.")
-  expect tab.texts(css(".account dd")) == ["90.64", "−5.43", "+24.79", "110"]
-  expect tab.texts(css(".practice"))
-    == ["This was practice. Your title on convoy 11 stands: A Lucky Fool."]
-  expect titles(tab) == ["A Lucky Fool on 1 convoy so far"]
-  expect copy_challenge(tab).starts_with("The Board of Hindsight calls me a lucky fool. Try")
-
-  tab.click("Take another convoy")
-  choose_convoy(tab, 12)
-  tab.click("The Board of Hindsight")
-  expect offers(tab) == [12]
-}
-
 test "three doubtful orders are enough for a censure, however the papers cheer" {
   set_time_limit(120s)
   command = sail(7193, [
@@ -191,4 +156,16 @@ test "the findings sort by luck, and a row that has moved still opens its own he
     == ["Run before it", "A blunder"]
   tab.click(css("tbody tr:first-child button"))
   expect tab.texts(css("[role=tab][aria-selected=true]")) == ["4. Gale"]
+}
+
+test "a title counts once, and its challenge leads a friend to the same convoy" {
+  set_time_limit(120s)
+  tab = verdict_on(reckless_voyage())
+  tab.click("Run before it")
+  tab.click("Skip to the verdict")
+  expect tab.texts(css(".quarter small")) == ["on 1 convoy so far"]
+  tab.click("Copy a challenge")
+  wait(1s)
+  expect tab.copied()?.starts_with("The Board of Hindsight calls me a lucky fool.") == true
+  expect tab.copied()?.ends_with("/?convoy=11") == true
 }

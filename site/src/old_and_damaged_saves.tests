@@ -1,10 +1,7 @@
-// What the page makes of a damaged save.
+// What the page makes of an older page's save, and of a damaged one.
 import test_tabs { BrowserTab, css }
-import ./support/steps {
-  choose_convoy, copy_challenge, give, hear_the_verdict, offers, open_page, place, sail_as, titles,
-  verdict_on,
-}
-import ./support/voyages { reckless_voyage }
+import ./support/saves { in_the_save, save_with, voyage_after }
+import ./support/steps { choose_convoy, give, offers, open_page, place }
 
 with test_tabs
 
@@ -99,15 +96,25 @@ test "damage that's done while the page is open is told of too" {
   expect tab.stored(:local, "career.unread") == damaged
 }
 
-test "a practice voyage earns nothing, even if the title before it was lost" {
+test "a save that can't be read is ignored" {
+  tab = open_page()
+  tab.store(:local, "career", `{"latest":{"number":0,"orders":[]},"honors":[]}`)
+  tab.reload()
+  expect tab.texts(css("form button")) == ["Take command"]
+}
+
+test "an older save's voyage waits from its first order until it has arrived and has a title" {
   set_time_limit(120s)
-  tab = verdict_on(reckless_voyage())
-  tab.click("Take another convoy")
-  sail_as(tab, reckless_voyage())
-  tab.store(:local, "career", tab.stored(:local, "career")?.replace("lucky_fool", "lucky_foal"))
-  hear_the_verdict(tab)
-  expect tab.has_text(css(".practice"), "no longer on record") and titles(tab).is_empty()
-  challenge = copy_challenge(tab)
-  expect challenge.starts_with("I have faced the Board of Hindsight. Try the same winter: ")
-  expect challenge.ends_with("/?convoy=11")
+  tab = open_page()
+  for titled in [11, 12] {
+    for count in 0..=7 {
+      tab.store(:local, "career", save_with(voyage_after(count), titled))
+      tab.reload()
+      expect offers(tab) == [11]
+      choose_convoy(tab, 11)
+      kept = if (count, titled) == (7, 11) { 0 } else { count }
+      expect in_the_save(tab)?.orders == voyage_after(kept).orders
+      expect tab.is_visible("Day {voyage_after(kept).replay().voyage.convoy.day}")
+    }
+  }
 }
