@@ -1,6 +1,7 @@
 // Sailing a convoy that already has a title.
-import json
 import test_tabs { css }
+import ./rules/saved_voyage
+import ./support/saves { save_with }
 import ./support/steps {
   choose_convoy, copy_challenge, give, heading, hear_the_verdict, offers, open_page, sail_as,
   titles, verdict_on,
@@ -11,11 +12,8 @@ with test_tabs
 
 test "an older page's voyage that earns another title than the one on record was practice" {
   set_time_limit(120s)
-  given = reckless_voyage().decisions.map(decision => decision.order)
   tab = open_page()
-  save =
-    json.fill(`{"latest":{"number":11,"orders":?},"honors":[{"number":11,"title":"hero"}]}`, given)
-  tab.store(:local, "career", save)
+  tab.store(:local, "career", save_with(saved_voyage.of(reckless_voyage(), false), 11))
   tab.visit("/?convoy=11")
   expect tab.has_text(css("form"), "Convoy 11 has been judged.")
   expect not tab.has_text(css("main"), "record was lost")

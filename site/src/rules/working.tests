@@ -133,7 +133,8 @@ test "any hearing's levels are those of a plain count" (number: Number, picks: L
   }
 }
 
-// The six costs of a convoy, from the ticket's words.
+// The six costs of a convoy, at the prices that README.md gives. They're written out again
+// so that a slip in Head is caught.
 fn costs(convoy: Convoy) -> List<Int> {
   [
     30 * convoy.count(:sunk),

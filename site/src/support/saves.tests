@@ -16,12 +16,12 @@ pub fn record_voyage(edit record: Record, number: Number, picks: [u8]) -> SavedV
   record.latest else panic("it has begun")
 }
 
-// Convoy 11 after this many orders. It arrives with the seventh.
+// Convoy 11 after this many orders, each the first on the page. It arrives with the seventh.
 pub fn voyage_after(count: Int) -> SavedVoyage {
   SavedVoyage { number: 11, orders: saved_voyage.of(play(11, []), false).orders[..count].list() }
 }
 
-// A save from before voyages waited, when it held only the latest.
+// A save from before voyages waited, when it held only the latest. The title is A Proper Hero.
 pub fn save_with(latest: SavedVoyage, titled: Number) -> Text {
   json.fill(`{"latest":{"number":?,"orders":?},"honors":[?]}`, latest.number, latest.orders, Honor {
     number: titled,

@@ -1,6 +1,8 @@
 import test_tabs { BrowserTab, TestColor, css, wait }
+import ../draw/point { Point }
 import ../support/pictures { chart_color, chart_colors }
-import ../support/steps { give, take_command }
+import ../support/steps { give, papers_on, take_command }
+import ../support/voyages { anvil_voyage }
 
 with test_tabs
 
@@ -37,4 +39,18 @@ test "the convoy is seen under way, before its news arrives" {
   expect chart_color(tab, css(".scene"), Passage.outer_bank.point(0.2)).a == 255
   expect chart_color(tab, css(".scene"), Passage.outer_bank.point(0.95)).a < 255
   expect solid_ice(tab, :outer_bank) == 0 and tab.is_visible("Day 0")
+}
+
+test "the Dagmar's wreck is named clear of the Anvil and its ice" {
+  set_time_limit(120s)
+  tab = papers_on(anvil_voyage())
+  caption = geography.Passage.anvil.caption
+
+  // Only snow, which is faint, may fall where those two lines are.
+  var places = List<Point>()
+  for dy in -9..=27 by 3 {
+    for dx in -40..=40 by 5 { places.push(caption.shifted(F64(dx), F64(dy))) }
+  }
+
+  expect chart_colors(tab, css(".scene"), places).all(color => color.a < 128)
 }

@@ -48,7 +48,7 @@ view Card(order: Order, edit pointed_at: Order?) {
     on.focusin={@pointed_at = order}
     on.focusout={@pointed_at = none}
   >
-    <button class="plain" disabled={game.under_way is not none} on.click={give(order)}>
+    <button class="plain" disabled={game.under_way is not none} on.click={choose(order)}>
       {orders.words(order)}
     </button>
     match order {
@@ -60,7 +60,7 @@ view Card(order: Order, edit pointed_at: Order?) {
   </article>
 }
 
-fn give(order: Order) {
+fn choose(order: Order) {
   game.give(order)
 
   // On a narrow screen the cards are stacked, and the chart is out of sight above them.

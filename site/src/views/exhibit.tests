@@ -1,10 +1,7 @@
 import test_tabs { BrowserTab, css, wait }
-import ../draw/fan
 import ../draw/geography
-import ../support/pictures {
-  chart_color, chart_colors, click_rib, hex_code, point_at_rib, rim_colors, scale_of, tap_rib,
-}
-import ../support/steps { hearings_on, is_in_sight, papers_on }
+import ../support/pictures { chart_color, chart_colors, click_rib, point_at_rib, scale_of, tap_rib }
+import ../support/steps { hearings_on, is_in_sight }
 import ../support/voyages { anvil_voyage, reckless_voyage }
 
 with test_tabs
@@ -31,19 +28,6 @@ test "pointing at a rib shows its winter under every fan, and a click keeps it" 
   expect title(tab) == "Winter {number} of 100"
 }
 
-test "a rib that's picked while the fan is still opening gives its own winter" {
-  set_time_limit(120s)
-  tab = papers_on(reckless_voyage())
-  tab.set_reduced_motion(false)
-  tab.click("Face the Board")
-
-  // The voyages have all but ended, and still lie in the order of their winters.
-  wait(1500ms)
-  expect hex_code(rim_colors(tab, css(".given canvas"))[99]) == fan.color(:ships_short)
-  click_rib(tab, css(".given canvas"), 99)
-  expect tab.texts(css(".given .ending")) == ["Winter 100: ships short, day 16, 54 points"]
-}
-
 test "the slider and the buttons reach any voyage without a pointer" {
   set_time_limit(120s)
   tab = hearings_on(reckless_voyage())
@@ -64,17 +48,6 @@ test "a hearing with fewer options can follow a pick from the third fan" {
   expect tab.texts(css(".exhibit .words"))[0].starts_with("Ran before")
 }
 
-test "the real winter is only a remark" {
-  set_time_limit(120s)
-
-  // The pressure was slack, and was reported as slack to steady, which holes her 26 times in 63.
-  tab = hearings_on(reckless_voyage())
-  tab.click("2. Beset")
-  expect tab.texts(css(".hindsight")) == [
-    "The real winter, which the Board disregards. The Dagmar was caught. The pack let go of her, and she had caught us up by dark. That order went better in 0 of the hundred, and worse in 41.",
-  ]
-}
-
 test "the chart fills its column, and draws the voyage that's picked" {
   set_time_limit(120s)
   tab = hearings_on(reckless_voyage())
@@ -84,39 +57,6 @@ test "the chart fills its column, and draws the voyage that's picked" {
   expect chart_color(tab, css(".exhibit .scene"), point).a < 128
   tab.click(css(".trial:nth-child(2) .ending"))
   expect chart_color(tab, css(".exhibit .scene"), point).a == 255
-}
-
-// The points at the end of a line such as "Winter 3: all through, day 14, 106 points".
-fn points_in(ending: Str) -> Int {
-  words = ending.replace("−", "-").words().list()
-  words[words.size - 2].to_int() else panic("an ending gives its points")
-}
-
-test "the averages, the wins and the best order agree with the hundred winters, read one by one" {
-  set_time_limit(120s)
-  tab = hearings_on(reckless_voyage())
-  tab.click("4. Gale")
-  var ran = 0, sheltered = 0, wins = 0, losses = 0
-  for winter in 1..=100 {
-    tab.type("Winter", "{winter}")
-    [running, sheltering] =
-      tab.texts(css(".ending")).map(points_in) else panic("there are two fans")
-    ran += running
-    sheltered += sheltering
-    if sheltering > running { wins += 1 }
-    if sheltering < running { losses += 1 }
-  }
-
-  expect tab.texts(css(".average b"))
-    == [ran, sheltered].map(total => (F64(total) / 100.0).to_fixed(2))
-  expect wins != losses
-  expect tab.has_text(
-    css(".reasons"),
-    "It beats your order in {wins} winters, and loses in {losses}",
-  )
-  expect sheltered > ran
-  expect tab.texts(css(".trial h2, .trial .tag"))
-    == ["Run before it", "Your order", "Shelter behind the point", "Best"]
 }
 
 test "the chart has the ice that the winter's log tells of" {

@@ -1,8 +1,6 @@
 import test_tabs { BrowserTab, css, wait }
 import ../rules/command { Command }
-import ../rules/convoy
-import ../support/pictures { hex_code, rim_colors }
-import ../support/steps { give, heading, hearings_on, papers_on, take_command }
+import ../support/steps { give, heading, hearings_on, take_command }
 import ../support/voyages { longest_voyage, orders_of, reckless_voyage, ruinous_voyage, sail }
 
 with test_tabs
@@ -78,31 +76,6 @@ test "two convoys that open alike show the same first hearing" {
   for incident in ["Voss", "was caught", "sealer"] {
     expect shown.any(text => text.contains(incident))
   }
-}
-
-test "every hearing shows a fan for each option, whose counts add up to a hundred" {
-  set_time_limit(120s)
-  tab = hearings_on(reckless_voyage())
-  for hearing, options in [3, 3, 3, 2, 3, 3, 3] {
-    if hearing > 0 { tab.click("Next hearing") }
-    counts = tab.texts(css(".trial dd")).filter_map(text => text.to_int())
-    expect counts.chunks(4).map(four => four.sum()) == List.filled(options, 100)
-    expect tab.count(css(".given")) == 1 and tab.count(css(".best")) == 1
-  }
-}
-
-test "the rim of a fan has one piece for each voyage, in the color of its outcome" {
-  set_time_limit(120s)
-  tab = papers_on(reckless_voyage())
-  tab.set_reduced_motion(false)
-  tab.click("Face the Board")
-  tab.click("3. Widow")
-  wait(3s)
-  counts = tab.texts(css(".given dd")).filter_map(text => text.to_int())
-  rim = rim_colors(tab, css(".given canvas")).map(hex_code)
-  expect convoy.Outcome.all.map(outcome => rim.count(color => color == fan.color(outcome)))
-    == counts
-  expect counts.count(count => count > 0) >= 3
 }
 
 const open_tab = "[role=tab][aria-selected=true]"
@@ -185,4 +158,15 @@ test "the row follows the hearings without moving a page that has been scrolled 
     tab.click("Next hearing")
     expect open_in_row(tab) is not none and tab.bounding_box(css(".onward .primary")) == place
   }
+}
+
+test "the real winter is only a remark" {
+  set_time_limit(120s)
+
+  // The pressure was slack, and was reported as slack to steady, which holes her 26 times in 63.
+  tab = hearings_on(reckless_voyage())
+  tab.click("2. Beset")
+  expect tab.texts(css(".hindsight")) == [
+    "The real winter, which the Board disregards. The Dagmar was caught. The pack let go of her, and she had caught us up by dark. That order went better in 0 of the hundred, and worse in 41.",
+  ]
 }

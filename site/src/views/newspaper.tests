@@ -1,7 +1,4 @@
 import test_tabs { css }
-import ../draw/geography
-import ../draw/point { Point }
-import ../support/pictures { chart_colors }
 import ../support/steps { bridge_after, give, heading, papers_on, take_command }
 import ../support/voyages { anvil_voyage, reckless_voyage, sail }
 
@@ -43,20 +40,6 @@ test "the papers blame the order that cost most" {
     "The icebreaker Fortitude found Vesper frozen shut on day 24, and must winter outside it with 5 of her 6 ships. At the bottom of the gulf: Marten. Holed, but afloat: Dagmar. The voyage cost 4 lives.",
   ]
   expect tab.has_text(css(".editorial"), "“Let him go home,” said the commander on day 5.")
-}
-
-test "the Dagmar's wreck is named clear of the Anvil and its ice" {
-  set_time_limit(120s)
-  tab = papers_on(anvil_voyage())
-  caption = geography.Passage.anvil.caption
-
-  // Only snow, which is faint, may fall where those two lines are.
-  var places = List<Point>()
-  for dy in -9..=27 by 3 {
-    for dx in -40..=40 by 5 { places.push(caption.shifted(F64(dx), F64(dy))) }
-  }
-
-  expect chart_colors(tab, css(".scene"), places).all(color => color.a < 128)
 }
 
 test "a convoy that outlasts the calendar is frozen in, and the papers tell each ship's fate" {
