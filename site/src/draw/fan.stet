@@ -2,10 +2,11 @@
 import browser
 import math { pi }
 import ../rules/board { Hearing, Trial, winter_count }
-import ../rules/convoy { Outcome }
 import ../rules/voyage { Entry, Voyage }
+import ./colors
+import ./motion { ease }
 import ./pen { Pen, cross, disc, label, line, polygon }
-import ./point { Point, at, ease }
+import ./point { Point, at }
 import ./vessels
 import ./scene
 
@@ -26,14 +27,6 @@ pub const opening_seconds = sailing_seconds + sorting_seconds
 
 // How much shows of a rib that's dimmed.
 const dimmed = 0.14
-
-// These match the colors of the same names in style.css.
-pub table color(outcome: Outcome) -> Str {
-  :all_through => "#6fdcb4"
-  :ships_short => "#f0c860"
-  :frozen_out  => "#8fa9f5"
-  :lives_lost  => "#ff7d6e"
-}
 
 // All the fans of a hearing share one span of days, so that they can be compared by eye.
 pub data Span { first_turn: Int, first_day: Int, last_day: Int }
@@ -92,7 +85,9 @@ pub fn paint(pen: Pen, trial: Trial, span: Span, seconds: F64, chosen: Int, lit:
     voyage = trial.voyages[rib.winter]
     pen.global_alpha = if lit?.has(rib.winter) == false { dimmed } else { 1.0 }
     paint_rib(pen, voyage, span, rib.angle, today)
-    if F64(voyage.convoy.day) <= today { paint_rim(pen, rib.angle, color(voyage.convoy.outcome())) }
+    if F64(voyage.convoy.day) <= today {
+      paint_rim(pen, rib.angle, colors.of(voyage.convoy.outcome()))
+    }
   }
 
   pen.global_alpha = 1
@@ -132,7 +127,7 @@ fn paint_rim(pen: Pen, angle: F64, ink: Str) {
 }
 
 fn paint_rib(pen: Pen, voyage: Voyage, span: Span, angle: F64, today: F64) {
-  ink = if F64(voyage.convoy.day) <= today { color(voyage.convoy.outcome()) } else { "#b5d8ec" }
+  ink = if F64(voyage.convoy.day) <= today { colors.of(voyage.convoy.outcome()) } else { "#b5d8ec" }
   track = track_of(voyage, span, angle, today)
   strength = pen.global_alpha
   pen.global_alpha = 0.55 * strength

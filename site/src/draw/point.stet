@@ -16,9 +16,3 @@ pub fn Point.toward(self, other: Point, share: F64) -> Point {
 pub fn Point.distance(self, other: Point) -> F64 { (other.x - @x).hypot(other.y - @y) }
 
 pub fn Point.bearing(self, other: Point) -> F64 { (other.y - @y).atan2(other.x - @x) }
-
-// Goes from 0 to 1, starting and stopping gently.
-pub fn ease(share: F64) -> F64 {
-  t = share.clamp(0.0, 1.0)
-  t * t * (3.0 - 2.0 * t)
-}

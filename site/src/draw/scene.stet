@@ -4,11 +4,13 @@ import math { tau }
 import random
 import ../rules/convoy { Convoy, Ship }
 import ../rules/voyage { Entry, Order, Voyage }
+import ./colors
 import ./geography { Name, Passage, height, passage_of, position, width }
+import ./motion { ease, fraction }
 import ./pen { Pen, cross, disc, glow, line, polygon }
-import ./point { Point, at, ease }
+import ./point { Point, at }
 import ./terrain
-import ./vessels { fraction }
+import ./vessels
 
 // `progress` runs from 0 to 1 while an order is under way.
 pub data Frame { seconds: F64, pointed_at: Order?, under_way: Order?, progress: F64 }
@@ -75,17 +77,23 @@ fn paint_wrecks(pen: Pen, log: [Entry]) {
     if hit.state != :sunk { continue }
     wreck = wreck_of(hit.ship, route_of(log[..i + 1]), passage_for(entry.order) is not none)
     cross(pen, wreck.place, 6.0, "#081523", 7.0)
-    cross(pen, wreck.place, 6.0, "#ff7d6e", 3.0)
+    cross(pen, wreck.place, 6.0, colors.red, 3.0)
     terrain.paint_name(pen, wreck.name, "italic", "#ffa596")
   }
 }
 
+// Where a ship is when the icebreaker has sailed this many legs. The first leaves a quarter more
+// room than the rest, since the icebreaker is drawn larger.
+fn place_in_line(route: [Passage], legs: F64, ships_ahead: Int) -> Point {
+  position(route, legs - ship_spacing * (F64(ships_ahead) + 1.25))
+}
+
 fn paint_convoy(pen: Pen, convoy: Convoy, route: [Passage], legs: F64, seconds: F64) {
   for i, ship in reverse convoy.sailing() {
-    place = position(route, legs - ship_spacing * (F64(i) + 1.25))
+    place = place_in_line(route, legs, i)
     roll = 0.05 * (seconds * 1.5 + F64(i) * 2.0).sin()
     is_holed = convoy.state(ship) == :holed
-    color = if is_holed { "#f0c860" } else { "#6fdcb4" }
+    color = if is_holed { colors.amber } else { colors.green }
     vessels.steamer(
       pen,
       place,
@@ -106,9 +114,8 @@ fn paint_incident(pen: Pen, voyage: Voyage, route: [Passage], seconds: F64) {
   match stage {
     :captain | :beset => {
       ship = stage.victim(voyage.convoy) else return
-      place_in_line = voyage.convoy.sailing().find(ship) else return
-      legs = F64(route.size) - ship_spacing * (F64(place_in_line) + 1.25)
-      paint_signal(pen, position(route, legs), seconds)
+      ships_ahead = voyage.convoy.sailing().find(ship) else return
+      paint_signal(pen, place_in_line(route, F64(route.size), ships_ahead), seconds)
     }
     :distress => {
       sealer = here.shifted(-8.0, if route.size == 2 { 170.0 } else { -150.0 })
@@ -127,7 +134,7 @@ fn paint_signal(pen: Pen, place: Point, seconds: F64) {
   age = fraction(seconds / 1.6 + 0.3)
   pen.begin_path()
   pen.arc(place.x, place.y - 3.0, 14.0 + 22.0 * age, 0, tau)
-  pen.stroke_style = "rgb(255 125 110 / {1.0 - age})"
+  pen.stroke_style = "rgb({colors.red_rgb} / {1.0 - age})"
   pen.line_width = 3
   pen.stroke()
 }

@@ -1,5 +1,6 @@
 // Ships and the aeroplane, drawn from the side as on an old chart.
 import browser
+import ./motion { fraction }
 import ./pen { Pen, disc, glow, polygon }
 import ./point { Point, at }
 
@@ -46,5 +47,3 @@ pub fn aeroplane(pen: Pen, place: Point, heading: F64) {
   polygon(pen, wings + wings.reversed().map(point => at(point.x, -point.y)), "#ffcd78")
   pen.restore()
 }
-
-pub fn fraction(number: F64) -> F64 { number - number.floor() }

@@ -121,11 +121,7 @@ pub fn black_marks(findings: [Finding]) -> Int {
 }
 
 pub fn is_upheld(findings: [Finding]) -> Bool {
-  // Nobody is censured whose every order was sound, and no blunder is let off.
-  claim if findings.all(finding => finding == :sound) { result }
-  claim if findings.has(:blunder) { not result }
-
-  // Short of a blunder, censure begins at the third doubtful order.
+  // No blunder is let off, and short of one, censure begins at the third doubtful order.
   claim result
     == (not findings.has(:blunder) and findings.count(finding => finding == :doubtful) <= 2)
 

@@ -8,6 +8,14 @@ import ../rules/reports { Band }
 import ../rules/voyage { Order, Voyage }
 import ../rules/winter { Winter }
 import ./canvas { Canvas }
+import ./viewport { prefers_stillness }
+
+// A narrow screen's chart slides from one end to the other over this many legs. It's fewer than the
+// voyage's four, so that on a phone the whole of the next leg is always in sight.
+const sliding_legs = 3.2
+
+// A Canvas paints again when what it shows changes, and the terrain never does.
+const unchanging = true
 
 // The chart shows the ice as the voyage's reports have it, unless it's given the whole winter.
 pub view Chart(
@@ -22,7 +30,7 @@ pub view Chart(
   var progress = 0.0
   live frame = Frame { seconds: @seconds, progress: @progress, pointed_at, under_way }
   live bands = Passage.all.map(passage => band_of(passage, voyage, revealed))
-  live focus = (F64(scene.route_of(voyage.log).size) / 3.2).clamp(0.0, 1.0)
+  live focus = (F64(scene.route_of(voyage.log).size) / sliding_legs).clamp(0.0, 1.0)
 
   task keep_time {
     restart on under_way
@@ -43,7 +51,7 @@ pub view Chart(
         class="terrain"
         width={width}
         height={height}
-        shows={true}
+        shows={unchanging}
         on.paint={terrain.paint(value)}
       />
       <Canvas
@@ -63,8 +71,6 @@ pub view Chart(
     </div>
   </div>
 }
-
-pub fn prefers_stillness() -> Bool { Window.matches_media("(prefers-reduced-motion: reduce)") }
 
 fn band_of(passage: Passage, voyage: Voyage, revealed: read Winter?) -> Band {
   fact = passage.course.hinges_on

@@ -5,6 +5,7 @@ import ../rules/prospects
 import ../rules/voyage { Order, Voyage }
 import ../words/log
 import ../words/orders
+import ./viewport { has_one_column }
 
 pub view Choice(edit pointed_at: Order?) {
   <section class="choice" aria-label="Your orders" tabindex="-1">
@@ -64,7 +65,7 @@ fn choose(order: Order) {
   game.give(order)
 
   // On a narrow screen the cards are stacked, and the chart is out of sight above them.
-  if Window.matches_media("(width < 960px)") { Window.scroll_to("top") }
+  if has_one_column() { Window.scroll_to("top") }
 }
 
 view Prospects(voyage: Voyage, course: Course) {

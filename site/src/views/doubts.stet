@@ -4,7 +4,7 @@ import ../game
 import ../inquiry
 import ../rules/doubts { Doubt }
 import ../words/findings
-import ./exhibit { go_to }
+import ./viewport { go_to }
 
 pub view DoubtTable(doubt: Doubt, given: Int) {
   live real = game.command.hindsight()?.level(doubt.fact)

@@ -6,6 +6,7 @@ import ../rules/voyage { Voyage }
 import ../words/log
 import ./chart { Chart }
 import ./logbook { Logbook }
+import ./viewport { go_to, has_one_column }
 
 pub view ExhibitView(hearing: Hearing, heard: Voyage) {
   live number = inquiry.exhibit.winter + 1
@@ -54,9 +55,6 @@ pub view ExhibitView(hearing: Hearing, heard: Voyage) {
   </section>
 }
 
-// This matches the style sheets.
-fn has_one_column() -> Bool { Window.matches_media("(width < 960px)") }
-
 view WinterChart(hearing: Hearing, voyage: Voyage) {
   <Chart
     label="The chart of winter {inquiry.exhibit.winter + 1}"
@@ -71,9 +69,4 @@ pub view Jump(to: Str, children: view()) {
   <div class="jump">
     <button on.click={go_to(to)}>children()</button>
   </div>
-}
-
-pub fn go_to(id: Str) {
-  Window.focus(id)
-  Window.scroll_to(id)
 }

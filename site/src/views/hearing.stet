@@ -10,8 +10,9 @@ import ../rules/verdict { Ruling }
 import ../words/findings
 import ../words/log
 import ../words/orders
-import ./exhibit { ExhibitView, Jump, go_to }
+import ./exhibit { ExhibitView, Jump }
 import ./trial { TrialCard }
+import ./viewport { go_to }
 import ./working { WorkingView }
 
 pub view Inquiry() {

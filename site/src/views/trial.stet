@@ -9,7 +9,7 @@ import ../rules/verdict { Ruling }
 import ../words/findings
 import ../words/orders
 import ./canvas { Canvas }
-import ./chart { prefers_stillness }
+import ./viewport { prefers_stillness }
 
 pub view TrialCard(ruling: Ruling, index: Int, span: Span) {
   live trial = ruling.hearing.trials[index]
@@ -52,7 +52,7 @@ view Fan(trial: Trial, index: Int, span: Span) {
       }
     }
 
-    @seconds = fan.opening_seconds + 1.0
+    @seconds = fan.opening_seconds
   }
 
   fn paint(pen: Pen) {

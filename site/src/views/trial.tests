@@ -1,5 +1,6 @@
 // The fans, with their counts and averages.
 import test_tabs { css, wait }
+import ../draw/colors
 import ../support/pictures { click_rib, hex_code, rim_colors }
 import ../support/steps { hearings_on, papers_on }
 import ../support/voyages { reckless_voyage }
@@ -26,7 +27,7 @@ test "the rim of a fan has one piece for each voyage, in the color of its outcom
   wait(3s)
   counts = tab.texts(css(".given dd")).filter_map(text => text.to_int())
   rim = rim_colors(tab, css(".given canvas")).map(hex_code)
-  expect Outcome.all.map(outcome => rim.count(color => color == fan.color(outcome))) == counts
+  expect Outcome.all.map(outcome => rim.count(color => color == colors.of(outcome))) == counts
   expect counts.count(count => count > 0) >= 3
 }
 
@@ -38,7 +39,7 @@ test "a rib that's picked while the fan is still opening gives its own winter" {
 
   // The voyages have all but ended, and still lie in the order of their winters.
   wait(1500ms)
-  expect hex_code(rim_colors(tab, css(".given canvas"))[99]) == fan.color(:ships_short)
+  expect hex_code(rim_colors(tab, css(".given canvas"))[99]) == colors.of(:ships_short)
   click_rib(tab, css(".given canvas"), 99)
   expect tab.texts(css(".given .ending")) == ["Winter 100: ships short, day 16, 54 points"]
 }

@@ -1,0 +1,1 @@
+expect red_rgb == "255 125 110"
