@@ -41,6 +41,7 @@ pub type Record {
 
 pub Record is Json
 
+// Play starts from an empty record. The parts are only given when one is read from a save.
 pub fn Record.new(
   take latest: SavedVoyage? = none,
   take earlier: List<SavedVoyage> = [],
