@@ -261,7 +261,8 @@ It gives up the judged voyage, so there's no way back to its hearings or its acc
   eight widths. The open hearing stays in sight in its row.
 - No wreck's name overlaps another name, at any stop of any route. The names' widths are estimated.
 - If the browser restarts its graphics, every picture comes back by itself, with whatever you had picked.
-  Scripts crash Chromium's GPU process, and compare every pixel.
+  Scripts crash Chromium's GPU process, and compare the pictures by one rule, whose limit is zero: none
+  may be blank, and no pixel may differ.
 
 ## The code
 
@@ -271,6 +272,8 @@ It gives up the judged voyage, so there's no way back to its hearings or its acc
     stet release        # writes the site to site/dist
 
 One test is too slow for those, and is run by `stet build && SITE=site/tmp/site slow/restart_anywhere.py`.
+The scripts run Chromium without multisampling, so that the same strokes always give the same pixels. If
+a test of a restart fails and test/same_strokes_same_pixels.py does too, suspect the browser before the page.
 
 The program is in site/src.
 

@@ -19,9 +19,10 @@ FLAGS = [
     "--headless", "--remote-debugging-pipe", "--disable-background-networking", "--enable-gpu",
     "--ignore-gpu-blocklist", "--use-gl=angle", "--use-angle=swiftshader",
     "--enable-unsafe-swiftshader", "--disable-gpu-process-crash-limit",
-    # These turn multisampling off. With it, on a busy machine, the same strokes now and then come
-    # out with slightly different edges, and the scripts compare every pixel.
-    "--msaa_is_slow=1", "--msaa_is_slow_2=1",
+    # These turn multisampling off, since with it a shape's edge depends on what else is drawn at the
+    # same moment. The first two do that for the canvas, and the last for the sheet on which Chromium
+    # packs small shapes. same_strokes_same_pixels.py fails if the drawing is unsteady again.
+    "--msaa_is_slow=1", "--msaa_is_slow_2=1", "--avoid_stencil_buffers=1",
 ]
 
 HELPERS = """
