@@ -262,7 +262,7 @@ It gives up the judged voyage, so there's no way back to its hearings or its acc
 - No wreck's name overlaps another name, at any stop of any route. The names' widths are estimated.
 - If the browser restarts its graphics, every picture comes back by itself, with whatever you had picked.
   Scripts crash Chromium's GPU process, and compare the pictures by one rule, whose limit is zero: none
-  may be blank, and no pixel may differ.
+  may be blank or change its size on the screen, and no pixel may differ.
 
 ## The code
 

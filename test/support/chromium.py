@@ -41,14 +41,18 @@ HELPERS = """
   async function pictures() {
     heldTime = 1e9;
     for (let i = 0; i < 3; i++) await new Promise(onFrame);
+    const boxes = canvases().map(canvas => canvas.getBoundingClientRect());
     const copies = canvases().map(canvas => {
       const pen = new OffscreenCanvas(canvas.width, canvas.height).getContext("2d");
       pen.drawImage(canvas, 0, 0);
       return pen.getImageData(0, 0, canvas.width, canvas.height).data;
     });
     heldTime = null;
-    return Promise.all(copies.map(async pixels => pixels.some(byte => byte > 0)
-      ? new Uint32Array(await crypto.subtle.digest("SHA-1", pixels))[0] : "blank"));
+    return Promise.all(copies.map(async (pixels, i) => {
+      if (pixels.every(byte => byte === 0)) return "blank";
+      const [digest] = new Uint32Array(await crypto.subtle.digest("SHA-1", pixels));
+      return `${digest} at ${Math.round(boxes[i].width)}x${Math.round(boxes[i].height)}`;
+    }));
   }
 """
 
@@ -120,7 +124,7 @@ class Page:
         return self.run(f"document.querySelector({json.dumps(selector)}).innerText")
 
     def pictures(self):
-        """A number for each canvas, which changes if any of its pixels does."""
+        """A text for each canvas, which changes if any of its pixels does, or its size on the screen."""
         return self.run("pictures()")
 
     def restart_graphics(self):
