@@ -272,8 +272,11 @@ It gives up the judged voyage, so there's no way back to its hearings or its acc
     stet release        # writes the site to site/dist
 
 One test is too slow for those, and is run by `stet build && SITE=site/tmp/site slow/restart_anywhere.py`.
+It restarts the graphics on every screen, and compares with a browser that's never restarted.
+
 The scripts run Chromium without multisampling, so that the same strokes always give the same pixels. If
-a test of a restart fails and test/same_strokes_same_pixels.py does too, suspect the browser before the page.
+a test of a restart fails and test/same_strokes_same_pixels.py does too, suspect the browser before the
+page.
 
 The program is in site/src.
 

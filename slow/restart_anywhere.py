@@ -21,20 +21,13 @@ STATE = """[
 faults = []
 
 
-def restart(page, screen, canvases):
-    before, state = page.pictures(), page.run(STATE)
-    assert len(before) == canvases, f"{screen} has {before}"
-    page.restart_graphics()
-    if "blank" in before or page.pictures() != before or page.run(STATE) != state:
-        faults.append(screen)
+def screens(page, during_a_passage):
+    """Goes to each screen in turn, and yields its name and how many canvases it has."""
+    yield "the first screen", 3
 
-
-with open_page(7231) as page:
-    restart(page, "the first screen", 3)
-
-    # A restart in the middle of a passage, when the voyage changes while the canvases are away.
+    # A restart in the middle of a passage has the voyage change while the canvases are away.
     page.press("Take command", ANVIL_ORDERS[0])
-    page.restart_graphics()
+    during_a_passage()
     page.wait_for_button(ANVIL_ORDERS[1])
     arrived = page.pictures()
     page.press("The Board of Hindsight", "Return to convoy 7231")
@@ -43,22 +36,37 @@ with open_page(7231) as page:
 
     page.press(*ANVIL_ORDERS[1:])
     page.wait_for_button("Read the papers")
-    restart(page, "the bridge", 3)
+    yield "the bridge", 3
     page.press("Read the papers")
-    restart(page, "the papers", 3)
+    yield "the papers", 3
     page.press("Face the Board")
-    restart(page, "a hearing", 6)
+    yield "a hearing", 6
 
     for picked in ["#trial-2 .ending", ".doubt button", ".rivals label:last-of-type"]:
         page.run(f"document.querySelector('{picked}').click()")
     page.run("document.querySelector('[aria-label=\"Zoom in\"]').click()")
-    restart(page, "the same hearing again, with a level, a rival and a zoom", 6)
+    yield "the same hearing again, with a level, a rival and a zoom", 6
 
     page.resize(390)
-    restart(page, "a phone's hearing", 6)
+    yield "a phone's hearing", 6
     page.press("Skip to the verdict")
-    restart(page, "the verdict", 0)
+    yield "the verdict", 0
     page.press("Keep full speed")
-    restart(page, "a hearing that's opened after a restart", 6)
+    yield "a hearing that's opened after a restart", 6
+
+
+# What one restart loses for good is missing both before and after the next, so the right pictures
+# come from a browser that's never restarted.
+with open_page(7231) as page:
+    right = {screen: page.pictures() for screen, _ in screens(page, during_a_passage=lambda: None)}
+
+with open_page(7231) as page:
+    for screen, canvases in screens(page, during_a_passage=page.restart_graphics):
+        before, state = page.pictures(), page.run(STATE)
+        assert len(before) == canvases, f"{screen} has {before}"
+        page.restart_graphics()
+        after = page.pictures()
+        if "blank" in before or not before == after == right[screen] or page.run(STATE) != state:
+            faults.append(screen)
 
 assert not faults, f"a restart changed {faults}"
