@@ -2,7 +2,7 @@
 """Whatever is on the screen, a restart of the graphics changes nothing on it.
 
 This looks at every canvas that it finds, so it covers any that's added to these screens. It takes
-about two minutes, so the gate doesn't run it. README.md says how to.
+a minute or two, so the gate doesn't run it. README.md says how to.
 """
 import pathlib
 import sys
@@ -17,6 +17,9 @@ STATE = """[
   [...document.querySelectorAll("input, button")].map(it => [it.value, it.checked, it.ariaPressed]),
   document.body.innerText,
 ]"""
+
+PICK_WINTER_58 = """Object.assign(document.querySelector(".exhibit [type=range]"), {value: 58})
+  .dispatchEvent(new Event("input", {bubbles: true}))"""
 
 faults = []
 
@@ -42,10 +45,13 @@ def screens(page, during_a_passage):
     page.press("Face the Board")
     yield "a hearing", 6
 
-    for picked in ["#trial-2 .ending", ".doubt button", ".rivals label:last-of-type"]:
+    # The level comes first, since picking it changes the winter and the option that's on the chart.
+    for picked in [".doubt button", "#trial-2 .ending", ".rivals label:last-of-type"]:
         page.run(f"document.querySelector('{picked}').click()")
+    page.run(PICK_WINTER_58)
+    page.wait_until("document.querySelector('#trial-2 [aria-pressed=true]')?.innerText.includes(' 58:')")
     page.run("document.querySelector('[aria-label=\"Zoom in\"]').click()")
-    yield "the same hearing again, with a level, a rival and a zoom", 6
+    yield "the same hearing again, with a level, a winter, a rival and a zoom", 6
 
     page.resize(390)
     yield "a phone's hearing", 6
